@@ -1,0 +1,120 @@
+// A flat hash table whose keys all have the same number of characters. It uses linear probing, and
+// closes the gap after a removal, so lookups don't slow down as rules come and go.
+
+import ./key { Key, max_exact_length }
+
+const vacant: u64 = 0
+const min_capacity = 2
+
+// 2^64 divided by the golden ratio. Multiplying by it spreads neighboring code points apart.
+const spread: u64 = 0x9e37_79b9_7f4a_7c15
+
+// The lists are indexed by slot. The number of slots is 0 or a power of two, and at least half of
+// them are vacant, so every probe ends.
+pub type FlatTable<V: Plain> {
+  tags: List<u64> = [],
+  values: List<V?> = [],
+  // Each slot has `width` characters here, which tell apart keys that have the same tag. The width
+  // is 0 if the keys are so short that their tags are exact.
+  spellings: List<Char> = [],
+  width: Size,
+  pub readonly size: Size = 0,
+}
+
+// Makes a table for keys of `length` characters. It allocates nothing until it's given one.
+pub fn FlatTable.new(length: Size) -> FlatTable<V> {
+  FlatTable { width: if length <= max_exact_length { 0 } else { length } }
+}
+
+// Returns the value for `key`, which covers the start of `text`.
+pub inline fn FlatTable.get(self, key: Key, text: Str) -> edit V? {
+  try @values[try @find(key, text)]
+}
+
+// Adds a sequence that isn't in the table yet.
+pub fn FlatTable.insert(edit self, sequence: Str, value: V) {
+  if (@size + 1) * 2 > @tags.size { @resize(max(@tags.size * 2, min_capacity)) }
+  @place(Key.of(sequence).tag(), value, sequence.first_chars(@width).char_list())
+}
+
+// Removes a sequence that's in the table.
+pub fn FlatTable.remove(edit self, sequence: Str) {
+  var gap = @find(Key.of(sequence), sequence) else panic("only a stored sequence is removed")
+  var slot = @next(gap)
+  while @tags[slot] != vacant {
+    // A key whose probe passes through the gap would be lost behind it, so it moves back.
+    if @distance(@home(@tags[slot]), slot) >= @distance(gap, slot) {
+      @tags[gap] = @tags[slot]
+      @values[gap] = @values[slot]
+      @spellings.copy_items(slot * @width, gap * @width, @width)
+      gap = slot
+    }
+
+    slot = @next(slot)
+  }
+
+  @tags[gap] = vacant
+  @values[gap] = none
+  @size -= 1
+  if @size * 8 <= @tags.size {
+    @resize(if @size == 0 { 0 } else { @tags.size / 2 })
+  }
+}
+
+inline fn FlatTable.find(self, key: Key, text: Str) -> Size? {
+  if @tags.is_empty() { return none }
+
+  tag = key.tag()
+  var slot = @home(tag)
+  while @tags[slot] != vacant {
+    if @tags[slot] == tag and (@width == 0 or begins_with(text, @spelling(slot))) { return slot }
+    slot = @next(slot)
+  }
+
+  none
+}
+
+fn begins_with(text: Str, chars: [Char]) -> Bool {
+  var rest = text
+  for char in chars {
+    if rest.next_char() != char { return false }
+  }
+
+  true
+}
+
+fn FlatTable.place(edit self, tag: u64, value: V, spelling: [Char]) {
+  var slot = @home(tag)
+  while @tags[slot] != vacant { slot = @next(slot) }
+  @tags[slot] = tag
+  @values[slot] = value
+  @spellings[slot * @width..(slot + 1) * @width].copy_from(spelling)
+  @size += 1
+}
+
+fn FlatTable.resize(edit self, capacity: Size) {
+  var resized = FlatTable<V> {
+    tags: List.filled(capacity, vacant),
+    values: List.filled(capacity, none),
+    spellings: List.filled(capacity * @width, Char(0)),
+    width: @width,
+  }
+
+  for slot, stored in @values {
+    if stored is some(value) { resized.place(@tags[slot], value, @spelling(slot)) }
+  }
+
+  self = resized
+}
+
+inline fn FlatTable.spelling(self, slot: Size) -> [Char] {
+  @spellings[slot * @width..(slot + 1) * @width]
+}
+
+// Returns the slot where a tag's probe starts.
+inline fn FlatTable.home(self, tag: u64) -> Size { Int((tag *% spread).mul_high(u64(@tags.size))) }
+
+inline fn FlatTable.next(self, slot: Size) -> Size { (slot + 1) & (@tags.size - 1) }
+
+// Counts the steps forward from one slot to another, which may wrap around the table's end.
+fn FlatTable.distance(self, from: Size, to: Size) -> Size { (to - from) & (@tags.size - 1) }
