@@ -1,0 +1,137 @@
+// Finds the longest rule by a binary search over one hash table for each length, as Waldvogel and
+// others did for IP routes.
+//
+// A miss sends the search to shorter lengths, so each rule leaves a marker at the lengths that the
+// search must hit on its way to that rule. A marker can lead to a rule that then doesn't match, so
+// it also holds the best of the rules that the search stepped over. The search never backtracks.
+
+import sorted { SortedMap }
+import ./flat { FlatTable }
+import ./key { Key }
+import ./lengths { Length }
+import ./rules { Direction, Glyph, Glyphs, Match, Scope }
+
+// What a probe finds for a sequence that has a rule, is a marker, or both.
+type Entry {
+  // The sum of the steps that lead from here to another entry. The search tries no others.
+  steps: Size = 0,
+  // For each direction, the best rule that begins this sequence and is longer than its parent.
+  // Shorter rules are left to the parent, so that changing one touches few entries.
+  horizontal: Match? = none,
+  vertical: Match? = none,
+}
+
+// The sequences of one length. Both fields have the same keys.
+type Level {
+  entries: FlatTable<Entry>,
+  // Each sequence's own rules, which a plain marker lacks. Searches don't read this. It's sorted so
+  // that a change can find the entries that begin with a given sequence.
+  glyphs: SortedMap<Text, Glyphs>,
+}
+
+// `levels[n - 1]` is for length n.
+pub type Index { levels: List<Level> = [] }
+
+pub data Search { best: Match? = none, probes: Int = 0 }
+
+pub fn Index.new() -> Index { Index {} }
+
+// Finds the rule that wins at the start of `text`.
+pub inline fn Index.search(self, text: Str, direction: Direction) -> Search {
+  var search = Search {}, reached = Key {}, steps = min(@levels.size, 1)
+  while steps > 0 {
+    step = lengths.longest_step(steps)
+    steps -= step
+    key = reached.extended(text, step) else continue
+    search.probes += 1
+    entry = @level(key.length).entries.get(key, text) else continue
+    reached = key
+    steps = entry.steps
+    search.best = entry.best(direction) else search.best
+  }
+
+  search
+}
+
+// Returns the rules for exactly this sequence.
+pub fn Index.glyphs(self, sequence: Str) -> Glyphs {
+  level = @levels.get(sequence.char_count() - 1) else return Glyphs {}
+  level.glyphs.get(sequence) else Glyphs {}
+}
+
+// Stores a rule, in place of any that the sequence has in that scope.
+pub fn Index.put(edit self, sequence: Str, scope: Scope, glyph: Glyph) {
+  require not sequence.is_empty()
+
+  length = sequence.char_count()
+  while @levels.size < length {
+    @levels.push(Level { entries: FlatTable.new(@levels.size + 1), glyphs: SortedMap.new() })
+  }
+
+  for stop in lengths.path_to(length) {
+    prefix = sequence.first_chars(stop)
+    if not @level(stop).glyphs.has(prefix) { @add_marker(prefix) }
+  }
+
+  @set_glyph(sequence, scope, glyph)
+}
+
+// Adds an entry that has no rules of its own. Its parent has to be there already.
+fn Index.add_marker(edit self, sequence: Str) {
+  length = sequence.char_count()
+  edit level = @level(length)
+  level.entries.insert(sequence, Entry {})
+  _ = level.glyphs.put(sequence, Glyphs {})
+  if length > 1 { @entry(parent_of(sequence)).steps |= lengths.step_to(length) }
+  @refresh(sequence)
+}
+
+// Changes one of an entry's own rules, and updates every entry that could hold a copy of it.
+fn Index.set_glyph(edit self, sequence: Str, scope: Scope, glyph: Glyph?) {
+  length = sequence.char_count()
+  edit own = @level(length).glyphs.get(sequence) else panic("the sequence has an entry")
+  own.set(scope, glyph)
+  @refresh(sequence)
+
+  // Shorter entries have to go first, since `refresh` reads them.
+  for longer in lengths.skipping(length, @levels.size) {
+    heirs: List<Text> = @level(longer).beginning_with(sequence).map((heir, _) => heir)
+    for heir in heirs { @refresh(heir) }
+  }
+}
+
+// Works out an entry's best rules again. The shorter entries have to be up to date.
+fn Index.refresh(edit self, sequence: Str) {
+  own = @glyphs(sequence)
+  horizontal = own.winner(sequence.size, :horizontal) else @stepped_over(sequence, :horizontal)
+  vertical = own.winner(sequence.size, :vertical) else @stepped_over(sequence, :vertical)
+  edit entry = @entry(sequence)
+  entry.horizontal = horizontal
+  entry.vertical = vertical
+}
+
+// Returns the best rule that lies between a sequence's parent and the sequence itself.
+fn Index.stepped_over(self, sequence: Str, direction: Direction) -> Match? {
+  best = try @search(sequence.first_chars(sequence.char_count() - 1), direction).best
+  if best.size > parent_of(sequence).size { best } else { none }
+}
+
+inline fn Index.level(self, length: Length) -> edit Level { @levels[length - 1] }
+
+fn Index.entry(self, sequence: Str) -> edit Entry {
+  key = Key.of(sequence)
+  @level(key.length).entries.get(key, sequence) else panic("the sequence has an entry")
+}
+
+fn Level.beginning_with(self, prefix: Str) -> sorted.Iter<Text, Glyphs> {
+  sorted.with_prefix(@glyphs.iter(), prefix)
+}
+
+inline fn Entry.best(self, direction: Direction) -> Match? {
+  match direction {
+    :horizontal => @horizontal
+    :vertical => @vertical
+  }
+}
+
+fn parent_of(sequence: Str) -> Str { sequence.first_chars(lengths.parent(sequence.char_count())) }

@@ -1,0 +1,49 @@
+// What a rule is, and which of a sequence's rules applies.
+
+// A glyph's number in the font.
+pub type Glyph = u32
+
+// A general rule applies to all text, and a vertical rule only to vertical text.
+pub type Scope = general | vertical
+
+// The direction in which some text is set.
+pub type Direction = horizontal | vertical
+
+// A rule that applies at the start of some text, and covers its first `size` bytes.
+pub data Match { size: MatchSize, glyph: Glyph, scope: Scope }
+
+pub type MatchSize = Size where it >= 1
+
+// The rules for one sequence, which has at most one in each scope.
+pub data Glyphs { general: Glyph? = none, vertical: Glyph? = none }
+
+pub fn Glyphs.get(self, scope: Scope) -> Glyph? {
+  match scope {
+    :general => @general
+    :vertical => @vertical
+  }
+}
+
+pub fn Glyphs.set(edit self, scope: Scope, glyph: Glyph?) {
+  match scope {
+    :general => @general = glyph
+    :vertical => @vertical = glyph
+  }
+}
+
+// Chooses among the rules for a sequence of `size` bytes.
+pub fn Glyphs.winner(self, size: MatchSize, direction: Direction) -> Match? {
+  claim if direction is :vertical and @vertical is some(glyph) {
+    result == Match { size, glyph, scope: :vertical }
+  } else if @general is some(glyph) {
+    result == Match { size, glyph, scope: :general }
+  } else {
+    result is none
+  }
+
+  // Horizontal text never gets a shape that's meant for vertical text.
+  claim if direction is :horizontal and result is some(found) { found.scope is :general }
+
+  scope: Scope = if direction is :vertical and @vertical is not none { :vertical } else { :general }
+  Match { size, glyph: try @get(scope), scope }
+}
