@@ -10,9 +10,7 @@ pub type Scope = general | vertical
 pub type Direction = horizontal | vertical
 
 // A rule that applies at the start of some text, and covers its first `size` bytes.
-pub data Match { size: MatchSize, glyph: Glyph, scope: Scope }
-
-pub type MatchSize = Size where it >= 1
+pub data Match { size: Size, glyph: Glyph, scope: Scope } where size >= 1
 
 // The rules for one sequence, which has at most one in each scope.
 pub data Glyphs { general: Glyph? = none, vertical: Glyph? = none }
@@ -32,7 +30,8 @@ pub fn Glyphs.set(edit self, scope: Scope, glyph: Glyph?) {
 }
 
 // Chooses among the rules for a sequence of `size` bytes.
-pub fn Glyphs.winner(self, size: MatchSize, direction: Direction) -> Match? {
+pub fn Glyphs.winner(self, size: Size, direction: Direction) -> Match? {
+  require size >= 1
   claim if direction is :vertical and @vertical is some(glyph) {
     result == Match { size, glyph, scope: :vertical }
   } else if @general is some(glyph) {

@@ -1,0 +1,31 @@
+test "the longest rule wins, even over a shorter vertical one" {
+  var house = GlyphTable.new()
+  house.add("！", :vertical, 1)
+  house.add("！？", :general, 2)
+  expect house.longest_match("！？」", :vertical) == Match { size: 6, glyph: 2, scope: :general }
+  expect house.longest_match("！」", :vertical) == Match { size: 3, glyph: 1, scope: :vertical }
+  expect house.longest_match("？！", :vertical) is none
+}
+
+test "a vertical rule beats a general one of the same length, in vertical text alone" {
+  var house = GlyphTable.new()
+  for scope in if each(true, false) { Scope.all.reversed() } else { copy Scope.all[..] } {
+    house.add("株式会社", scope, if scope is :vertical { 1 } else { 2 })
+  }
+
+  expect house.longest_match("株式会社", :vertical)?.glyph == 1
+  expect house.longest_match("株式会社", :horizontal)?.glyph == 2
+}
+
+test "an empty or conflicting rule is refused, and a repeated one counts once" {
+  var house = GlyphTable.new()
+  house.add("。", :vertical, 1)
+  house.add("。", :vertical, 1)
+  expect house.add("。", :vertical, 2) fails :conflict(1)
+  expect house.add("", :general, 3) fails :empty_sequence
+  expect house.rule_count == 1 and house.get("。", :vertical) == 1
+  expect house.get("", :general) is none and house.get("。", :general) is none
+}
+
+expect "{Refusal.conflict(7)}" == "that sequence already has glyph 7 in that scope"
+expect "{Refusal.empty_sequence}" == "a rule needs at least one character"
