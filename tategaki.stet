@@ -45,6 +45,18 @@ pub fn GlyphTable.add(edit self, sequence: Str, scope: Scope, glyph: Glyph) fail
   @rule_count += 1
 }
 
+// Withdraws a rule and returns its glyph, or returns none if the rule wasn't in force.
+pub fn GlyphTable.withdraw(edit self, sequence: Str, scope: Scope) -> Glyph? {
+  claim result == (old self).get(sequence, scope)
+  claim if result is none { identical(self, old self) }
+  tested claim @get(sequence, scope) is none
+
+  glyph = try @get(sequence, scope)
+  @index.remove(sequence, scope)
+  @rule_count -= 1
+  glyph
+}
+
 // Returns the glyph of the rule for exactly this sequence and scope, if one is in force.
 pub fn GlyphTable.get(self, sequence: Str, scope: Scope) -> Glyph? {
   @index.glyphs(sequence).get(scope)

@@ -27,5 +27,33 @@ test "an empty or conflicting rule is refused, and a repeated one counts once" {
   expect house.get("", :general) is none and house.get("。", :general) is none
 }
 
+test "withdrawing a rule hides none that share its beginning" {
+  sequences = ["株", "株式", "株式会", "株式会社", "株式市場", "株式会社様", "株式会社御中"]
+  var house = GlyphTable.new()
+  for n, sequence in sequences { house.add(sequence, :general, u32(n)) }
+
+  withdrawn = each(0..sequences.size)
+  expect house.withdraw(sequences[withdrawn], :general) == u32(withdrawn)
+  for n, sequence in sequences {
+    expect (house.longest_match(sequence, :vertical)?.glyph == u32(n)) == (n != withdrawn)
+  }
+}
+
+test "withdrawing a vertical rule uncovers the general one" {
+  var house = GlyphTable.new()
+  house.add("…", :general, 1)
+  house.add("…", :vertical, 2)
+  expect house.withdraw("…", :vertical) == 2
+  expect house.longest_match("…", :vertical)?.glyph == 1
+}
+
+test "withdrawing a marker, or any rule that isn't in force, does nothing" {
+  var house = GlyphTable.new()
+  house.add("株式会社", :vertical, 1)
+  expect house.withdraw(each("", "株", "株式会", "株式会社様"), each(Scope.all)) is none
+  expect house.withdraw("株式会社", :general) is none
+  expect house.rule_count == 1 and house.longest_match("株式会社", :vertical)?.glyph == 1
+}
+
 expect "{Refusal.conflict(7)}" == "that sequence already has glyph 7 in that scope"
 expect "{Refusal.empty_sequence}" == "a rule needs at least one character"

@@ -76,6 +76,25 @@ pub fn Index.put(edit self, sequence: Str, scope: Scope, glyph: Glyph) {
   @set_glyph(sequence, scope, glyph)
 }
 
+// Removes a rule that's stored, along with the markers that only it needed.
+pub fn Index.remove(edit self, sequence: Str, scope: Scope) {
+  require not sequence.is_empty()
+
+  @set_glyph(sequence, scope, none)
+  for stop in reverse lengths.path_to(sequence.char_count()) {
+    prefix = sequence.first_chars(stop)
+    if @is_needed(prefix) { break }
+    @remove_marker(prefix)
+  }
+
+  while @levels.last()?.entries.size == 0 { _ = @levels.pop() }
+}
+
+// An entry has to stay while it has a rule, or while a search passes through it to a longer one.
+fn Index.is_needed(self, sequence: Str) -> Bool {
+  @glyphs(sequence) != Glyphs {} or @entry(sequence).steps != 0
+}
+
 // Adds an entry that has no rules of its own. Its parent has to be there already.
 fn Index.add_marker(edit self, sequence: Str) {
   length = sequence.char_count()
@@ -84,6 +103,18 @@ fn Index.add_marker(edit self, sequence: Str) {
   _ = level.glyphs.put(sequence, Glyphs {})
   if length > 1 { @entry(parent_of(sequence)).steps |= lengths.step_to(length) }
   @refresh(sequence)
+}
+
+// Removes an entry that isn't needed. Its parent keeps the step if that leads to any other entry.
+fn Index.remove_marker(edit self, sequence: Str) {
+  length = sequence.char_count()
+  edit level = @level(length)
+  level.entries.remove(sequence)
+  _ = level.glyphs.remove(sequence)
+  parent = parent_of(sequence)
+  if length > 1 and not level.beginning_with(parent).any((_, _) => true) {
+    @entry(parent).steps -= lengths.step_to(length)
+  }
 }
 
 // Changes one of an entry's own rules, and updates every entry that could hold a copy of it.

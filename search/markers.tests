@@ -44,3 +44,39 @@ test "with a rule of each length up to 64, a search takes at most 7 probes" {
 
   expect index.search("いあああ", :vertical).probes == 1
 }
+
+test "a marker forgets a removed rule, and falls back on the next longest" {
+  var index = index_of(["ab", "abc", "abcdef"])
+  index.remove("abc", :general)
+  expect index.glyph_at("abcdex") == 2
+  index.remove("ab", :general)
+  expect index.glyph_at("abcdex") is none
+}
+
+test "a marker stays until the last rule that needs it has gone" {
+  var index = index_of(["abcd", "abce"])
+  index.remove("abcd", :general)
+  expect index.stored() == ["a", "abc", "abce"]
+  index.remove("abce", :general)
+  expect index.levels.is_empty()
+}
+
+// Spells out a number's bits after its leading 1, which gives sequences of 1 to 6 characters.
+type Bits = Int where 2 <= it < 128
+
+fn spelled(bits: Bits) -> Text { bits.to_radix(2)[1..] }
+
+test "removing rules leaves just the entries that the rest would have made" (
+  kept: List<Bits>,
+  removed: List<Bits>,
+) {
+  var fresh = Index.new(), used = Index.new()
+  for bits in removed { used.put(spelled(bits), :vertical, 0) }
+  for bits in kept { used.put(spelled(bits), :general, u32(bits)) }
+  for bits in Set.of(removed) { used.remove(spelled(bits), :vertical) }
+  for bits in reverse kept { fresh.put(spelled(bits), :general, u32(bits)) }
+
+  expect used.stored() == fresh.stored() and used.levels.size == fresh.levels.size
+  for sequence in fresh.stored() { expect used.entry(sequence) == fresh.entry(sequence) }
+  for level in used.levels { expect level.entries.size == level.glyphs.size }
+}

@@ -1,5 +1,6 @@
 // Compares the package with the plain version, as rules come and go.
 
+import random
 import tategaki { Direction, GlyphTable, Scope }
 import ./plain { PlainTable, Rule }
 
@@ -19,7 +20,8 @@ fn Spelling.sequence(self) -> Text {
   sequence
 }
 
-type Step = add(Spelling, Scope)
+// A spelling seldom names a rule that's in force, so `withdraw_nth` picks one that is.
+type Step = add(Spelling, Scope) | withdraw(Spelling, Scope) | withdraw_nth(u8)
 
 type Pair { fast: GlyphTable = GlyphTable.new(), plain: PlainTable = PlainTable {} }
 
@@ -30,6 +32,17 @@ fn Pair.add(edit self, sequence: Str, scope: Scope, glyph: u32) {
     @fast.add(sequence, scope, glyph)
     @plain.rules.push(Rule { sequence, scope, glyph })
   }
+}
+
+fn Pair.withdraw(edit self, sequence: Str, scope: Scope) {
+  expect @fast.withdraw(sequence, scope) == @plain.get(sequence, scope)
+  @plain.rules.retain(rule => rule.sequence != sequence or rule.scope != scope)
+}
+
+fn Pair.withdraw_nth(edit self, n: Size) {
+  if @plain.rules.is_empty() { return }
+  rule = @plain.rules[n % @plain.rules.size]
+  @withdraw(rule.sequence, rule.scope)
 }
 
 // Checks every beginning of `text`, which stops the search at each marker on the way.
@@ -50,6 +63,8 @@ test "it agrees with a plain list of rules" (steps: List<Step>) {
   for turn, step in steps {
     match step {
       :add(spelling, scope) => pair.add(spelling.sequence(), scope, u32(turn))
+      :withdraw(spelling, scope) => pair.withdraw(spelling.sequence(), scope)
+      :withdraw_nth(n) => pair.withdraw_nth(n)
     }
 
     expect pair.fast.rule_count == pair.plain.rules.size
@@ -57,4 +72,27 @@ test "it agrees with a plain list of rules" (steps: List<Step>) {
   }
 
   for rule in pair.plain.rules { pair.expect_same_matches(rule.sequence + "あ") }
+}
+
+// Generated lists of steps are short, so this one fills the tables up and then drains them.
+test "it still agrees after a long run of changes" {
+  var rng = random.new(each(1, 2, 3)), pair = Pair {}
+  for turn in 0..600 {
+    sequence = Spelling { last: rng.below(18), changed: rng.below(18) }.sequence()
+    if rng.below(600) > turn {
+      pair.add(sequence, Scope.all[rng.below(2)], u32(turn))
+    } else {
+      pair.withdraw_nth(rng.below(600))
+    }
+
+    pair.expect_same_matches(sequence + "あ")
+  }
+
+  while pair.plain.rules.last() is some(rule) {
+    sequence = rule.sequence
+    pair.withdraw_nth(pair.plain.rules.size - 1)
+    pair.expect_same_matches(sequence)
+  }
+
+  expect pair.fast.rule_count == 0 and pair.fast.probe_count(stem) == 0
 }
