@@ -13,6 +13,10 @@ pub type Scope = rules.Scope
 pub type Direction = rules.Direction
 pub type Match = rules.Match
 
+// One glyph, which stands for `text[start..end]`. `rule` is the scope of the rule that chose it, or
+// none if it's the font's own glyph for one character.
+pub data Piece { start: Size, end: Size, glyph: Glyph, rule: Scope? }
+
 // Why a rule wasn't added. A conflict holds the glyph that the sequence already has in that scope.
 pub type Refusal = empty_sequence | conflict(Glyph)
 
@@ -62,6 +66,38 @@ pub fn GlyphTable.get(self, sequence: Str, scope: Scope) -> Glyph? {
   @index.glyphs(sequence).get(scope)
 }
 
+// Splits `text` into pieces, by taking the rule that wins at its start and going on from the end of
+// that. `font` gives the glyph for a character that no rule covers. If it fails, so does this.
+pub fn GlyphTable.shape<E>(
+  self,
+  text: Str,
+  direction: Direction,
+  font: fn(Char) -> Glyph fails E,
+) -> List<Piece> fails E {
+  claim if succeeds { divides(result, text, text.size) }
+
+  var pieces = List<Piece>(), start: Size = 0
+  pieces.reserve(text.char_count())
+  while start < text.size {
+    invariant divides(pieces, text, start)
+    decreases text.size - start
+
+    var rest = text[start..]
+    piece = if @index.search(rest, direction).best is some(found) {
+      Piece { start, end: start + found.size, glyph: found.glyph, rule: found.scope }
+    } else {
+      char = rest.next_char() else panic("the text hasn't ended")
+      Piece { start, end: text.size - rest.size, glyph: font(char), rule: none }
+    }
+
+    if not text.is_boundary(piece.end) { panic("a match covers whole characters of the text") }
+    pieces.push(piece)
+    start = piece.end
+  }
+
+  pieces
+}
+
 // Returns the rule that wins at the start of `text`, or none if no rule applies there.
 pub fn GlyphTable.longest_match(self, text: Str, direction: Direction) -> Match? {
   tested claim if result is some(found) { @get(text[..found.size], found.scope) == found.glyph }
@@ -81,4 +117,14 @@ pub fn GlyphTable.probe_count(self, text: Str) -> Int {
 spec fn GlyphTable.has_rule(self, sequence: Str, direction: Direction) -> Bool {
   @get(sequence, :general) is not none
     or (direction is :vertical and @get(sequence, :vertical) is not none)
+}
+
+// Whether the pieces cover `text[..end]` in order, with no gap or overlap, and each has at least
+// one whole character.
+spec fn divides(pieces: [Piece], text: Str, end: Int) -> Bool {
+  (pieces.last()?.end else 0) == end and every i, piece in pieces {
+    piece.start == (if i == 0 { 0 } else { pieces[i - 1].end })
+      and piece.start < piece.end
+      and text.is_boundary(piece.end)
+  }
 }

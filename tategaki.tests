@@ -55,5 +55,57 @@ test "withdrawing a marker, or any rule that isn't in force, does nothing" {
   expect house.rule_count == 1 and house.longest_match("株式会社", :vertical)?.glyph == 1
 }
 
+fn code_point(char: Char) -> Glyph { u32(char) }
+
+test "text becomes glyphs with their positions" {
+  var house = GlyphTable.new()
+  house.add("。", :vertical, 1)
+  house.add("!?", :general, 2)
+  expect house.shape("𠮷!?a。", :vertical, code_point) == [
+    Piece { start: 0, end: 4, glyph: 0x20bb7, rule: none },
+    Piece { start: 4, end: 6, glyph: 2, rule: :general },
+    Piece { start: 6, end: 7, glyph: 'a', rule: none },
+    Piece { start: 7, end: 10, glyph: 1, rule: :vertical },
+  ]
+
+  expect house.shape("。", :horizontal, code_point).map(piece => piece.glyph) == [0x3002]
+  expect house.shape("", :vertical, code_point).is_empty()
+}
+
+test "of two rules that overlap, the one that starts first wins" {
+  var house = GlyphTable.new()
+  house.add("AB", :general, 1)
+  house.add("BCD", :general, 2)
+  expect house.shape("ABCDBCD", :vertical, code_point).map(piece => piece.glyph) == [1, 'C', 'D', 2]
+}
+
+test "a combining mark is a piece of its own, unless a rule includes it" {
+  var house = GlyphTable.new()
+  house.add("か\u{309a}", :general, 1)
+  pieces = house.shape("か\u{309a}さ\u{309a}", :vertical, code_point)
+  expect pieces.map(piece => piece.glyph) == [1, 0x3055, 0x309a]
+}
+
+data NotInFont { char: Char }
+
+test "the font is asked only about characters that no rule covers, and may fail" {
+  var house = GlyphTable.new()
+  house.add("――", :vertical, 1)
+  expect house.shape("――縦", :vertical, char => fail NotInFont { char }) fails NotInFont {
+    char: '縦',
+  }
+}
+
+test "the pieces of any text join up to make that text" (sequences: List<Text>, filler: Text) {
+  var house = GlyphTable.new()
+  for sequence in sequences {
+    if not sequence.is_empty() { house.add(sequence, :general, 1) }
+  }
+
+  text = sequences.join(filler)
+  pieces = house.shape(text, :vertical, code_point)
+  expect pieces.map(piece => text[piece.start..piece.end]).join("") == text
+}
+
 expect "{Refusal.conflict(7)}" == "that sequence already has glyph 7 in that scope"
 expect "{Refusal.empty_sequence}" == "a rule needs at least one character"

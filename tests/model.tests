@@ -58,7 +58,13 @@ fn Pair.expect_same_matches(self, text: Str) {
   }
 }
 
-test "it agrees with a plain list of rules" (steps: List<Step>) {
+fn Pair.expect_same_page(self, page: Str) {
+  for direction in Direction.all {
+    expect @fast.shape(page, direction, char => u32(char)) == @plain.shape(page, direction)
+  }
+}
+
+test "it agrees with a plain list of rules" (steps: List<Step>, page: List<Spelling>) {
   var pair = Pair {}
   for turn, step in steps {
     match step {
@@ -72,6 +78,7 @@ test "it agrees with a plain list of rules" (steps: List<Step>) {
   }
 
   for rule in pair.plain.rules { pair.expect_same_matches(rule.sequence + "あ") }
+  pair.expect_same_page(page.map(spelling => spelling.sequence()).join(""))
 }
 
 // Generated lists of steps are short, so this one fills the tables up and then drains them.
@@ -86,6 +93,7 @@ test "it still agrees after a long run of changes" {
     }
 
     pair.expect_same_matches(sequence + "あ")
+    pair.expect_same_page(sequence + stem + sequence)
   }
 
   while pair.plain.rules.last() is some(rule) {
