@@ -12,6 +12,9 @@ const spread: u64 = 0x9e37_79b9_7f4a_7c15
 // The lists are indexed by slot. The number of slots is 0 or a power of two, and at least half of
 // them are vacant, so every probe ends.
 pub type FlatTable<V: Plain> {
+  // Each key sets one bit in the filter of its home slot. Most probes miss, and this answers nearly
+  // all of those with one predictable branch, where a walk over the tags is hard to predict.
+  filters: List<u16> = [],
   tags: List<u64> = [],
   values: List<V?> = [],
   // Each slot has `width` characters here, which tell apart keys that have the same tag. The width
@@ -40,6 +43,7 @@ pub fn FlatTable.insert(edit self, sequence: Str, value: V) {
 // Removes a sequence that's in the table.
 pub fn FlatTable.remove(edit self, sequence: Str) {
   var gap = @find(Key.of(sequence), sequence) else panic("only a stored sequence is removed")
+  home = @home(@tags[gap])
   var slot = @next(gap)
   while @tags[slot] != vacant {
     // A key whose probe passes through the gap would be lost behind it, so it moves back.
@@ -55,6 +59,7 @@ pub fn FlatTable.remove(edit self, sequence: Str) {
 
   @tags[gap] = vacant
   @values[gap] = none
+  @rebuild_filter(home)
   @size -= 1
   if @size * 8 <= @tags.size {
     @resize(if @size == 0 { 0 } else { @tags.size / 2 })
@@ -66,6 +71,8 @@ inline fn FlatTable.find(self, key: Key, text: Str) -> Size? {
 
   tag = key.tag()
   var slot = @home(tag)
+  if (@filters[slot] & filter_bit(tag)) == 0 { return none }
+
   while @tags[slot] != vacant {
     if @tags[slot] == tag and (@width == 0 or begins_with(text, @spelling(slot))) { return slot }
     slot = @next(slot)
@@ -85,6 +92,7 @@ fn begins_with(text: Str, chars: [Char]) -> Bool {
 
 fn FlatTable.place(edit self, tag: u64, value: V, spelling: [Char]) {
   var slot = @home(tag)
+  @filters[slot] |= filter_bit(tag)
   while @tags[slot] != vacant { slot = @next(slot) }
   @tags[slot] = tag
   @values[slot] = value
@@ -92,8 +100,20 @@ fn FlatTable.place(edit self, tag: u64, value: V, spelling: [Char]) {
   @size += 1
 }
 
+// Keys may share a bit, so a removal can't just clear its own.
+fn FlatTable.rebuild_filter(edit self, home: Size) {
+  var filter: u16 = 0, slot = home
+  while @tags[slot] != vacant {
+    if @home(@tags[slot]) == home { filter |= filter_bit(@tags[slot]) }
+    slot = @next(slot)
+  }
+
+  @filters[home] = filter
+}
+
 fn FlatTable.resize(edit self, capacity: Size) {
   var resized = FlatTable<V> {
+    filters: List.filled(capacity, u16(0)),
     tags: List.filled(capacity, vacant),
     values: List.filled(capacity, none),
     spellings: List.filled(capacity * @width, Char(0)),
@@ -113,6 +133,9 @@ inline fn FlatTable.spelling(self, slot: Size) -> [Char] {
 
 // Returns the slot where a tag's probe starts.
 inline fn FlatTable.home(self, tag: u64) -> Size { Int((tag *% spread).mul_high(u64(@tags.size))) }
+
+// `home` depends on the product's top bits, so this takes four from further down.
+inline fn filter_bit(tag: u64) -> u16 { u16(1) << Int(((tag *% spread) >> 32) & 15) }
 
 inline fn FlatTable.next(self, slot: Size) -> Size { (slot + 1) & (@tags.size - 1) }
 
