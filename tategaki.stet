@@ -5,6 +5,7 @@
 
 pub module
 
+import ./search/decoded { Decoded }
 import ./search/markers { Index }
 import ./search/rules
 
@@ -76,21 +77,26 @@ pub fn GlyphTable.shape<E>(
 ) -> List<Piece> fails E {
   claim if succeeds { divides(result, text, text.size) }
 
-  var pieces = List<Piece>(), start: Size = 0
-  pieces.reserve(text.char_count())
+  decoded = Decoded.new(text)
+  var pieces = List<Piece>()
+  pieces.reserve(decoded.chars.size)
+
+  // The same place in the text, in bytes and in characters.
+  var start: Size = 0, at: Size = 0
   while start < text.size {
     invariant divides(pieces, text, start)
     decreases text.size - start
 
-    var rest = text[start..]
-    piece = if @index.search(rest, direction).best is some(found) {
+    char = decoded.chars[at]
+    piece = if @index.search_at(decoded, at, direction).best is some(found) {
+      at += text[start..start + found.size].char_count()
       Piece { start, end: start + found.size, glyph: found.glyph, rule: found.scope }
     } else {
-      char = rest.next_char() else panic("the text hasn't ended")
-      Piece { start, end: text.size - rest.size, glyph: font(char), rule: none }
+      at += 1
+      Piece { start, end: start + char.utf8_size(), glyph: font(char), rule: none }
     }
 
-    if not text.is_boundary(piece.end) { panic("a match covers whole characters of the text") }
+    if not text.is_boundary(piece.end) { panic("a piece covers whole characters of the text") }
     pieces.push(piece)
     start = piece.end
   }

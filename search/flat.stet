@@ -1,7 +1,7 @@
 // A flat hash table whose keys all have the same number of characters. It uses linear probing, and
 // closes the gap after a removal, so lookups don't slow down as rules come and go.
 
-import ./key { Key, max_exact_length }
+import ./decoded { Key, max_exact_length }
 
 const vacant: u64 = 0
 const min_capacity = 2
@@ -29,20 +29,17 @@ pub fn FlatTable.new(length: Size) -> FlatTable<V> {
   FlatTable { width: if length <= max_exact_length { 0 } else { length } }
 }
 
-// Returns the value for `key`, which covers the start of `text`.
-pub inline fn FlatTable.get(self, key: Key, text: Str) -> edit V? {
-  try @values[try @find(key, text)]
-}
+pub inline fn FlatTable.get(self, key: Key) -> edit V? { try @values[try @find(key)] }
 
-// Adds a sequence that isn't in the table yet.
-pub fn FlatTable.insert(edit self, sequence: Str, value: V) {
+// Adds a key that isn't in the table yet.
+pub fn FlatTable.insert(edit self, key: Key, value: V) {
   if (@size + 1) * 2 > @tags.size { @resize(max(@tags.size * 2, min_capacity)) }
-  @place(Key.of(sequence).tag(), value, sequence.first_chars(@width).char_list())
+  @place(key.tag, value, key.chars[..@width])
 }
 
-// Removes a sequence that's in the table.
-pub fn FlatTable.remove(edit self, sequence: Str) {
-  var gap = @find(Key.of(sequence), sequence) else panic("only a stored sequence is removed")
+// Removes a key that's in the table.
+pub fn FlatTable.remove(edit self, key: Key) {
+  var gap = @find(key) else panic("only a stored key is removed")
   home = @home(@tags[gap])
   var slot = @next(gap)
   while @tags[slot] != vacant {
@@ -66,28 +63,19 @@ pub fn FlatTable.remove(edit self, sequence: Str) {
   }
 }
 
-inline fn FlatTable.find(self, key: Key, text: Str) -> Size? {
+inline fn FlatTable.find(self, key: Key) -> Size? {
   if @tags.is_empty() { return none }
 
-  tag = key.tag()
+  tag = key.tag
   var slot = @home(tag)
   if (@filters[slot] & filter_bit(tag)) == 0 { return none }
 
   while @tags[slot] != vacant {
-    if @tags[slot] == tag and (@width == 0 or begins_with(text, @spelling(slot))) { return slot }
+    if @tags[slot] == tag and (@width == 0 or @spelling(slot) == key.chars) { return slot }
     slot = @next(slot)
   }
 
   none
-}
-
-fn begins_with(text: Str, chars: [Char]) -> Bool {
-  var rest = text
-  for char in chars {
-    if rest.next_char() != char { return false }
-  }
-
-  true
 }
 
 fn FlatTable.place(edit self, tag: u64, value: V, spelling: [Char]) {

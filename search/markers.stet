@@ -6,8 +6,8 @@
 // it also holds the best of the rules that the search stepped over. The search never backtracks.
 
 import sorted { SortedMap }
+import ./decoded { Decoded, Key, Span }
 import ./flat { FlatTable }
-import ./key { Key }
 import ./lengths { Length }
 import ./rules { Direction, Glyph, Glyphs, Match, Scope }
 
@@ -21,8 +21,9 @@ type Entry {
   vertical: Match? = none,
 }
 
-// The sequences of one length. Both fields have the same keys.
+// The sequences of one length. `entries` and `glyphs` have the same keys.
 type Level {
+  span: Span,
   entries: FlatTable<Entry>,
   // Each sequence's own rules, which a plain marker lacks. Searches don't read this. It's sorted so
   // that a change can find the entries that begin with a given sequence.
@@ -36,21 +37,37 @@ pub data Search { best: Match? = none, probes: Int = 0 }
 
 pub fn Index.new() -> Index { Index {} }
 
-// Finds the rule that wins at the start of `text`.
-pub inline fn Index.search(self, text: Str, direction: Direction) -> Search {
-  var search = Search {}, reached = Key {}, steps = min(@levels.size, 1)
+// Finds the rule that wins at character `at` of `text`.
+pub inline fn Index.search_at(self, text: Decoded, at: Size, direction: Direction) -> Search {
+  left = text.chars.size - at
+  if left == 0 or @levels.is_empty() { return Search {} }
+
+  // Most searches end at their first probe, which is faster outside the loop.
+  first = @probe(text, at, 1) else return Search { probes: 1 }
+  var best = first.best(direction), probes = 1, reached = 1, steps = first.steps
   while steps > 0 {
     step = lengths.longest_step(steps)
     steps -= step
-    key = reached.extended(text, step) else continue
-    search.probes += 1
-    entry = @level(key.length).entries.get(key, text) else continue
-    reached = key
+    if reached + step > left { continue }
+
+    probes += 1
+    entry = @probe(text, at, reached + step) else continue
+    reached += step
     steps = entry.steps
-    search.best = entry.best(direction) else search.best
+    best = entry.best(direction) else best
   }
 
-  search
+  Search { best, probes }
+}
+
+// Finds the rule that wins at the start of `text`. It reads no further than the longest rule could.
+pub fn Index.search(self, text: Str, direction: Direction) -> Search {
+  @search_at(Decoded.new(text.first_chars(@levels.size)), 0, direction)
+}
+
+inline fn Index.probe(self, text: Decoded, at: Size, length: Length) -> read Entry? {
+  level = @level(length)
+  level.entries.get(text.key(at, level.span))
 }
 
 // Returns the rules for exactly this sequence.
@@ -65,7 +82,8 @@ pub fn Index.put(edit self, sequence: Str, scope: Scope, glyph: Glyph) {
 
   length = sequence.char_count()
   while @levels.size < length {
-    @levels.push(Level { entries: FlatTable.new(@levels.size + 1), glyphs: SortedMap.new() })
+    span = (@levels.last()?.span else Span.empty()).one_longer()
+    @levels.push(Level { span, entries: FlatTable.new(@levels.size + 1), glyphs: SortedMap.new() })
   }
 
   for stop in lengths.path_to(length) {
@@ -99,7 +117,7 @@ fn Index.is_needed(self, sequence: Str) -> Bool {
 fn Index.add_marker(edit self, sequence: Str) {
   length = sequence.char_count()
   edit level = @level(length)
-  level.entries.insert(sequence, Entry {})
+  level.entries.insert(Key.of(sequence.char_list()), Entry {})
   _ = level.glyphs.put(sequence, Glyphs {})
   if length > 1 { @entry(parent_of(sequence)).steps |= lengths.step_to(length) }
   @refresh(sequence)
@@ -109,7 +127,7 @@ fn Index.add_marker(edit self, sequence: Str) {
 fn Index.remove_marker(edit self, sequence: Str) {
   length = sequence.char_count()
   edit level = @level(length)
-  level.entries.remove(sequence)
+  level.entries.remove(Key.of(sequence.char_list()))
   _ = level.glyphs.remove(sequence)
   parent = parent_of(sequence)
   if length > 1 and not level.beginning_with(parent).any((_, _) => true) {
@@ -150,8 +168,8 @@ fn Index.stepped_over(self, sequence: Str, direction: Direction) -> Match? {
 inline fn Index.level(self, length: Length) -> edit Level { @levels[length - 1] }
 
 fn Index.entry(self, sequence: Str) -> edit Entry {
-  key = Key.of(sequence)
-  @level(key.length).entries.get(key, sequence) else panic("the sequence has an entry")
+  chars = sequence.char_list()
+  @level(chars.size).entries.get(Key.of(chars)) else panic("the sequence has an entry")
 }
 
 fn Level.beginning_with(self, prefix: Str) -> sorted.Iter<Text, Glyphs> {
