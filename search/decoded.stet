@@ -36,9 +36,22 @@ pub inline fn Decoded.key(self, at: Size, span: Span) -> Key {
 }
 
 pub fn Key.of(chars: [Char]) -> Key {
+  claim if chars.size <= max_exact_length { result.tag == 2 * value_of(chars) + 1 }
+
   var fingerprint: u64 = 0
-  for char in chars { fingerprint = with_digit(fingerprint, char) }
+  for at, char in chars {
+    invariant if at <= max_exact_length { fingerprint == value_of(chars[..at]) }
+
+    fingerprint = with_digit(fingerprint, char)
+  }
+
   Key { chars, tag: tag_of(fingerprint) }
+}
+
+// The tables don't compare the characters of short keys, so they depend on this.
+pub proof fn short_tags_are_exact(a: [Char], b: [Char]) {
+  require a.size == b.size <= max_exact_length
+  claim if Key.of(a).tag == Key.of(b).tag { a == b }
 }
 
 // A number of characters, with the base raised to that power.
@@ -51,3 +64,9 @@ pub fn Span.one_longer(self) -> Span { Span { length: @length + 1, weight: @weig
 inline fn with_digit(fingerprint: u64, char: Char) -> u64 { fingerprint *% base +% u64(u32(char)) }
 
 inline fn tag_of(fingerprint: u64) -> u64 { fingerprint *% 2 +% 1 }
+
+// The characters as a number in `base`, with nothing lost to wrapping.
+spec fn value_of(chars: [Char]) -> Int {
+  last = chars.last() else return 0
+  value_of(chars[..chars.size - 1]) * base + Int(last)
+}
