@@ -39,11 +39,7 @@ pub fn Key.of(chars: [Char]) -> Key {
   claim if chars.size <= max_exact_length { result.tag == 2 * value_of(chars) + 1 }
 
   var fingerprint: u64 = 0
-  for at, char in chars {
-    invariant if at <= max_exact_length { fingerprint == value_of(chars[..at]) }
-
-    fingerprint = with_digit(fingerprint, char)
-  }
+  for char in chars { fingerprint = with_digit(fingerprint, char) }
 
   Key { chars, tag: tag_of(fingerprint) }
 }
