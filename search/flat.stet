@@ -21,24 +21,29 @@ pub type FlatTable<V: Plain> {
   // is 0 if the keys are so short that their tags are exact.
   spellings: List<Char> = [],
   width: Size,
+  key_length: Size,
   pub readonly size: Size = 0,
 }
 
 // Makes a table for keys of `length` characters. It allocates nothing until it's given one.
 pub fn FlatTable.new(length: Size) -> FlatTable<V> {
-  FlatTable { width: if length <= max_exact_length { 0 } else { length } }
+  FlatTable { key_length: length, width: if length <= max_exact_length { 0 } else { length } }
 }
 
 pub inline fn FlatTable.get(self, key: Key) -> edit V? { try @values[try @find(key)] }
 
 // Adds a key that isn't in the table yet.
 pub fn FlatTable.insert(edit self, key: Key, value: V) {
+  require key.chars.size == @key_length
+
   if (@size + 1) * 2 > @tags.size { @resize(max(@tags.size * 2, min_capacity)) }
   @place(key.tag, value, key.chars[..@width])
 }
 
 // Removes a key that's in the table.
 pub fn FlatTable.remove(edit self, key: Key) {
+  require key.chars.size == @key_length
+
   var gap = @find(key) else panic("only a stored key is removed")
   home = @home(@tags[gap])
   var slot = @next(gap)
@@ -106,6 +111,7 @@ fn FlatTable.resize(edit self, capacity: Size) {
     values: List.filled(capacity, none),
     spellings: List.filled(capacity * @width, Char(0)),
     width: @width,
+    key_length: @key_length,
   }
 
   for slot, stored in @values {

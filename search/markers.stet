@@ -96,7 +96,7 @@ pub fn Index.put(edit self, sequence: Str, scope: Scope, glyph: Glyph) {
 
 // Removes a rule that's stored, along with the markers that only it needed.
 pub fn Index.remove(edit self, sequence: Str, scope: Scope) {
-  require not sequence.is_empty()
+  require @glyphs(sequence).get(scope) is not none
 
   @set_glyph(sequence, scope, none)
   for stop in reverse lengths.path_to(sequence.char_count()) {
