@@ -55,6 +55,13 @@ test "withdrawing a marker, or any rule that isn't in force, does nothing" {
   expect house.rule_count == 1 and house.longest_match("株式会社", :vertical)?.glyph == 1
 }
 
+test "a rule whose characters all have four bytes can be found and withdrawn" {
+  var house = GlyphTable.new()
+  house.add("𠮷\u{e0100}", :general, 1)
+  expect house.get("𠮷\u{e0100}a", :general) is none
+  expect house.withdraw("𠮷\u{e0100}", :general) == 1
+}
+
 fn code_point(char: Char) -> Glyph { u32(char) }
 
 test "text becomes glyphs with their positions" {

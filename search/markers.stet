@@ -72,6 +72,9 @@ inline fn Index.probe(self, text: Decoded, at: Size, length: Length) -> read Ent
 
 // Returns the rules for exactly this sequence.
 pub fn Index.glyphs(self, sequence: Str) -> Glyphs {
+  // A character has at most four bytes, so this spares counting the characters of a long text.
+  if sequence.size > 4 * @levels.size { return Glyphs {} }
+
   level = @levels.get(sequence.char_count() - 1) else return Glyphs {}
   level.glyphs.get(sequence) else Glyphs {}
 }
