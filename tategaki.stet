@@ -5,9 +5,10 @@
 
 pub module
 
-import ./search/decoded { Decoded }
 import ./search/markers { Index }
+import ./search/reader { Reader }
 import ./search/rules
+import ./search/utf8
 
 pub type Glyph = rules.Glyph
 pub type Scope = rules.Scope
@@ -77,22 +78,16 @@ pub fn GlyphTable.shape<E>(
 ) -> List<Piece> fails E {
   claim if succeeds { divides(result, text, text.size) }
 
-  decoded = Decoded.new(text)
-  var pieces = List<Piece>()
-  pieces.reserve(decoded.chars.size)
-
-  // The same place in the text, in bytes and in characters.
-  var start: Size = 0, at: Size = 0
+  var reader = Reader.new(text), pieces = List<Piece>(), start: Size = 0
+  pieces.reserve(text.char_count())
   while start < text.size {
     invariant divides(pieces, text, start)
     decreases text.size - start
 
-    char = decoded.chars[at]
-    piece = if @index.search_at(decoded, at, direction).best is some(found) {
-      at += text[start..start + found.size].char_count()
+    piece = if @index.search_at(edit reader, start, direction).best is some(found) {
       Piece { start, end: start + found.size, glyph: found.glyph, rule: found.scope }
     } else {
-      at += 1
+      char = Char(utf8.code_at(text, start).0)
       Piece { start, end: start + char.utf8_size(), glyph: font(char), rule: none }
     }
 

@@ -1,7 +1,11 @@
 // A flat hash table whose keys all have the same number of characters. It uses linear probing, and
 // closes the gap after a removal, so lookups don't slow down as rules come and go.
 
-import ./decoded { Key, max_exact_length }
+import ./reader { Run, max_exact_length }
+
+pub data Key { sequence: Str, tag: u64 }
+
+pub fn Key.of(sequence: Str) -> Key { Key { sequence, tag: Run.of(sequence).tag() } }
 
 const vacant: u64 = 0
 const min_capacity = 2
@@ -34,15 +38,15 @@ pub inline fn FlatTable.get(self, key: Key) -> edit V? { try @values[try @find(k
 
 // Adds a key that isn't in the table yet.
 pub fn FlatTable.insert(edit self, key: Key, value: V) {
-  require key.chars.size == @key_length
+  require key.sequence.char_count() == @key_length
 
   if (@size + 1) * 2 > @tags.size { @resize(max(@tags.size * 2, min_capacity)) }
-  @place(key.tag, value, key.chars[..@width])
+  @place(key.tag, value, key.sequence.char_list()[..@width])
 }
 
 // Removes a key that's in the table.
 pub fn FlatTable.remove(edit self, key: Key) {
-  require key.chars.size == @key_length
+  require key.sequence.char_count() == @key_length
 
   var gap = @find(key) else panic("only a stored key is removed")
   home = @home(@tags[gap])
@@ -76,7 +80,7 @@ inline fn FlatTable.find(self, key: Key) -> Size? {
   if (@filters[slot] & filter_bit(tag)) == 0 { return none }
 
   while @tags[slot] != vacant {
-    if @tags[slot] == tag and (@width == 0 or @spelling(slot) == key.chars) { return slot }
+    if @tags[slot] == tag and (@width == 0 or spells(@spelling(slot), key.sequence)) { return slot }
     slot = @next(slot)
   }
 
@@ -123,6 +127,11 @@ fn FlatTable.resize(edit self, capacity: Size) {
 
 inline fn FlatTable.spelling(self, slot: Size) -> [Char] {
   @spellings[slot * @width..(slot + 1) * @width]
+}
+
+fn spells(chars: [Char], sequence: Str) -> Bool {
+  var rest = sequence
+  chars.all(char => rest.next_char() == char)
 }
 
 // Returns the slot where a tag's probe starts.

@@ -1,15 +1,13 @@
-fn FlatTable.lookup(self, sequence: Str) -> V? { @get(Key.of(sequence.char_list())) }
+fn FlatTable.lookup(self, sequence: Str) -> V? { @get(Key.of(sequence)) }
 
-fn FlatTable.store(edit self, sequence: Str, value: V) {
-  @insert(Key.of(sequence.char_list()), value)
-}
+fn FlatTable.store(edit self, sequence: Str, value: V) { @insert(Key.of(sequence), value) }
 
-fn FlatTable.erase(edit self, sequence: Str) { @remove(Key.of(sequence.char_list())) }
+fn FlatTable.erase(edit self, sequence: Str) { @remove(Key.of(sequence)) }
 
 test "two sequences with the same tag are told apart" {
   first = "paaa"
   second = "a\u{85529}\u{103818}\u{9a409}"
-  expect Key.of(first.char_list()).tag == Key.of(second.char_list()).tag
+  expect Key.of(first).tag == Key.of(second).tag
 
   var flat = FlatTable<Int>.new(4)
   flat.store(first, 1)

@@ -6,8 +6,8 @@
 // it also holds the best of the rules that the search stepped over. The search never backtracks.
 
 import sorted { SortedMap }
-import ./decoded { Decoded, Key, Span }
-import ./flat { FlatTable }
+import ./flat { FlatTable, Key }
+import ./reader { Reader, Run, Span }
 import ./lengths { Length }
 import ./rules { Direction, Glyph, Glyphs, Match, Scope }
 
@@ -37,22 +37,21 @@ pub data Search { best: Match? = none, probes: Int = 0 }
 
 pub fn Index.new() -> Index { Index {} }
 
-// Finds the rule that wins at character `at` of `text`.
-pub inline fn Index.search_at(self, text: Decoded, at: Size, direction: Direction) -> Search {
-  left = text.chars.size - at
-  if left == 0 or @levels.is_empty() { return Search {} }
+// Finds the rule that wins at byte `at` of the reader's text.
+pub inline fn Index.search_at(self, edit reader: Reader, at: Size, direction: Direction) -> Search {
+  if @levels.is_empty() { return Search {} }
+  var run = Run.empty(at).longer(reader.text, 1) else return Search {}
 
   // Most searches end at their first probe, which is faster outside the loop.
-  first = @probe(text, at, 1) else return Search { probes: 1 }
-  var best = first.best(direction), probes = 1, reached = 1, steps = first.steps
+  first = @probe(reader.text, run) else return Search { probes: 1 }
+  var best = first.best(direction), probes = 1, steps = first.steps
   while steps > 0 {
     step = lengths.longest_step(steps)
     steps -= step
-    if reached + step > left { continue }
-
+    longer = reader.extend(run, @level(run.length + step).span) else continue
     probes += 1
-    entry = @probe(text, at, reached + step) else continue
-    reached += step
+    entry = @probe(reader.text, longer) else continue
+    run = longer
     steps = entry.steps
     best = entry.best(direction) else best
   }
@@ -62,12 +61,12 @@ pub inline fn Index.search_at(self, text: Decoded, at: Size, direction: Directio
 
 // Finds the rule that wins at the start of `text`. It reads no further than the longest rule could.
 pub fn Index.search(self, text: Str, direction: Direction) -> Search {
-  @search_at(Decoded.new(text.first_chars(@levels.size)), 0, direction)
+  var reader = Reader.new(text)
+  @search_at(edit reader, 0, direction)
 }
 
-inline fn Index.probe(self, text: Decoded, at: Size, length: Length) -> read Entry? {
-  level = @level(length)
-  level.entries.get(text.key(at, level.span))
+inline fn Index.probe(self, text: Str, run: Run) -> read Entry? {
+  @level(run.length).entries.get(Key { sequence: text[run.start..run.end], tag: run.tag() })
 }
 
 // Returns the rules for exactly this sequence.
@@ -120,7 +119,7 @@ fn Index.is_needed(self, sequence: Str) -> Bool {
 fn Index.add_marker(edit self, sequence: Str) {
   length = sequence.char_count()
   edit level = @level(length)
-  level.entries.insert(Key.of(sequence.char_list()), Entry {})
+  level.entries.insert(Key.of(sequence), Entry {})
   _ = level.glyphs.put(sequence, Glyphs {})
   if length > 1 { @entry(parent_of(sequence)).steps |= lengths.step_to(length) }
   @refresh(sequence)
@@ -130,7 +129,7 @@ fn Index.add_marker(edit self, sequence: Str) {
 fn Index.remove_marker(edit self, sequence: Str) {
   length = sequence.char_count()
   edit level = @level(length)
-  level.entries.remove(Key.of(sequence.char_list()))
+  level.entries.remove(Key.of(sequence))
   _ = level.glyphs.remove(sequence)
   parent = parent_of(sequence)
   if length > 1 and not level.beginning_with(parent).any((_, _) => true) {
@@ -171,8 +170,8 @@ fn Index.stepped_over(self, sequence: Str, direction: Direction) -> Match? {
 inline fn Index.level(self, length: Length) -> edit Level { @levels[length - 1] }
 
 fn Index.entry(self, sequence: Str) -> edit Entry {
-  chars = sequence.char_list()
-  @level(chars.size).entries.get(Key.of(chars)) else panic("the sequence has an entry")
+  @level(sequence.char_count()).entries.get(Key.of(sequence))
+    else panic("the sequence has an entry")
 }
 
 fn Level.beginning_with(self, prefix: Str) -> sorted.Iter<Text, Glyphs> {
