@@ -18,35 +18,12 @@ pub fn step_to(length: Length) -> Length {
   if length == 1 { 1 } else { lowest_bit(length - 1) }
 }
 
-// Returns the length that a search has to hit before it probes `length`. That's 0 for length 1.
-pub fn parent(length: Length) -> Size { length - step_to(length) }
+// Returns the next step on the way to `length`, for a search that has hit `reached`, or 0 at first.
+// A rule needs an entry at each length that these steps land on.
+pub inline fn step_toward(reached: Size, length: Length) -> Length {
+  require reached < length
 
-// Returns the lengths that a search hits on its way to `length`, in order and including `length`.
-// A rule needs an entry at each of them.
-pub fn path_to(length: Length) -> List<Length> {
-  var path = List<Length>(), at: Size = length
-  while at > 0 {
-    path.push(at)
-    at = parent(at)
-  }
-
-  path.reverse()
-  path
-}
-
-// Returns the lengths up to `longest` whose step passes over `length`, shortest first. A search
-// that hits one of them never probes `length`.
-pub fn skipping(length: Length, longest: Size) -> List<Length> {
-  var found = List<Length>()
-  if length == 1 { return found }
-
-  var at = length + step_to(length)
-  while at <= longest {
-    found.push(at)
-    at += step_to(at)
-  }
-
-  found
+  if reached == 0 { 1 } else { longest_step(length - reached) }
 }
 
 // A set of steps is kept as their sum. This returns the one to try first.

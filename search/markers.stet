@@ -5,10 +5,9 @@
 // search must hit on its way to that rule. A marker can lead to a rule that then doesn't match, so
 // it also holds the best of the rules that the search stepped over. The search never backtracks.
 
-import sorted { SortedMap }
-import ./flat { FlatTable, Key }
-import ./reader { Reader, Run, Span }
+import ./flat { FlatTable, Id }
 import ./lengths { Length }
+import ./reader { Reader, Run, Span, max_exact_length }
 import ./rules { Direction, Glyph, Glyphs, Match, Scope }
 
 // What a probe finds for a sequence that has a rule, is a marker, or both.
@@ -19,19 +18,20 @@ type Entry {
   // Shorter rules are left to the parent, so that changing one touches few entries.
   horizontal: Match? = none,
   vertical: Match? = none,
+  sequence: Text = "",
+  length: Size = 0,
+  // The sequence's own rules, which a plain marker lacks.
+  glyphs: Glyphs = Glyphs {},
+  // The entries that are one step from here. They're sorted by length and then by sequence, so that
+  // a change can find those that begin with a given sequence.
+  children: List<Id> = [],
 }
 
-// The sequences of one length. `entries` and `glyphs` have the same keys.
-type Level {
-  span: Span,
-  entries: FlatTable<Entry>,
-  // Each sequence's own rules, which a plain marker lacks. Searches don't read this. It's sorted so
-  // that a change can find the entries that begin with a given sequence.
-  glyphs: SortedMap<Text, Glyphs>,
-}
+// The ids of the entries of one length.
+type Level { span: Span, ids: FlatTable }
 
-// `levels[n - 1]` is for length n.
-pub type Index { levels: List<Level> = [] }
+// `levels[n - 1]` is for length n. `unused` lists the entries that are free to use again.
+pub type Index { levels: List<Level> = [], entries: List<Entry> = [], unused: List<Id> = [] }
 
 pub data Search { best: Match? = none, probes: Int = 0 }
 
@@ -43,14 +43,14 @@ pub inline fn Index.search_at(self, edit reader: Reader, at: Size, direction: Di
   var run = Run.empty(at).longer(reader.text, 1) else return Search {}
 
   // Most searches end at their first probe, which is faster outside the loop.
-  first = @probe(reader.text, run) else return Search { probes: 1 }
+  first = @entries[@probe(reader.text, run) else return Search { probes: 1 }]
   var best = first.best(direction), probes = 1, steps = first.steps
   while steps > 0 {
     step = lengths.longest_step(steps)
     steps -= step
     longer = reader.extend(run, @level(run.length + step).span) else continue
     probes += 1
-    entry = @probe(reader.text, longer) else continue
+    entry = @entries[@probe(reader.text, longer) else continue]
     run = longer
     steps = entry.steps
     best = entry.best(direction) else best
@@ -65,118 +65,181 @@ pub fn Index.search(self, text: Str, direction: Direction) -> Search {
   @search_at(edit reader, 0, direction)
 }
 
-inline fn Index.probe(self, text: Str, run: Run) -> read Entry? {
-  @level(run.length).entries.get(Key { sequence: text[run.start..run.end], tag: run.tag() })
+inline fn Index.probe(self, text: Str, run: Run) -> Id? {
+  @level(run.length).ids.get(run.tag(), id => {
+    run.length <= max_exact_length or @entries[id].sequence.bytes == text.bytes[run.start..run.end]
+  })
 }
 
 // Returns the rules for exactly this sequence.
 pub fn Index.glyphs(self, sequence: Str) -> Glyphs {
-  // A character has at most four bytes, so this spares counting the characters of a long text.
-  if sequence.size > 4 * @levels.size { return Glyphs {} }
+  // A character has at most four bytes, so this spares reading a long text.
+  if sequence.is_empty() or sequence.size > 4 * @levels.size { return Glyphs {} }
 
-  level = @levels.get(sequence.char_count() - 1) else return Glyphs {}
-  level.glyphs.get(sequence) else Glyphs {}
+  run = Run.of(sequence)
+  if run.length > @levels.size { return Glyphs {} }
+  @entries[@probe(sequence, run) else return Glyphs {}].glyphs
 }
 
 // Stores a rule, in place of any that the sequence has in that scope.
 pub fn Index.put(edit self, sequence: Str, scope: Scope, glyph: Glyph) {
   require not sequence.is_empty()
 
-  length = sequence.char_count()
-  while @levels.size < length {
-    span = (@levels.last()?.span else Span.empty()).one_longer()
-    @levels.push(Level { span, entries: FlatTable.new(@levels.size + 1), glyphs: SortedMap.new() })
-  }
-
-  for stop in lengths.path_to(length) {
-    prefix = sequence.first_chars(stop)
-    if not @level(stop).glyphs.has(prefix) { @add_marker(prefix) }
-  }
-
-  @set_glyph(sequence, scope, glyph)
+  @set_glyph(sequence, @make_path(sequence), scope, glyph)
 }
 
 // Removes a rule that's stored, along with the markers that only it needed.
 pub fn Index.remove(edit self, sequence: Str, scope: Scope) {
   require @glyphs(sequence).get(scope) is not none
 
-  @set_glyph(sequence, scope, none)
-  for stop in reverse lengths.path_to(sequence.char_count()) {
-    prefix = sequence.first_chars(stop)
-    if @is_needed(prefix) { break }
-    @remove_marker(prefix)
+  var path = @make_path(sequence)
+  @set_glyph(sequence, path, scope, none)
+  while path.pop() is some(id) and not @entries[id].is_needed() { @remove_marker(id, path.last()) }
+  while @levels.last()?.ids.size == 0 { _ = @levels.pop() }
+  if @levels.is_empty() { self = Index {} }
+}
+
+// Returns the entries that a search hits on its way to `sequence`, ending with that sequence's own.
+// It adds a marker for each one that's missing.
+fn Index.make_path(edit self, sequence: Str) -> List<Id> {
+  length = sequence.char_count()
+  while @levels.size < length {
+    span = (@levels.last()?.span else Span.empty()).one_longer()
+    @levels.push(Level { span, ids: FlatTable.new() })
   }
 
-  while @levels.last()?.entries.size == 0 { _ = @levels.pop() }
+  var path = List<Id>(), run = Run.empty(0)
+  while run.length < length {
+    run = run.longer(sequence, lengths.step_toward(run.length, length))
+      else panic("the characters were counted")
+    path.push(@probe(sequence, run) else @add_marker(sequence[..run.end], run, path.last()))
+  }
+
+  path
 }
 
-// An entry has to stay while it has a rule, or while a search passes through it to a longer one.
-fn Index.is_needed(self, sequence: Str) -> Bool {
-  @glyphs(sequence) != Glyphs {} or @entry(sequence).steps != 0
-}
+// Adds an entry that has no rules of its own.
+fn Index.add_marker(edit self, sequence: Str, run: Run, parent: Id?) -> Id {
+  var marker = Entry { sequence, length: run.length }
+  step = lengths.step_to(run.length)
 
-// Adds an entry that has no rules of its own. Its parent has to be there already.
-fn Index.add_marker(edit self, sequence: Str) {
-  length = sequence.char_count()
-  edit level = @level(length)
-  level.entries.insert(Key.of(sequence), Entry {})
-  _ = level.glyphs.put(sequence, Glyphs {})
-  if length > 1 { @entry(parent_of(sequence)).steps |= lengths.step_to(length) }
-  @refresh(sequence)
+  // Any rule that it steps over is reached by one of the parent's shorter steps.
+  if parent is some(above) and (@entries[above].steps & (step - 1)) != 0 {
+    marker.inherit(@bests(sequence), sequence.size, @entries[above].sequence.size)
+  }
+
+  id = @unused.pop() else {
+    @entries.push(Entry {})
+    Id(@entries.size - 1)
+  }
+
+  @entries[id] = marker
+  @level(run.length).ids.insert(run.tag(), id)
+  if parent is some(above) {
+    at = @rank_among_children(above, run.length, sequence)
+    @entries[above].children.insert(at, id)
+    @entries[above].steps |= step
+  }
+
+  id
 }
 
 // Removes an entry that isn't needed. Its parent keeps the step if that leads to any other entry.
-fn Index.remove_marker(edit self, sequence: Str) {
-  length = sequence.char_count()
-  edit level = @level(length)
-  level.entries.remove(Key.of(sequence))
-  _ = level.glyphs.remove(sequence)
-  parent = parent_of(sequence)
-  if length > 1 and not level.beginning_with(parent).any((_, _) => true) {
-    @entry(parent).steps -= lengths.step_to(length)
+fn Index.remove_marker(edit self, id: Id, parent: Id?) {
+  length = @entries[id].length
+  if parent is some(above) {
+    at = @rank_among_children(above, length, @entries[id].sequence)
+    @entries[above].children.remove(at)
+    neighbors = @entries[above].children[max(at - 1, 0)..].first_items(2)
+    if neighbors.all(neighbor => @entries[neighbor].length != length) {
+      @entries[above].steps -= lengths.step_to(length)
+    }
+  }
+
+  marker = replace(edit @entries[id], Entry {})
+  @level(length).ids.remove(Run.of(marker.sequence).tag(), id)
+  @unused.push(id)
+}
+
+// Counts the children that sort before an entry of this length and sequence.
+fn Index.rank_among_children(self, parent: Id, length: Size, sequence: Str) -> Size {
+  @entries[parent].children.partition_point(id => {
+    child = @entries[id]
+    child.length < length or (child.length == length and child.sequence < sequence)
+  })
+}
+
+// Changes one of the rules for `sequence`, and updates every entry that could hold a copy of it.
+fn Index.set_glyph(edit self, sequence: Str, path: [Id], scope: Scope, glyph: Glyph?) {
+  id = path[path.size - 1]
+  @entries[id].glyphs.set(scope, glyph)
+
+  own = @entries[id].glyphs
+  var bests = Bests {
+    horizontal: own.winner(sequence.size, :horizontal),
+    vertical: own.winner(sequence.size, :vertical),
+  }
+
+  if glyph is none {
+    shorter = @bests(sequence.first_chars(@entries[id].length - 1))
+    bests.horizontal = bests.horizontal else shorter.horizontal
+    bests.vertical = bests.vertical else shorter.vertical
+  }
+
+  parent_size = if path.size == 1 { 0 } else { @entries[path[path.size - 2]].sequence.size }
+  @entries[id].inherit(bests, sequence.size, parent_size)
+  for ancestor in path[..path.size - 1] {
+    @update_heirs(ancestor, sequence, @entries[id].length, bests)
   }
 }
 
-// Changes one of an entry's own rules, and updates every entry that could hold a copy of it.
-fn Index.set_glyph(edit self, sequence: Str, scope: Scope, glyph: Glyph?) {
-  length = sequence.char_count()
-  edit own = @level(length).glyphs.get(sequence) else panic("the sequence has an entry")
-  own.set(scope, glyph)
-  @refresh(sequence)
+// Updates the children of `ancestor` that step over `sequence`, which has `length` characters.
+fn Index.update_heirs(edit self, ancestor: Id, sequence: Str, length: Size, bests: Bests) {
+  parent_size = @entries[ancestor].sequence.size
+  var steps = @entries[ancestor].steps
+  while steps > 0 {
+    step = lengths.longest_step(steps)
+    steps -= step
+    heir_length = @entries[ancestor].length + step
+    if heir_length <= length { break }
 
-  // Shorter entries have to go first, since `refresh` reads them.
-  for longer in lengths.skipping(length, @levels.size) {
-    heirs: List<Text> = @level(longer).beginning_with(sequence).map((heir, _) => heir)
-    for heir in heirs { @refresh(heir) }
+    for at in @rank_among_children(
+      ancestor, heir_length, sequence,
+    )..@entries[ancestor].children.size {
+      id = @entries[ancestor].children[at]
+      edit heir = @entries[id]
+      if heir.length != heir_length or not heir.sequence.starts_with(sequence) { break }
+      heir.inherit(bests, sequence.size, parent_size)
+    }
   }
 }
 
-// Works out an entry's best rules again. The shorter entries have to be up to date.
-fn Index.refresh(edit self, sequence: Str) {
-  own = @glyphs(sequence)
-  horizontal = own.winner(sequence.size, :horizontal) else @stepped_over(sequence, :horizontal)
-  vertical = own.winner(sequence.size, :vertical) else @stepped_over(sequence, :vertical)
-  edit entry = @entry(sequence)
-  entry.horizontal = horizontal
-  entry.vertical = vertical
+// The rules that win at the start of some text, in each direction.
+data Bests { horizontal: Match?, vertical: Match? }
+
+fn Index.bests(self, text: Str) -> Bests {
+  Bests { horizontal: @search(text, :horizontal).best, vertical: @search(text, :vertical).best }
 }
 
-// Returns the best rule that lies between a sequence's parent and the sequence itself.
-fn Index.stepped_over(self, sequence: Str, direction: Direction) -> Match? {
-  best = try @search(sequence.first_chars(sequence.char_count() - 1), direction).best
-  if best.size > parent_of(sequence).size { best } else { none }
+// Follows a change to the rules for the sequence's first `size` bytes. `bests` has to hold those
+// rules, and if one was withdrawn, the shorter one that it hid.
+fn Entry.inherit(edit self, bests: Bests, size: Size, parent_size: Size) {
+  update(edit @horizontal, bests.horizontal, size, parent_size)
+  update(edit @vertical, bests.vertical, size, parent_size)
+}
+
+inline fn update(edit held: Match?, best: Match?, changed_size: Size, parent_size: Size) {
+  held_size = held?.size else 0
+  best_size = best?.size else 0
+  if held_size == changed_size or held_size < best_size {
+    held = if best_size > parent_size { best } else { none }
+  }
 }
 
 inline fn Index.level(self, length: Length) -> edit Level { @levels[length - 1] }
 
-fn Index.entry(self, sequence: Str) -> edit Entry {
-  @level(sequence.char_count()).entries.get(Key.of(sequence))
-    else panic("the sequence has an entry")
-}
-
-fn Level.beginning_with(self, prefix: Str) -> sorted.Iter<Text, Glyphs> {
-  sorted.with_prefix(@glyphs.iter(), prefix)
-}
+// An entry has to stay while it has a rule, or while a search passes through it to a longer one.
+fn Entry.is_needed(self) -> Bool { @glyphs != Glyphs {} or @steps != 0 }
 
 inline fn Entry.best(self, direction: Direction) -> Match? {
   match direction {
@@ -184,5 +247,3 @@ inline fn Entry.best(self, direction: Direction) -> Match? {
     :vertical => @vertical
   }
 }
-
-fn parent_of(sequence: Str) -> Str { sequence.first_chars(lengths.parent(sequence.char_count())) }

@@ -7,7 +7,16 @@ fn index_of(sequences: [Str]) -> Index {
 
 fn Index.glyph_at(self, text: Str) -> Glyph? { @search(text, :vertical).best?.glyph }
 
-fn Index.stored(self) -> List<Text> { @levels.flat_map(level => level.glyphs.keys()) }
+// Returns the entries in use, without their ids, which depend on the order of the changes.
+fn Index.contents(self) -> List<(Entry, List<Text>)> {
+  used =
+    @entries.filter(entry => entry.length > 0).sorted_by(entry => (entry.length, entry.sequence))
+  used.map(
+    entry => (Entry { ..entry, children: [] }, entry.children.map(id => @entries[id].sequence))
+  )
+}
+
+fn Index.stored(self) -> List<Text> { @contents().map(((entry, _)) => entry.sequence) }
 
 test "a rule leaves markers only on the search's path" {
   expect index_of(["abcdefgh"]).stored() == ["a", "abcde", "abcdefg", "abcdefgh"]
@@ -25,6 +34,31 @@ test "a marker that leads nowhere gives the rule that it stepped over" {
   // The probes are for a, abcde and abcdex. None of them is for abc.
   expect index.search("abcdex", :vertical)
     == Search { best: Match { size: 3, glyph: 3, scope: :general }, probes: 3 }
+}
+
+test "two sequences with the same tag are told apart" {
+  first = "paaa"
+  second = "a\u{85529}\u{103818}\u{9a409}"
+  expect Run.of(first).tag() == Run.of(second).tag()
+
+  var index = index_of([first, second.first_chars(3) + "a"])
+  expect index.glyph_at(second) is none and index.glyphs(second).general is none
+
+  index.put(second, :general, 2)
+  expect index.glyph_at(first) == 4 and index.glyph_at(second) == 2
+
+  index.remove(first, :general)
+  expect index.glyph_at(first) is none and index.glyph_at(second) == 2
+}
+
+test "a sequence of NULs isn't mistaken for a vacant slot" {
+  length = each(1, 2, 3, 4)
+  nuls = "\u{0}".repeat(length)
+  var index = index_of(["a".repeat(length)])
+  expect index.glyph_at(nuls) is none
+
+  index.put(nuls, :general, 2)
+  expect index.glyph_at(nuls) == 2
 }
 
 test "a vertical rule doesn't hide a shorter general one from horizontal text" {
@@ -76,7 +110,8 @@ test "removing rules leaves just the entries that the rest would have made" (
   for bits in Set.of(removed) { used.remove(spelled(bits), :vertical) }
   for bits in reverse kept { fresh.put(spelled(bits), :general, u32(bits)) }
 
-  expect used.stored() == fresh.stored() and used.levels.size == fresh.levels.size
-  for sequence in fresh.stored() { expect used.entry(sequence) == fresh.entry(sequence) }
-  for level in used.levels { expect level.entries.size == level.glyphs.size }
+  expect used.contents() == fresh.contents() and used.levels.size == fresh.levels.size
+  for n, level in used.levels {
+    expect level.ids.size == used.entries.count(entry => entry.length == n + 1)
+  }
 }
