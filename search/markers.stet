@@ -7,10 +7,12 @@
 
 import ./flat { FlatTable, Id }
 import ./lengths { Length }
-import ./reader { Reader, Run, Span, max_exact_length }
+import ./pairs { Pair, Pairs }
+import ./reader { Reader, Run, Span, max_exact_length, tag_of_char }
 import ./rules { Direction, Glyph, Glyphs, Match, Scope }
+import ./utf8
 
-// What a probe finds for a sequence that has a rule, is a marker, or both.
+// What a probe finds for a sequence that has a rule, is a marker, or both. Pairs have no entries.
 type Entry {
   // The sum of the steps that lead from here to another entry. The search tries no others.
   steps: Size = 0,
@@ -30,8 +32,14 @@ type Entry {
 // The ids of the entries of one length.
 type Level { span: Span, ids: FlatTable }
 
-// `levels[n - 1]` is for length n. `unused` lists the entries that are free to use again.
-pub type Index { levels: List<Level> = [], entries: List<Entry> = [], unused: List<Id> = [] }
+pub type Index {
+  // `levels[n - 1]` is for length n, except that `pairs` stands in for length 2.
+  levels: List<Level> = [],
+  pairs: Pairs = Pairs.new(),
+  entries: List<Entry> = [],
+  // The entries that are free to use again.
+  unused: List<Id> = [],
+}
 
 pub data Search { best: Match? = none, probes: Int = 0 }
 
@@ -39,21 +47,32 @@ pub fn Index.new() -> Index { Index {} }
 
 // Finds the rule that wins at byte `at` of the reader's text.
 pub inline fn Index.search_at(self, edit reader: Reader, at: Size, direction: Direction) -> Search {
-  if @levels.is_empty() { return Search {} }
-  var run = Run.empty(at).longer(reader.text, 1) else return Search {}
+  text = reader.text
+  if at >= text.size or (@levels.is_empty() and @pairs.is_empty()) { return Search {} }
 
-  // Most searches end at their first probe, which is faster outside the loop.
-  first = @entries[@probe(reader.text, run) else return Search { probes: 1 }]
-  var best = first.best(direction), probes = 1, steps = first.steps
+  (first, end) = utf8.code_at(text, at)
+  var run = Run.of_char(first, at, end), best: Match? = none, probes = 1, steps: Size = 0
+  if @initial(first) is some(id) {
+    best = @entries[id].best(direction)
+    steps = @entries[id].steps
+  }
+
   while steps > 0 {
     step = lengths.longest_step(steps)
     steps -= step
     longer = reader.extend(run, @level(run.length + step).span) else continue
     probes += 1
-    entry = @entries[@probe(reader.text, longer) else continue]
+    entry = @entries[@probe(text, longer) else continue]
     run = longer
     steps = entry.steps
     best = entry.best(direction) else best
+  }
+
+  // The step to a pair is the shortest from length 1, so it comes last.
+  if run.length == 1 and end < text.size and @pairs.any_begin_with(first) {
+    (second, pair_end) = utf8.code_at(text, end)
+    probes += 1
+    best = @pairs.glyphs(Pair { first, second }).winner(pair_end - at, direction) else best
   }
 
   Search { best, probes }
@@ -65,6 +84,11 @@ pub fn Index.search(self, text: Str, direction: Direction) -> Search {
   @search_at(edit reader, 0, direction)
 }
 
+// Returns the entry for one character.
+inline fn Index.initial(self, code: u32) -> Id? {
+  (try @levels.first()).ids.get(tag_of_char(code), _ => true)
+}
+
 inline fn Index.probe(self, text: Str, run: Run) -> Id? {
   @level(run.length).ids.get(run.tag(), id => {
     run.length <= max_exact_length or @entries[id].sequence.bytes == text.bytes[run.start..run.end]
@@ -72,7 +96,9 @@ inline fn Index.probe(self, text: Str, run: Run) -> Id? {
 }
 
 // Returns the rules for exactly this sequence.
-pub fn Index.glyphs(self, sequence: Str) -> Glyphs {
+pub inline fn Index.glyphs(self, sequence: Str) -> Glyphs {
+  if Pair.of(sequence) is some(pair) { return @pairs.glyphs(pair) }
+
   // A character has at most four bytes, so this spares reading a long text.
   if sequence.is_empty() or sequence.size > 4 * @levels.size { return Glyphs {} }
 
@@ -82,21 +108,32 @@ pub fn Index.glyphs(self, sequence: Str) -> Glyphs {
 }
 
 // Stores a rule, in place of any that the sequence has in that scope.
-pub fn Index.put(edit self, sequence: Str, scope: Scope, glyph: Glyph) {
+pub inline fn Index.put(edit self, sequence: Str, scope: Scope, glyph: Glyph) {
   require not sequence.is_empty()
 
-  @set_glyph(sequence, @make_path(sequence), scope, glyph)
+  if Pair.of(sequence) is some(pair) {
+    @pairs.put(pair, scope, glyph)
+    @update_heirs_of_pair(sequence, pair)
+  } else {
+    @set_glyph(sequence, @make_path(sequence), scope, glyph)
+  }
 }
 
 // Removes a rule that's stored, along with the markers that only it needed.
 pub fn Index.remove(edit self, sequence: Str, scope: Scope) {
   require @glyphs(sequence).get(scope) is not none
 
+  if Pair.of(sequence) is some(pair) {
+    @pairs.remove(pair, scope)
+    @update_heirs_of_pair(sequence, pair)
+    return
+  }
+
   var path = @make_path(sequence)
   @set_glyph(sequence, path, scope, none)
   while path.pop() is some(id) and not @entries[id].is_needed() { @remove_marker(id, path.last()) }
   while @levels.last()?.ids.size == 0 { _ = @levels.pop() }
-  if @levels.is_empty() { self = Index {} }
+  if @levels.is_empty() { (@entries, @unused) = ([], []) }
 }
 
 // Returns the entries that a search hits on its way to `sequence`, ending with that sequence's own.
@@ -124,7 +161,7 @@ fn Index.add_marker(edit self, sequence: Str, run: Run, parent: Id?) -> Id {
   step = lengths.step_to(run.length)
 
   // Any rule that it steps over is reached by one of the parent's shorter steps.
-  if parent is some(above) and (@entries[above].steps & (step - 1)) != 0 {
+  if parent is some(above) and (@steps_from(above) & (step - 1)) != 0 {
     marker.inherit(@bests(sequence), sequence.size, @entries[above].sequence.size)
   }
 
@@ -142,6 +179,12 @@ fn Index.add_marker(edit self, sequence: Str, run: Run, parent: Id?) -> Id {
   }
 
   id
+}
+
+// Returns an entry's steps, including any from a single character to a pair.
+fn Index.steps_from(self, id: Id) -> Size {
+  entry = @entries[id]
+  entry.steps | Int(entry.length == 1 and @pairs.any_begin_with(utf8.code_at(entry.sequence, 0).0))
 }
 
 // Removes an entry that isn't needed. Its parent keeps the step if that leads to any other entry.
@@ -174,12 +217,7 @@ fn Index.set_glyph(edit self, sequence: Str, path: [Id], scope: Scope, glyph: Gl
   id = path[path.size - 1]
   @entries[id].glyphs.set(scope, glyph)
 
-  own = @entries[id].glyphs
-  var bests = Bests {
-    horizontal: own.winner(sequence.size, :horizontal),
-    vertical: own.winner(sequence.size, :vertical),
-  }
-
+  var bests = Bests.of(@entries[id].glyphs, sequence.size)
   if glyph is none {
     shorter = @bests(sequence.first_chars(@entries[id].length - 1))
     bests.horizontal = bests.horizontal else shorter.horizontal
@@ -191,6 +229,11 @@ fn Index.set_glyph(edit self, sequence: Str, path: [Id], scope: Scope, glyph: Gl
   for ancestor in path[..path.size - 1] {
     @update_heirs(ancestor, sequence, @entries[id].length, bests)
   }
+}
+
+inline fn Index.update_heirs_of_pair(edit self, sequence: Str, pair: Pair) {
+  ancestor = @initial(pair.first) else return
+  @update_heirs(ancestor, sequence, 2, Bests.of(@pairs.glyphs(pair), sequence.size))
 }
 
 // Updates the children of `ancestor` that step over `sequence`, which has `length` characters.
@@ -216,6 +259,10 @@ fn Index.update_heirs(edit self, ancestor: Id, sequence: Str, length: Size, best
 
 // The rules that win at the start of some text, in each direction.
 data Bests { horizontal: Match?, vertical: Match? }
+
+fn Bests.of(own: Glyphs, size: Size) -> Bests {
+  Bests { horizontal: own.winner(size, :horizontal), vertical: own.winner(size, :vertical) }
+}
 
 fn Index.bests(self, text: Str) -> Bests {
   Bests { horizontal: @search(text, :horizontal).best, vertical: @search(text, :vertical).best }

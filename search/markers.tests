@@ -110,6 +110,7 @@ test "removing rules leaves just the entries that the rest would have made" (
   for bits in Set.of(removed) { used.remove(spelled(bits), :vertical) }
   for bits in reverse kept { fresh.put(spelled(bits), :general, u32(bits)) }
 
+  expect used.pairs.is_empty() == fresh.pairs.is_empty()
   expect used.contents() == fresh.contents() and used.levels.size == fresh.levels.size
   for n, level in used.levels {
     expect level.ids.size == used.entries.count(entry => entry.length == n + 1)

@@ -21,6 +21,10 @@ pub data Run { start: Size, end: Size, length: Size, fingerprint: u64 }
 
 pub inline fn Run.empty(at: Size) -> Run { Run { start: at, end: at, length: 0, fingerprint: 0 } }
 
+pub inline fn Run.of_char(code: u32, start: Size, end: Size) -> Run {
+  Run { start, end, length: 1, fingerprint: with_digit(0, code) }
+}
+
 // Returns the run with `count` more characters, or none if the text ends first.
 pub inline fn Run.longer(self, text: Str, count: Size) -> Run? {
   var end = @end, fingerprint = @fingerprint
@@ -40,6 +44,8 @@ pub fn Run.of(sequence: Str) -> Run {
 
 // What a hash table is asked for. It's odd, which leaves 0 to mark a vacant slot.
 pub inline fn Run.tag(self) -> u64 { tag_of(@fingerprint) }
+
+pub inline fn tag_of_char(code: u32) -> u64 { tag_of(with_digit(0, code)) }
 
 // Short sequences aren't compared character by character, so the search depends on this. Leading
 // zeros don't change a fingerprint, so it covers the lengths below three as well.

@@ -1,0 +1,44 @@
+// A count for each code point, in about a byte for each. The characters of one script lie close
+// together, so the counts are kept in pages, and a page is made when it's first needed.
+
+const page_size = 64
+
+// A count above this is kept in `excess` too.
+const full: u8 = 255
+
+pub type Tally {
+  // For each page, 0 if it hasn't been made, and otherwise its place in `pages`, counting from 1.
+  directory: List<u16> = [],
+  pages: List<[u8; page_size]> = [],
+  excess: Map<u32, Size> = Map(),
+}
+
+pub fn Tally.new() -> Tally { Tally {} }
+
+// Returns whether the code point's count is above 0.
+pub inline fn Tally.has(self, code: u32) -> Bool {
+  place = @directory.get(code / page_size) else 0
+  place > 0 and @pages[place - 1][code % page_size] > 0
+}
+
+pub inline fn Tally.add(edit self, code: u32) {
+  if (@directory.get(code / page_size) else 0) == 0 { @make_page(code / page_size) }
+  edit count = @pages[@directory[code / page_size] - 1][code % page_size]
+  if count < full { count += 1 } else { @excess.get_or_insert(code, 0) += 1 }
+}
+
+pub fn Tally.subtract(edit self, code: u32) {
+  require @has(code)
+
+  if edit @excess.get(code) is some(extra) and extra > 0 {
+    extra -= 1
+  } else {
+    @pages[@directory[code / page_size] - 1][code % page_size] -= 1
+  }
+}
+
+fn Tally.make_page(edit self, page: Size) {
+  @pages.push([0; page_size])
+  @directory.grow_to(page + 1, 0)
+  @directory[page] = u16(@pages.size)
+}
