@@ -8,6 +8,7 @@ pub module
 import ./search/markers { Index }
 import ./search/reader { Reader }
 import ./search/rules
+import ./search/screen { Screen, unit_of, unknown }
 import ./search/utf8
 
 pub type Glyph = rules.Glyph
@@ -31,9 +32,11 @@ Refusal is Shown {
   }
 }
 
-pub type GlyphTable { index: Index, pub readonly rule_count: Size }
+pub type GlyphTable { index: Index, screen: Screen, pub readonly rule_count: Size }
 
-pub fn GlyphTable.new() -> GlyphTable { GlyphTable { index: Index.new(), rule_count: 0 } }
+pub fn GlyphTable.new() -> GlyphTable {
+  GlyphTable { index: Index.new(), screen: Screen.new(), rule_count: 0 }
+}
 
 // Adds a rule that sets `sequence` as `glyph`. It does nothing if that very rule is in force.
 pub fn GlyphTable.add(edit self, sequence: Str, scope: Scope, glyph: Glyph) fails Refusal {
@@ -49,6 +52,12 @@ pub fn GlyphTable.add(edit self, sequence: Str, scope: Scope, glyph: Glyph) fail
 
   @index.put(sequence, scope, glyph)
   @rule_count += 1
+  match opening(sequence) {
+    (first, none) => @screen.set_single(first, @index.glyphs(sequence))
+    (first, some(second)) => if first != unknown and second != unknown {
+      @screen.link(first, second, scope)
+    }
+  }
 }
 
 // Withdraws a rule and returns its glyph, or returns none if the rule wasn't in force.
@@ -60,7 +69,18 @@ pub fn GlyphTable.withdraw(edit self, sequence: Str, scope: Scope) -> Glyph? {
   glyph = try @get(sequence, scope)
   @index.remove(sequence, scope)
   @rule_count -= 1
+  match opening(sequence) {
+    (first, none) => @screen.set_single(first, @index.glyphs(sequence))
+    (first, some(_)) => if not @index.has_longer_rules(first) { @screen.unlink(first) }
+  }
+
   glyph
+}
+
+// Returns a sequence's first character, and its second if it has one.
+inline fn opening(sequence: Str) -> (screen.Unit, screen.Unit?) {
+  (first, end) = utf8.code_at(sequence, 0)
+  (unit_of(first), if end < sequence.size { unit_of(utf8.code_at(sequence, end).0) } else { none })
 }
 
 // Returns the glyph of the rule for exactly this sequence and scope, if one is in force.
@@ -76,22 +96,29 @@ pub fn GlyphTable.shape<E>(
   direction: Direction,
   font: fn(Char) -> Glyph fails E,
 ) -> List<Piece> fails E {
-  claim if succeeds { divides(result, text, text.size) }
+  tested claim if succeeds { divides(result, text, text.size) }
 
   var reader = Reader.new(text), pieces = List<Piece>(), start: Size = 0
   pieces.reserve(text.char_count())
+  lookup = @screen.lookup(direction)
   while start < text.size {
-    invariant divides(pieces, text, start)
-    decreases text.size - start
-
-    piece = if @index.search_at(edit reader, start, direction).best is some(found) {
+    (code, end) = utf8.code_at(text, start)
+    class = @screen.classes.value[unit_of(code)]
+    next = if end < text.size { unit_of(utf8.code_at(text, end).0) } else { unknown }
+    piece = if not lookup.needs_search(class, @screen.classes.value[next]) {
+      rule = lookup.rules[class]
+      Piece {
+        start,
+        end,
+        glyph: if rule is none { font(Char(code)) } else { lookup.glyphs[class] },
+        rule,
+      }
+    } else if @index.search_at(edit reader, start, direction).best is some(found) {
       Piece { start, end: start + found.size, glyph: found.glyph, rule: found.scope }
     } else {
-      char = Char(utf8.code_at(text, start).0)
-      Piece { start, end: start + char.utf8_size(), glyph: font(char), rule: none }
+      Piece { start, end, glyph: font(Char(code)), rule: none }
     }
 
-    if not text.is_boundary(piece.end) { panic("a piece covers whole characters of the text") }
     pieces.push(piece)
     start = piece.end
   }

@@ -93,6 +93,19 @@ test "a combining mark is a piece of its own, unless a rule includes it" {
   expect pieces.map(piece => piece.glyph) == [1, 0x3055, 0x309a]
 }
 
+test "every rule applies in a house that mentions thousands of characters" {
+  kanji = List.filled_by(3000, n => Char(u32(0x4e00 + n)))
+  var house = GlyphTable.new(), text = "", expected = List<Glyph>()
+  for n in 0..kanji.size by 3 {
+    house.add("{kanji[n]}", :vertical, u32(n))
+    house.add("{kanji[n + 1]}{kanji[n + 2]}", :general, u32(n + 1))
+    text.add("{kanji[n]}{kanji[n + 1]}{kanji[n + 2]}{kanji[n + 1]}の")
+    expected.extend([u32(n), u32(n + 1), u32(kanji[n + 1]), u32('の')])
+  }
+
+  expect house.shape(text, :vertical, code_point).map(piece => piece.glyph) == expected
+}
+
 data NotInFont { char: Char }
 
 test "the font is asked only about characters that no rule covers, and may fail" {

@@ -107,6 +107,11 @@ pub inline fn Index.glyphs(self, sequence: Str) -> Glyphs {
   @entries[@probe(sequence, run) else return Glyphs {}].glyphs
 }
 
+// Returns whether any rule of several characters begins with this one.
+pub fn Index.has_longer_rules(self, first: u32) -> Bool {
+  @pairs.any_begin_with(first) or (@initial(first) is some(id) and @entries[id].steps != 0)
+}
+
 // Stores a rule, in place of any that the sequence has in that scope.
 pub inline fn Index.put(edit self, sequence: Str, scope: Scope, glyph: Glyph) {
   require not sequence.is_empty()
