@@ -6,9 +6,9 @@
 pub module
 
 import ./search/markers { Index }
-import ./search/reader { Reader }
 import ./search/rules
-import ./search/screen { Screen, unit_of, unknown }
+import ./search/screen { Screen, Unit, unit_of, unknown }
+import ./search/shaping
 import ./search/utf8
 
 pub type Glyph = rules.Glyph
@@ -18,7 +18,7 @@ pub type Match = rules.Match
 
 // One glyph, which stands for `text[start..end]`. `rule` is the scope of the rule that chose it, or
 // none if it's the font's own glyph for one character.
-pub data Piece { start: Size, end: Size, glyph: Glyph, rule: Scope? }
+pub type Piece = rules.Piece
 
 // Why a rule wasn't added. A conflict holds the glyph that the sequence already has in that scope.
 pub type Refusal = empty_sequence | conflict(Glyph)
@@ -78,7 +78,7 @@ pub fn GlyphTable.withdraw(edit self, sequence: Str, scope: Scope) -> Glyph? {
 }
 
 // Returns a sequence's first character, and its second if it has one.
-inline fn opening(sequence: Str) -> (screen.Unit, screen.Unit?) {
+inline fn opening(sequence: Str) -> (Unit, Unit?) {
   (first, end) = utf8.code_at(sequence, 0)
   (unit_of(first), if end < sequence.size { unit_of(utf8.code_at(sequence, end).0) } else { none })
 }
@@ -98,32 +98,7 @@ pub fn GlyphTable.shape<E>(
 ) -> List<Piece> fails E {
   tested claim if succeeds { divides(result, text, text.size) }
 
-  var reader = Reader.new(text), pieces = List<Piece>(), start: Size = 0
-  pieces.reserve(text.char_count())
-  lookup = @screen.lookup(direction)
-  while start < text.size {
-    (code, end) = utf8.code_at(text, start)
-    class = @screen.classes.value[unit_of(code)]
-    next = if end < text.size { unit_of(utf8.code_at(text, end).0) } else { unknown }
-    piece = if not lookup.needs_search(class, @screen.classes.value[next]) {
-      rule = lookup.rules[class]
-      Piece {
-        start,
-        end,
-        glyph: if rule is none { font(Char(code)) } else { lookup.glyphs[class] },
-        rule,
-      }
-    } else if @index.search_at(edit reader, start, direction).best is some(found) {
-      Piece { start, end: start + found.size, glyph: found.glyph, rule: found.scope }
-    } else {
-      Piece { start, end, glyph: font(Char(code)), rule: none }
-    }
-
-    pieces.push(piece)
-    start = piece.end
-  }
-
-  pieces
+  shaping.shape(@index, @screen, text, direction, font)
 }
 
 // Returns the rule that wins at the start of `text`, or none if no rule applies there.

@@ -12,6 +12,9 @@ pub type Direction = horizontal | vertical
 // A rule that applies at the start of some text, and covers its first `size` bytes.
 pub data Match { size: Size, glyph: Glyph, scope: Scope } where size >= 1
 
+// One glyph of a shaped text, as tategaki.stet describes it.
+pub data Piece { start: Size, end: Size, glyph: Glyph, rule: Scope? }
+
 // The rules for one sequence, which has at most one in each scope.
 pub data Glyphs { general: Glyph? = none, vertical: Glyph? = none }
 

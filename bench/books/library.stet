@@ -11,7 +11,6 @@ pub data Revision { withdrawn: List<Rule>, added: List<Rule> }
 
 pub data Book { rules: List<Rule>, pages: List<Page>, revisions: List<Revision> }
 
-const page_count = 500
 const page_length = 700  // in characters
 pub const pages_per_revision = 10
 const rules_per_revision = 5
@@ -92,8 +91,13 @@ fn Writer.add_run(edit self, edit text: Text) {
 }
 
 fn Writer.prose(edit self, length: Size) -> Text {
-  var text = ""
-  while text.char_count() < length { @add_run(edit text) }
+  var text = "", count = 0
+  while count < length {
+    before = text.size
+    @add_run(edit text)
+    count += text[before..].char_count()
+  }
+
   text.first_chars(length)
 }
 
@@ -164,8 +168,7 @@ fn add_rule(edit rules: List<Rule>, sequence: Str, scope: Scope) {
 
 // Each revision withdraws rules for words and for kanji. It brings back the words that the last one
 // withdrew, and adds new variants of kanji.
-fn make_revisions(edit rng: Rng, rules: [Rule], kanji: [Char]) -> List<Revision> {
-  count = page_count / pages_per_revision
+fn make_revisions(edit rng: Rng, rules: [Rule], kanji: [Char], count: Size) -> List<Revision> {
   words = rng.sample(rules.last_items(700), 2 * count + 2)
   variants = rng.sample(rules[300..14_000], 3 * count)
   List.filled_by(count, n => Revision {
@@ -178,12 +181,12 @@ fn make_revisions(edit rng: Rng, rules: [Rule], kanji: [Char]) -> List<Revision>
   })
 }
 
-pub fn make_book() -> Book {
+pub fn make_book(page_count: Size = 500) -> Book {
   var rng = random.new(1)
   kanji = make_kanji(edit rng)
   words = make_words(edit rng)
   rules = make_rules(edit rng, kanji, words)
-  revisions = make_revisions(edit rng, rules, kanji)
+  revisions = make_revisions(edit rng, rules, kanji, page_count / pages_per_revision)
   var writer = Writer {
     rng,
     hiragana: Ranked.new(hiragana.char_list(), 6.0),
