@@ -5,9 +5,11 @@
 
 pub module
 
+import hint
 import ./search/markers { Index }
+import ./search/pairs { Pair }
 import ./search/rules
-import ./search/screen { Screen, Unit, unit_of, unknown }
+import ./search/screen { Screen }
 import ./search/shaping
 import ./search/utf8
 
@@ -40,24 +42,46 @@ pub fn GlyphTable.new() -> GlyphTable {
 
 // Adds a rule that sets `sequence` as `glyph`. It does nothing if that very rule is in force.
 pub fn GlyphTable.add(edit self, sequence: Str, scope: Scope, glyph: Glyph) fails Refusal {
-  claim fails == (sequence.is_empty() or ((old self).get(sequence, scope) else glyph) != glyph)
-  claim if fails { identical(self, old self) }
+  tested claim fails
+    == (sequence.is_empty() or ((old self).get(sequence, scope) else glyph) != glyph)
+  tested claim if fails { identical(self, old self) }
   tested claim if succeeds { @get(sequence, scope) == glyph }
 
   if sequence.is_empty() { fail :empty_sequence }
-  if @get(sequence, scope) is some(existing) {
-    if existing != glyph { fail :conflict(existing) }
-    return
+  found = if Pair.of(sequence) is some(pair) {
+    @add_pair(sequence, pair, scope, glyph)
+  } else {
+    @add_other(sequence, scope, glyph)
   }
 
-  @index.put(sequence, scope, glyph)
-  @rule_count += 1
+  if found is some(existing) {
+    if existing != glyph { fail :conflict(existing) }
+  } else {
+    @rule_count += 1
+  }
+}
+
+inline fn GlyphTable.add_pair(
+  edit self,
+  sequence: Str,
+  pair: Pair,
+  scope: Scope,
+  glyph: Glyph,
+) -> Glyph? {
+  existing = @index.add_pair(sequence, pair, scope, glyph)
+  if existing is none { @screen.link(pair.first, pair.second, scope) }
+  existing
+}
+
+fn GlyphTable.add_other(edit self, sequence: Str, scope: Scope, glyph: Glyph) -> Glyph? {
+  hint.no_inline()
+  if @index.add(sequence, scope, glyph) is some(existing) { return existing }
   match opening(sequence) {
     (first, none) => @screen.set_single(first, @index.glyphs(sequence))
-    (first, some(second)) => if first != unknown and second != unknown {
-      @screen.link(first, second, scope)
-    }
+    (first, some(second)) => @screen.link(first, second, scope)
   }
+
+  none
 }
 
 // Withdraws a rule and returns its glyph, or returns none if the rule wasn't in force.
@@ -78,9 +102,9 @@ pub fn GlyphTable.withdraw(edit self, sequence: Str, scope: Scope) -> Glyph? {
 }
 
 // Returns a sequence's first character, and its second if it has one.
-inline fn opening(sequence: Str) -> (Unit, Unit?) {
+fn opening(sequence: Str) -> (u32, u32?) {
   (first, end) = utf8.code_at(sequence, 0)
-  (unit_of(first), if end < sequence.size { unit_of(utf8.code_at(sequence, end).0) } else { none })
+  (first, if end < sequence.size { utf8.code_at(sequence, end).0 } else { none })
 }
 
 // Returns the glyph of the rule for exactly this sequence and scope, if one is in force.

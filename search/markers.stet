@@ -96,7 +96,7 @@ inline fn Index.probe(self, text: Str, run: Run) -> Id? {
 }
 
 // Returns the rules for exactly this sequence.
-pub inline fn Index.glyphs(self, sequence: Str) -> Glyphs {
+pub fn Index.glyphs(self, sequence: Str) -> Glyphs {
   if Pair.of(sequence) is some(pair) { return @pairs.glyphs(pair) }
 
   // A character has at most four bytes, so this spares reading a long text.
@@ -112,16 +112,29 @@ pub fn Index.has_longer_rules(self, first: u32) -> Bool {
   @pairs.any_begin_with(first) or (@initial(first) is some(id) and @entries[id].steps != 0)
 }
 
-// Stores a rule, in place of any that the sequence has in that scope.
-pub inline fn Index.put(edit self, sequence: Str, scope: Scope, glyph: Glyph) {
+// Stores a rule and returns none, unless the sequence has one in that scope. Then it returns that
+// glyph, and changes nothing.
+pub fn Index.add(edit self, sequence: Str, scope: Scope, glyph: Glyph) -> Glyph? {
   require not sequence.is_empty()
 
-  if Pair.of(sequence) is some(pair) {
-    @pairs.put(pair, scope, glyph)
-    @update_heirs_of_pair(sequence, pair)
-  } else {
-    @set_glyph(sequence, @make_path(sequence), scope, glyph)
-  }
+  if Pair.of(sequence) is some(pair) { return @add_pair(sequence, pair, scope, glyph) }
+  path = @make_path(sequence)
+  existing = @entries[path[path.size - 1]].glyphs.get(scope)
+  if existing is none { @set_glyph(sequence, path, scope, glyph) }
+  existing
+}
+
+// The same, for a caller that knows which pair the sequence is.
+pub inline fn Index.add_pair(
+  edit self,
+  sequence: Str,
+  pair: Pair,
+  scope: Scope,
+  glyph: Glyph,
+) -> Glyph? {
+  existing = @pairs.add(pair, scope, glyph)
+  if existing is none { @update_heirs_of_pair(sequence, pair) }
+  existing
 }
 
 // Removes a rule that's stored, along with the markers that only it needed.
@@ -270,7 +283,14 @@ fn Bests.of(own: Glyphs, size: Size) -> Bests {
 }
 
 fn Index.bests(self, text: Str) -> Bests {
-  Bests { horizontal: @search(text, :horizontal).best, vertical: @search(text, :vertical).best }
+  vertical = @search(text, :vertical).best
+  horizontal = if vertical?.scope == Scope.vertical {
+    @search(text, :horizontal).best
+  } else {
+    vertical
+  }
+
+  Bests { horizontal, vertical }
 }
 
 // Follows a change to the rules for the sequence's first `size` bytes. `bests` has to hold those

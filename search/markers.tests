@@ -1,7 +1,10 @@
 // Each rule's glyph is its length.
 fn index_of(sequences: [Str]) -> Index {
   var index = Index.new()
-  for sequence in sequences { index.put(sequence, :general, u32(sequence.char_count())) }
+  for sequence in sequences {
+    _ = index.add(sequence, :general, u32(sequence.char_count()))
+  }
+
   index
 }
 
@@ -44,7 +47,7 @@ test "two sequences with the same tag are told apart" {
   var index = index_of([first, second.first_chars(3) + "a"])
   expect index.glyph_at(second) is none and index.glyphs(second).general is none
 
-  index.put(second, :general, 2)
+  _ = index.add(second, :general, 2)
   expect index.glyph_at(first) == 4 and index.glyph_at(second) == 2
 
   index.remove(first, :general)
@@ -57,13 +60,13 @@ test "a sequence of NULs isn't mistaken for a vacant slot" {
   var index = index_of(["a".repeat(length)])
   expect index.glyph_at(nuls) is none
 
-  index.put(nuls, :general, 2)
+  _ = index.add(nuls, :general, 2)
   expect index.glyph_at(nuls) == 2
 }
 
 test "a vertical rule doesn't hide a shorter general one from horizontal text" {
   var index = index_of(["ab"])
-  index.put("abc", :vertical, 30)
+  _ = index.add("abc", :vertical, 30)
   expect index.search("abc", :vertical).best?.glyph == 30
   expect index.search("abc", :horizontal).best?.glyph == 2
 }
@@ -105,10 +108,10 @@ test "removing rules leaves just the entries that the rest would have made" (
   removed: List<Bits>,
 ) {
   var fresh = Index.new(), used = Index.new()
-  for bits in removed { used.put(spelled(bits), :vertical, 0) }
-  for bits in kept { used.put(spelled(bits), :general, u32(bits)) }
+  for bits in removed { _ = used.add(spelled(bits), :vertical, 0) }
+  for bits in kept { _ = used.add(spelled(bits), :general, u32(bits)) }
   for bits in Set.of(removed) { used.remove(spelled(bits), :vertical) }
-  for bits in reverse kept { fresh.put(spelled(bits), :general, u32(bits)) }
+  for bits in reverse kept { _ = fresh.add(spelled(bits), :general, u32(bits)) }
 
   expect used.pairs.is_empty() == fresh.pairs.is_empty()
   expect used.contents() == fresh.contents() and used.levels.size == fresh.levels.size

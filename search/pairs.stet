@@ -52,6 +52,14 @@ inline fn Row.glyphs(self) -> Glyphs {
   }
 }
 
+inline fn Row.set(edit self, scope: Scope, glyph: Glyph) {
+  @bits |= scope_bit(scope)
+  match scope {
+    :general => @general = glyph
+    :vertical => @vertical = glyph
+  }
+}
+
 inline fn scope_bit(scope: Scope) -> u64 {
   match scope {
     :general => has_general
@@ -81,22 +89,25 @@ pub inline fn Pairs.glyphs(self, pair: Pair) -> Glyphs {
   if place == vacant { Glyphs {} } else { @rows[place - 1].glyphs() }
 }
 
-// Stores a rule, in place of any that the pair has in that scope.
-pub inline fn Pairs.put(edit self, pair: Pair, scope: Scope, glyph: Glyph) {
-  if @rows.size * 2 >= @slots.size { @resize(max(@slots.size * growth, min_capacity)) }
+// Stores a rule and returns none, unless the pair has one in that scope. Then it returns that
+// glyph.
+pub inline fn Pairs.add(edit self, pair: Pair, scope: Scope, glyph: Glyph) -> Glyph? {
+  if @slots.is_empty() { @resize(min_capacity) }
   slot = @slot_for(pair.key())
-  if @slots[slot] == vacant {
-    @rows.push(Row { bits: pair.key() << 2 })
-    @slots[slot] = u32(@rows.size)
-    @firsts.add(pair.first)
+  if @slots[slot] != vacant {
+    edit row = @rows[@slots[slot] - 1]
+    if row.glyphs().get(scope) is some(existing) { return existing }
+    row.set(scope, glyph)
+    return none
   }
 
-  edit row = @rows[@slots[slot] - 1]
-  row.bits |= scope_bit(scope)
-  match scope {
-    :general => row.general = glyph
-    :vertical => row.vertical = glyph
-  }
+  var row = Row { bits: pair.key() << 2 }
+  row.set(scope, glyph)
+  @slots[slot] = u32(@rows.size + 1)
+  @rows.push(row)
+  @firsts.add(pair.first)
+  if @rows.size * 2 > @slots.size { @resize(@slots.size * growth) }
+  none
 }
 
 // Removes a rule that's stored.

@@ -13,7 +13,8 @@ test "it agrees with a Map" (steps: List<(u8, Scope, Glyph)>) {
     pair = nth_pair(pick % 16)
     if model.swap_remove((pair, scope)) is none {
       model[(pair, scope)] = glyph
-      pairs.put(pair, scope, glyph)
+      expect pairs.add(pair, scope, glyph) is none
+      expect pairs.add(pair, scope, 0) == glyph
     } else {
       pairs.remove(pair, scope)
     }
@@ -29,7 +30,7 @@ test "it agrees with a Map" (steps: List<(u8, Scope, Glyph)>) {
 
 test "it grows to thousands of pairs, and gives the memory back" {
   var pairs = Pairs.new()
-  for n in 0..4000 { pairs.put(nth_pair(n), :general, u32(n)) }
+  for n in 0..4000 { expect pairs.add(nth_pair(n), :general, u32(n)) is none }
   for n in 0..4000 {
     if n % 50 != 0 { pairs.remove(nth_pair(n), :general) }
   }

@@ -63,8 +63,8 @@ pub inline fn Screen.lookup(self, direction: Direction) -> read Lookup {
 }
 
 // Records the rules that one character has now.
-pub fn Screen.set_single(edit self, unit: Unit, own: Glyphs) {
-  class = @class_for(unit)
+pub fn Screen.set_single(edit self, code: u32, own: Glyphs) {
+  class = @class_for(unit_of(code))
   for direction in Direction.all {
     winner = own.winner(1, direction)
     edit lookup = @lookups.value[Int(direction)]
@@ -74,7 +74,11 @@ pub fn Screen.set_single(edit self, unit: Unit, own: Glyphs) {
 }
 
 // Records that a rule begins with these two characters.
-pub fn Screen.link(edit self, first: Unit, second: Unit, scope: Scope) {
+pub inline fn Screen.link(edit self, first: u32, second: u32, scope: Scope) {
+  if first < unknown and second < unknown { @link_units(Unit(first), Unit(second), scope) }
+}
+
+fn Screen.link_units(edit self, first: Unit, second: Unit, scope: Scope) {
   leader = @class_for(first)
   follower = @class_for(second)
   bit = u32(4) << (follower % 30)
@@ -88,8 +92,8 @@ pub fn Screen.link(edit self, first: Unit, second: Unit, scope: Scope) {
 
 // Records that no longer rule begins with this character. Rules may share a link, so one that's
 // withdrawn leaves its link until then.
-pub fn Screen.unlink(edit self, first: Unit) {
-  class = @classes.value[first]
+pub fn Screen.unlink(edit self, first: u32) {
+  class = @classes.value[unit_of(first)]
   if class == searched { return }
   for edit lookup in @lookups.value { lookup.leads[class] = every_lead }
 }

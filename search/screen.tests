@@ -6,25 +6,25 @@ fn Screen.class_of(self, char: Char) -> Class { @classes.value[unit_of(u32(char)
 
 test "only the two characters that begin a rule are searched, and only where it applies" {
   var screen = Screen.new()
-  screen.link(unit_of('株'), unit_of('式'), :vertical)
+  screen.link('株', '式', :vertical)
   expect screen.searches('株', '式') and not screen.searches('株', '式', :horizontal)
   expect not (screen.searches('株', 'の')
     or screen.searches('の', '式')
     or screen.searches('式', '株'))
 
-  screen.unlink(unit_of('株'))
+  screen.unlink('株')
   expect not screen.searches('株', '式')
 }
 
 test "a character outside the Basic Multilingual Plane is searched, and so is the one before it" {
   var screen = Screen.new()
-  screen.unlink(unknown)
+  screen.unlink('𠮷')
   expect screen.searches('𠮷', 'の') and screen.searches('の', '𠮷')
 }
 
 test "once the classes run out, new characters are searched" {
   var screen = Screen.new()
-  for code in 0..class_count { screen.set_single(unit_of(u32(code)), Glyphs { general: 1 }) }
+  for code in 0..class_count { screen.set_single(u32(code), Glyphs { general: 1 }) }
   expect not screen.searches(Char(class_count - 3), 'の')
   expect screen.searches(Char(class_count - 2), 'の')
 }

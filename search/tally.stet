@@ -1,6 +1,8 @@
 // A count for each code point, in about a byte for each. The characters of one script lie close
 // together, so the counts are kept in pages, and a page is made when it's first needed.
 
+import sorted { SortedMap }
+
 const page_size = 64
 
 // A count above this is kept in `excess` too.
@@ -10,7 +12,9 @@ pub type Tally {
   // For each page, 0 if it hasn't been made, and otherwise its place in `pages`, counting from 1.
   directory: List<u16> = [],
   pages: List<[u8; page_size]> = [],
-  excess: Map<u32, Size> = Map(),
+  // With a Map, `stet test` would make up whole GlyphTables field by field, and try the tested
+  // claims on tables that no calls could build. It can't make up a SortedMap.
+  excess: SortedMap<u32, Size> = SortedMap.new(),
 }
 
 pub fn Tally.new() -> Tally { Tally {} }

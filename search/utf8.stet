@@ -4,18 +4,18 @@
 pub inline fn code_at(text: Str, at: Size) -> (u32, Size) {
   bytes = text.bytes
   lead = u32(bytes[at])
-  if lead >= 0xe0 {
-    if lead < 0xf0 {
-      (((lead & 15) << 12) | (digit(bytes[at + 1]) << 6) | digit(bytes[at + 2]), at + 3)
-    } else {
-      high = ((lead & 7) << 6) | digit(bytes[at + 1])
-      ((high << 12) | (digit(bytes[at + 2]) << 6) | digit(bytes[at + 3]), at + 4)
-    }
+
+  // Each byte's top bits are known, so one constant clears them all.
+  if 0xe0 <= lead < 0xf0 {
+    last = u32(bytes[at + 2])
+    ((lead << 12) ^ (u32(bytes[at + 1]) << 6) ^ last ^ 0xe_2080, at + 3)
   } else if lead < 0x80 {
     (lead, at + 1)
+  } else if lead < 0xe0 {
+    ((lead << 6) ^ u32(bytes[at + 1]) ^ 0x3080, at + 2)
   } else {
-    (((lead & 31) << 6) | digit(bytes[at + 1]), at + 2)
+    last = u32(bytes[at + 3])
+    middle = (u32(bytes[at + 1]) << 12) ^ (u32(bytes[at + 2]) << 6)
+    ((lead << 18) ^ middle ^ last ^ 0x3c8_2080, at + 4)
   }
 }
-
-inline fn digit(byte: u8) -> u32 { u32(byte & 63) }
