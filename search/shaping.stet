@@ -8,7 +8,7 @@ import ./reader { Reader }
 import ./rules { Direction, Glyph, Match, Piece }
 import ./screen { Class, Lookup, Screen, Unit }
 import ./utf8
-import ./window { Window, chars_per_look }
+import ./window { Window, look_size, prefetch }
 
 pub simd fn shape<E>(
   index: Index,
@@ -17,6 +17,7 @@ pub simd fn shape<E>(
   direction: Direction,
   font: fn(Char) -> Glyph fails E,
 ) -> List<Piece> fails E {
+  prefetch(text)
   var reader = Reader.new(text), window = Window.new(), pieces = List<Piece>(), at: Size = 0
   while at < text.size {
     origin = at
@@ -79,8 +80,8 @@ inline fn settle<E>(
     (units, starts) = window.look(cursor.at - origin)
     (cursor.from, cursor.starts) = (cursor.at, starts)
 
-    // A fixed count keeps this loop predictable. The compiler wouldn't unroll it.
-    for _ in 0..chars_per_look / 3 {
+    // The compiler wouldn't unroll this. Three characters take at most nine bytes.
+    while cursor.at - cursor.from <= look_size - 9 {
       if not cursor.settle_one(classes, lookup, units, edit pieces, font) { return cursor.at }
       if not cursor.settle_one(classes, lookup, units, edit pieces, font) { return cursor.at }
       if not cursor.settle_one(classes, lookup, units, edit pieces, font) { return cursor.at }

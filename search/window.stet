@@ -15,8 +15,8 @@ const block = 64
 // Decoding a block reads two more bytes, for a character that starts at its end.
 const block_reach = block + 2
 
-// The bytes that `look` covers are enough for this many characters of up to three bytes.
-pub const chars_per_look = 18
+// `look` shows the starts this many bytes ahead, at least.
+pub const look_size = 54
 
 pub type Offset = Int where 0 <= it <= max_size
 
@@ -30,6 +30,11 @@ pub type Window {
 }
 
 pub inline fn Window.new() -> Window { Window {} }
+
+// Asks for a window's bytes early, so that they arrive while it's being set up.
+pub inline fn prefetch(text: Str) {
+  for line in 0..max_size / block { text.bytes.prefetch(line * block) }
+}
 
 // Decodes the first bytes of `text`, which isn't empty, and returns how many the window covers.
 pub inline fn Window.fill(edit self, text: [u8]) -> Offset {
