@@ -5,6 +5,7 @@
 // search must hit on its way to that rule. A marker can lead to a rule that then doesn't match, so
 // it also holds the best of the rules that the search stepped over. The search never backtracks.
 
+import hint
 import ./flat { FlatTable, Id }
 import ./lengths { Length }
 import ./pairs { Pair, Pairs }
@@ -183,12 +184,8 @@ fn Index.add_marker(edit self, sequence: Str, run: Run, parent: Id?) -> Id {
     marker.inherit(@bests(sequence), sequence.size, @entries[above].sequence.size)
   }
 
-  id = @unused.pop() else {
-    @entries.push(Entry {})
-    Id(@entries.size - 1)
-  }
-
-  @entries[id] = marker
+  id = @unused.pop() else Id(@entries.size)
+  if id < @entries.size { @entries[id] = marker } else { @entries.push(marker) }
   @level(run.length).ids.insert(run.tag(), id)
   if parent is some(above) {
     at = @rank_among_children(above, run.length, sequence)
@@ -251,6 +248,7 @@ fn Index.set_glyph(edit self, sequence: Str, path: [Id], scope: Scope, glyph: Gl
 
 inline fn Index.update_heirs_of_pair(edit self, sequence: Str, pair: Pair) {
   ancestor = @initial(pair.first) else return
+  hint.cold_path()
   @update_heirs(ancestor, sequence, 2, Bests.of(@pairs.glyphs(pair), sequence.size))
 }
 

@@ -4,6 +4,7 @@
 // from a pair or steps over a rule to reach one, so a pair needs only its own glyphs, and its
 // marker is just a count.
 
+import hint
 import ./flat { spread }
 import ./rules { Glyph, Glyphs, Scope }
 import ./tally { Tally }
@@ -38,7 +39,8 @@ pub proof fn keys_are_exact(a: [Char; 2], b: [Char; 2]) {
 spec fn pair_of(chars: [Char; 2]) -> Pair { Pair { first: u32(chars[0]), second: u32(chars[1]) } }
 
 // A pair's rules, in 16 bytes. `bits` is its key, followed by a bit for each scope that has a rule.
-data Row { bits: u64, general: Glyph = 0, vertical: Glyph = 0 }
+// A glyph means nothing unless its bit is set.
+data Row { bits: u64, general: Glyph, vertical: Glyph }
 
 const has_general: u64 = 1
 const has_vertical: u64 = 2
@@ -101,10 +103,8 @@ pub inline fn Pairs.add(edit self, pair: Pair, scope: Scope, glyph: Glyph) -> Gl
     return none
   }
 
-  var row = Row { bits: pair.key() << 2 }
-  row.set(scope, glyph)
   @slots[slot] = u32(@rows.size + 1)
-  @rows.push(row)
+  @rows.push(Row { bits: (pair.key() << 2) | scope_bit(scope), general: glyph, vertical: glyph })
   @firsts.add(pair.first)
   if @rows.size * 2 > @slots.size { @resize(@slots.size * growth) }
   none
@@ -155,6 +155,11 @@ fn Pairs.vacate(edit self, emptied: Size) {
 }
 
 fn Pairs.resize(edit self, capacity: Size) {
+  hint.no_inline()
+
+  // The old slots are freed first, so that the rows can grow into their memory.
+  @slots = []
+  @rows.reserve_exact(capacity / 2 + 1 - @rows.size)
   @slots = List.filled(capacity, vacant)
   for n, row in @rows {
     var slot = @home(row.key())

@@ -1,6 +1,7 @@
 // A count for each code point, in about a byte for each. The characters of one script lie close
 // together, so the counts are kept in pages, and a page is made when it's first needed.
 
+import hint
 import sorted { SortedMap }
 
 const page_size = 64
@@ -26,9 +27,15 @@ pub inline fn Tally.has(self, code: u32) -> Bool {
 }
 
 pub inline fn Tally.add(edit self, code: u32) {
-  if (@directory.get(code / page_size) else 0) == 0 { @make_page(code / page_size) }
-  edit count = @pages[@directory[code / page_size] - 1][code % page_size]
-  if count < full { count += 1 } else { @excess.get_or_insert(code, 0) += 1 }
+  var place = @directory.get(code / page_size) else 0
+  if place == 0 { place = @make_page(code / page_size) }
+  edit count = @pages[place - 1][code % page_size]
+  if count < full { count += 1 } else { @add_excess(code) }
+}
+
+fn Tally.add_excess(edit self, code: u32) {
+  hint.no_inline()
+  @excess.get_or_insert(code, 0) += 1
 }
 
 pub fn Tally.subtract(edit self, code: u32) {
@@ -41,8 +48,11 @@ pub fn Tally.subtract(edit self, code: u32) {
   }
 }
 
-fn Tally.make_page(edit self, page: Size) {
+// Returns the new page's place.
+fn Tally.make_page(edit self, page: Size) -> u16 {
+  hint.no_inline()
   @pages.push([0; page_size])
   @directory.grow_to(page + 1, 0)
   @directory[page] = u16(@pages.size)
+  @directory[page]
 }

@@ -22,14 +22,16 @@ pub type Offset = Int where 0 <= it <= max_size
 
 pub type Window {
   // The character at each offset where one starts. It's `unknown` at the window's end.
-  pub readonly units: [Unit; max_size + block + 1] = [0; max_size + block + 1],
+  pub readonly units: [Unit; max_size + block + 1],
   // Has a bit for each offset, which is set where a character starts and from the window's end on.
-  starts: [u8; max_size / 8 + 8] = [0; max_size / 8 + 8],
+  starts: [u8; max_size / 8 + 8],
   // This is at least the number of characters that start in the window.
-  pub readonly char_count: Size = 0,
+  pub readonly char_count: Size,
 }
 
-pub inline fn Window.new() -> Window { Window {} }
+pub inline fn Window.new() -> Window {
+  Window { units: [0; max_size + block + 1], starts: [0; max_size / 8 + 8], char_count: 0 }
+}
 
 // Asks for a window's bytes early, so that they arrive while it's being set up.
 pub inline fn prefetch(text: Str) {
