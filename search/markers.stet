@@ -6,6 +6,7 @@
 // it also holds the best of the rules that the search stepped over. The search never backtracks.
 
 import hint
+import ./family { Family, Place }
 import ./flat { FlatTable, Id }
 import ./lengths { Length }
 import ./pairs { Pair, Pairs }
@@ -27,7 +28,7 @@ type Entry {
   glyphs: Glyphs = Glyphs {},
   // The entries that are one step from here. They're sorted by length and then by sequence, so that
   // a change can find those that begin with a given sequence.
-  children: List<Id> = [],
+  children: Family = Family.new(),
 }
 
 // The ids of the entries of one length.
@@ -188,8 +189,8 @@ fn Index.add_marker(edit self, sequence: Str, run: Run, parent: Id?) -> Id {
   if id < @entries.size { @entries[id] = marker } else { @entries.push(marker) }
   @level(run.length).ids.insert(run.tag(), id)
   if parent is some(above) {
-    at = @rank_among_children(above, run.length, sequence)
-    @entries[above].children.insert(at, id)
+    place = @find_child(above, run.length, sequence)
+    @entries[above].children.insert(place, id)
     @entries[above].steps |= step
   }
 
@@ -206,10 +207,10 @@ fn Index.steps_from(self, id: Id) -> Size {
 fn Index.remove_marker(edit self, id: Id, parent: Id?) {
   length = @entries[id].length
   if parent is some(above) {
-    at = @rank_among_children(above, length, @entries[id].sequence)
-    @entries[above].children.remove(at)
-    neighbors = @entries[above].children[max(at - 1, 0)..].first_items(2)
-    if neighbors.all(neighbor => @entries[neighbor].length != length) {
+    place = @find_child(above, length, @entries[id].sequence)
+    @entries[above].children.remove(place)
+    sibling = @entries[above].children.get(@find_child(above, length, ""))
+    if sibling.map(other => @entries[other].length) != length {
       @entries[above].steps -= lengths.step_to(length)
     }
   }
@@ -219,9 +220,9 @@ fn Index.remove_marker(edit self, id: Id, parent: Id?) {
   @unused.push(id)
 }
 
-// Counts the children that sort before an entry of this length and sequence.
-fn Index.rank_among_children(self, parent: Id, length: Size, sequence: Str) -> Size {
-  @entries[parent].children.partition_point(id => {
+// Returns the place among an entry's children that this length and sequence sort to.
+fn Index.find_child(self, parent: Id, length: Size, sequence: Str) -> Place {
+  @entries[parent].children.find(id => {
     child = @entries[id]
     child.length < length or (child.length == length and child.sequence < sequence)
   })
@@ -262,13 +263,12 @@ fn Index.update_heirs(edit self, ancestor: Id, sequence: Str, length: Size, best
     heir_length = @entries[ancestor].length + step
     if heir_length <= length { break }
 
-    for at in @rank_among_children(
-      ancestor, heir_length, sequence,
-    )..@entries[ancestor].children.size {
-      id = @entries[ancestor].children[at]
+    var place = @find_child(ancestor, heir_length, sequence)
+    while @entries[ancestor].children.get(place) is some(id) {
       edit heir = @entries[id]
       if heir.length != heir_length or not heir.sequence.starts_with(sequence) { break }
       heir.inherit(bests, sequence.size, parent_size)
+      place = @entries[ancestor].children.next(place)
     }
   }
 }
