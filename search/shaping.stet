@@ -10,7 +10,29 @@ import ./screen { Class, Lookup, Screen, Unit }
 import ./utf8
 import ./window { Window, look_size, prefetch }
 
-pub simd fn shape<E>(
+// A text of up to this many bytes is searched in less time than a window takes to set up.
+const max_tiny_size = 6
+
+pub inline fn shape<E>(
+  index: Index,
+  screen: Screen,
+  text: Str,
+  direction: Direction,
+  font: fn(Char) -> Glyph fails E,
+) -> List<Piece> fails E {
+  if text.size > max_tiny_size {
+    return shape_by_windows(index, screen, text, direction, font)
+  }
+
+  var reader = Reader.new(text), pieces = List<Piece>(), at: Size = 0
+  while at < text.size {
+    at = add_searched(index, edit reader, at, direction, edit pieces, font)
+  }
+
+  pieces
+}
+
+simd fn shape_by_windows<E>(
   index: Index,
   screen: Screen,
   text: Str,
@@ -28,15 +50,7 @@ pub simd fn shape<E>(
 
     while at < limit {
       at = settle(screen, direction, window, origin, at, edit pieces, font)
-      piece = if search(index, edit reader, at, direction) is some(found) {
-        Piece { start: at, end: at + found.size, glyph: found.glyph, rule: found.scope }
-      } else {
-        (code, end) = utf8.code_at(text, at)
-        Piece { start: at, end, glyph: font(Char(code)), rule: none }
-      }
-
-      pieces.push(piece)
-      at = piece.end
+      at = add_searched(index, edit reader, at, direction, edit pieces, font)
     }
   }
 
@@ -44,6 +58,26 @@ pub simd fn shape<E>(
 }
 
 inline fn count_starts(bytes: [u8]) -> Size { bytes.count(byte => (byte & 0xc0) != 0x80) }
+
+// Adds the piece that starts at byte `at`, and returns where it ends.
+inline fn add_searched<E>(
+  index: Index,
+  edit reader: Reader,
+  at: Size,
+  direction: Direction,
+  edit pieces: List<Piece>,
+  font: fn(Char) -> Glyph fails E,
+) -> Size fails E {
+  piece = if search(index, edit reader, at, direction) is some(found) {
+    Piece { start: at, end: at + found.size, glyph: found.glyph, rule: found.scope }
+  } else {
+    (code, end) = utf8.code_at(reader.text, at)
+    Piece { start: at, end, glyph: font(Char(code)), rule: none }
+  }
+
+  pieces.push(piece)
+  piece.end
+}
 
 // Keeping this apart leaves the registers to `settle`.
 fn search(index: Index, edit reader: Reader, at: Size, direction: Direction) -> Match? {
