@@ -5,13 +5,9 @@
 
 pub module
 
-import hint
 import ./search/markers { Index }
-import ./search/pairs { Pair }
 import ./search/rules
-import ./search/screen { Screen }
 import ./search/shaping
-import ./search/utf8
 
 pub type Glyph = rules.Glyph
 pub type Scope = rules.Scope
@@ -34,11 +30,9 @@ Refusal is Shown {
   }
 }
 
-pub type GlyphTable { index: Index, screen: Screen, pub readonly rule_count: Size }
+pub type GlyphTable { index: Index, pub readonly rule_count: Size }
 
-pub fn GlyphTable.new() -> GlyphTable {
-  GlyphTable { index: Index.new(), screen: Screen.new(), rule_count: 0 }
-}
+pub fn GlyphTable.new() -> GlyphTable { GlyphTable { index: Index.new(), rule_count: 0 } }
 
 // Adds a rule that sets `sequence` as `glyph`. It does nothing if that very rule is in force.
 pub fn GlyphTable.add(edit self, sequence: Str, scope: Scope, glyph: Glyph) fails Refusal {
@@ -48,40 +42,12 @@ pub fn GlyphTable.add(edit self, sequence: Str, scope: Scope, glyph: Glyph) fail
   tested claim if succeeds { @get(sequence, scope) == glyph }
 
   if sequence.is_empty() { fail :empty_sequence }
-  found = if Pair.of(sequence) is some(pair) {
-    @add_pair(sequence, pair, scope, glyph)
-  } else {
-    @add_other(sequence, scope, glyph)
-  }
-
-  if found is some(existing) {
+  if @index.add(sequence, scope, glyph) is some(existing) {
     if existing != glyph { fail :conflict(existing) }
-  } else {
-    @rule_count += 1
-  }
-}
-
-inline fn GlyphTable.add_pair(
-  edit self,
-  sequence: Str,
-  pair: Pair,
-  scope: Scope,
-  glyph: Glyph,
-) -> Glyph? {
-  existing = @index.add_pair(sequence, pair, scope, glyph)
-  if existing is none { @screen.link(pair.first, pair.second, scope) }
-  existing
-}
-
-fn GlyphTable.add_other(edit self, sequence: Str, scope: Scope, glyph: Glyph) -> Glyph? {
-  hint.no_inline()
-  if @index.add(sequence, scope, glyph) is some(existing) { return existing }
-  match opening(sequence) {
-    (first, none) => @screen.set_single(first, @index.glyphs(sequence))
-    (first, some(second)) => @screen.link(first, second, scope)
+    return
   }
 
-  none
+  @rule_count += 1
 }
 
 // Withdraws a rule and returns its glyph, or returns none if the rule wasn't in force.
@@ -93,18 +59,7 @@ pub fn GlyphTable.withdraw(edit self, sequence: Str, scope: Scope) -> Glyph? {
   glyph = try @get(sequence, scope)
   @index.remove(sequence, scope)
   @rule_count -= 1
-  match opening(sequence) {
-    (first, none) => @screen.set_single(first, @index.glyphs(sequence))
-    (first, some(_)) => if not @index.has_longer_rules(first) { @screen.unlink(first) }
-  }
-
   glyph
-}
-
-// Returns a sequence's first character, and its second if it has one.
-fn opening(sequence: Str) -> (u32, u32?) {
-  (first, end) = utf8.code_at(sequence, 0)
-  (first, if end < sequence.size { utf8.code_at(sequence, end).0 } else { none })
 }
 
 // Returns the glyph of the rule for exactly this sequence and scope, if one is in force.
@@ -122,7 +77,7 @@ pub fn GlyphTable.shape<E>(
 ) -> List<Piece> fails E {
   tested claim if succeeds { divides(result, text, text.size) }
 
-  shaping.shape(@index, @screen, text, direction, font)
+  shaping.shape(@index, text, direction, font)
 }
 
 // Returns the rule that wins at the start of `text`, or none if no rule applies there.

@@ -108,12 +108,17 @@ test "every rule applies in a house that mentions thousands of characters" {
 
 data NotInFont { char: Char }
 
+fn kana_only(char: Char) -> Glyph {
+  if char is 'ぁ'..='ん' { u32(char) } else { fail NotInFont { char } }
+}
+
 test "the font is asked only about characters that no rule covers, and may fail" {
   var house = GlyphTable.new()
   house.add("――", :vertical, 1)
-  expect house.shape("――縦", :vertical, char => fail NotInFont { char }) fails NotInFont {
-    char: '縦',
-  }
+  expect house.shape("――縦", :vertical, kana_only) fails NotInFont { char: '縦' }
+  expect house.shape("たて――縦横のじ", :vertical, kana_only) fails NotInFont { char: '縦' }
+  expect house.shape("――たて", :vertical, kana_only).size == 3
+  expect house.shape("", :vertical, kana_only).is_empty()
 }
 
 test "the pieces of any text join up to make that text" (sequences: List<Text>, filler: Text) {

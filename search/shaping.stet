@@ -15,14 +15,11 @@ const max_tiny_size = 6
 
 pub inline fn shape<E>(
   index: Index,
-  screen: Screen,
   text: Str,
   direction: Direction,
   font: fn(Char) -> Glyph fails E,
 ) -> List<Piece> fails E {
-  if text.size > max_tiny_size {
-    return shape_by_windows(index, screen, text, direction, font)
-  }
+  if text.size > max_tiny_size { return shape_by_windows(index, text, direction, font) }
 
   var reader = Reader.new(text), pieces = List<Piece>(), at: Size = 0
   while at < text.size {
@@ -34,7 +31,6 @@ pub inline fn shape<E>(
 
 simd fn shape_by_windows<E>(
   index: Index,
-  screen: Screen,
   text: Str,
   direction: Direction,
   font: fn(Char) -> Glyph fails E,
@@ -49,7 +45,7 @@ simd fn shape_by_windows<E>(
     }
 
     while at < limit {
-      at = settle(screen, direction, window, origin, at, edit pieces, font)
+      at = settle(index.screen, direction, window, origin, at, edit pieces, font)
       at = add_searched(index, edit reader, at, direction, edit pieces, font)
     }
   }
