@@ -112,8 +112,7 @@ pub inline fn Pairs.add(edit self, pair: Pair, scope: Scope, glyph: Glyph) -> Gl
 
 // Removes a rule that's stored.
 pub fn Pairs.remove(edit self, pair: Pair, scope: Scope) {
-  require @glyphs(pair).get(scope) is not none
-
+  if @glyphs(pair).get(scope) is none { panic("only a stored rule is removed") }
   slot = @slot_for(pair.key())
   place = @slots[slot]
   @rows[place - 1].bits &= ~scope_bit(scope)
