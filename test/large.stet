@@ -1,7 +1,8 @@
 // Runs the built package on inputs that are too large for the other tests, and on the shapes of
 // rules that make a change touch the most markers.
 
-import tategaki { Glyph, GlyphTable }
+import tategaki { Direction, Glyph, GlyphTable, Piece }
+import /bench/books/library
 
 data Wrong { what: Text }
 
@@ -61,7 +62,38 @@ fn rules_with_one_beginning() {
   check(markers.all(marker => glyphs(house, marker + "号") == [1]), "the longer rules")
 }
 
+// Only a built program runs the vector instructions, and `longest_match` doesn't use them.
+fn whole_book() {
+  book = library.make_book()
+  var house = GlyphTable.new()
+  for rule in book.rules { house.add(rule.sequence, rule.scope, rule.glyph) }
+
+  for text in book.pages.flat_map(page => [page.running_head] + page.paragraphs) {
+    for direction in Direction.all {
+      pieces = house.shape(text, direction, char => u32(char))
+      check(pieces == match_by_match(house, text, direction), "the pieces of {text}")
+    }
+  }
+}
+
+fn match_by_match(house: GlyphTable, text: Str, direction: Direction) -> List<Piece> {
+  var pieces = List<Piece>(), start: Size = 0
+  while text.bytes.decode_char(start) is some((char, size)) {
+    piece = if house.longest_match(text[start..], direction) is some(found) {
+      Piece { start, end: start + found.size, glyph: found.glyph, rule: found.scope }
+    } else {
+      Piece { start, end: start + size, glyph: u32(char), rule: none }
+    }
+
+    pieces.push(piece)
+    start = piece.end
+  }
+
+  pieces
+}
+
 fn main() {
+  whole_book()
   long_text()
   long_rule()
   nested_rules()
