@@ -21,7 +21,7 @@ SPEC.md is silent on these. Each has the answer that the package gives today.
 4. Withdrawing a rule never hides another that shares its beginning, and the withdrawn rule is never
    used again.
 5. A page depends only on the rules that are in force, and not on the order in which they came and went.
-6. A piece takes few probes: one for its first character, and then a binary search of the lengths.
+6. A piece takes few probes: at most one for its first character, and then a binary search of the lengths.
 
 ## Other rules
 - A rule for the empty sequence is refused.

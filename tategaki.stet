@@ -90,7 +90,8 @@ pub fn GlyphTable.longest_match(self, text: Str, direction: Direction) -> Match?
   @index.search(text, direction).best
 }
 
-// Returns how many hash table lookups it takes to find the rule that wins at the start of `text`.
+// Returns how many lengths `longest_match` probes to find the rule that wins at the start of
+// `text`. `shape` settles most characters with no probe at all.
 pub fn GlyphTable.probe_count(self, text: Str) -> Int {
   // A search takes the same path in either direction.
   @index.search(text, :vertical).probes

@@ -19,7 +19,8 @@ import ./utf8
 
 // What a probe finds for a sequence that has a rule, is a marker, or both. Pairs have no entries.
 type Entry {
-  // The sum of the steps that lead from here to another entry. The search tries no others.
+  // The sum of the steps that lead from here to another entry. The search tries no others, apart
+  // from the step to a pair.
   steps: Size = 0,
   // For each direction, the best rule that begins this sequence and is longer than its parent.
   // Shorter rules are left to the parent, so that changing one touches few entries.

@@ -29,6 +29,8 @@ pub type Window {
   pub readonly char_count: Size,
 }
 
+// As the fields' defaults, these would be copied from a constant, which is slower than clearing
+// them.
 pub inline fn Window.new() -> Window {
   Window { units: [0; max_size + block + 1], starts: [0; max_size / 8 + 8], char_count: 0 }
 }
