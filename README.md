@@ -36,7 +36,7 @@ fn main() {
 | `withdraw(sequence, scope)` | Removes a rule and returns its glyph, or returns none if there was no such rule. |
 | `shape(text, direction, font)` | Returns the pieces of `:vertical` or `:horizontal` text. Each has its `start` and `end`, its `glyph`, and the scope of the `rule` that chose it, if any. If `font` fails, so does this. |
 | `longest_match(text, direction)` | Returns the rule that wins at the start of the text. |
-| `probe_count(text)` | Returns how many hash table lookups that takes. |
+| `probe_count(text)` | Returns how many lengths that search probes. |
 | `get(sequence, scope)`, `rule_count` | Say which rules are in force. |
 
 Glyphs are u32s, and positions count bytes of UTF-8. Text is read from its start, so of two rules that
@@ -47,40 +47,63 @@ demo/main.stet sets two pages and a running head. Build it with `stet build demo
 and run `tmp/demo`.
 
 ## How it works
-There's one flat hash table for each length in characters. A search probes length 1, where most
-characters stop, and then does a binary search of the longer lengths. Each rule leaves markers at the
-lengths on the way to it, and each marker holds the best rule that the search stepped over, so it
-never backtracks. If the longest rule has n characters, a piece takes at most 1 + ⌈log₂ n⌉ probes.
-Adding or withdrawing a rule touches only the entries on its way and some that begin with it.
-search/markers.stet is the place to start reading.
+There's one flat hash table for each length in characters. A search probes length 1, and then does a
+binary search of the longer lengths. Each rule leaves markers at the lengths on the way to it, and
+each marker holds the best rule that the search stepped over, so it never backtracks. If the longest
+rule has n characters, a piece takes at most 1 + ⌈log₂ n⌉ probes. Adding or withdrawing a rule touches
+only the entries on its way and some that begin with it. Most rules are pairs, so length 2 has a
+compact table of its own. search/markers.stet is the place to start reading.
 
-bench/main.stet, which is built like the demo, shapes a made-up book of two million characters. It
-compares the table with trying each length in a Map. One run on one core gave these times:
+`shape` needs that search for only about two characters in a hundred of Japanese prose. It decodes the
+text with vector instructions, and settles the rest by a screen, which has the rules for single
+characters and knows which two characters may begin a longer rule (search/shaping.stet).
+
+## How fast it is
+The benchmarks are built like the demo. These times are for one core of a shared machine with AVX-512,
+and vary by half from run to run.
+
+bench/books/main.stet sets 500 books, or 180 million characters, each from a new table of 15,000 rules.
+It takes 1.4 s: 6 ns to shape and read a character, and 40 ns to add a rule. The process peaks at
+3.3 MB, of which the table adds about 0.6 MB.
+
+bench/main.stet shapes two million characters by random rules, and compares the table with trying each
+length in a Map:
 
 | Rules | Longest | Probes a piece | Shaping a character | With the Map | Adding or withdrawing |
 |-:|-:|-:|-:|-:|-:|
-| 30 | 4 | 1.1 | 18 ns | 58 ns | 2 µs |
-| 2,000 | 8 | 2.9 | 32 ns | 98 ns | 3 µs |
-| 100,000 | 32 | 5.2 | 53 ns | 487 ns | 10 µs |
+| 30 | 4 | 1.1 | 4 ns | 50 ns | 1 µs |
+| 2,000 | 8 | 2.9 | 20 ns | 110 ns | 0.7 µs |
+| 100,000 | 32 | 5.2 | 120 ns | 700 ns | 4 µs |
+
+bench/unusual.stet times tiny texts, other scripts and crowded rules. Two things are worth knowing:
+- Every table has a screen of 184 KB, which takes about 7 µs to make. Keep a table, and don't make one
+  for each text.
+- The screen has room for 2,046 characters that come first or second in a rule, and a withdrawal frees
+  none. Any more are searched, as are those above U+FFFE, and so is the character before each. That
+  gives the same pieces, more slowly.
+
+package.counts tells the compiler which branches are common. After a large change, write it again with
+`stet build bench/books/main.stet -o tmp/books --profile --for-package -- tmp/books 20`.
 
 ## How sure it is
 **Proved,** for calls that return:
 - Among the rules for one sequence, vertical text gets the vertical one if there is one, and horizontal
-  text never does. Finding those rules is only tested.
-- A refused rule leaves the table as it was, and so does a withdrawal that finds no rule.
-- The pieces cover the text from start to end, in order, with no gap or overlap, and none is empty.
-  The proof is checked for fonts that can't fail, and rests on the first check below.
-- Two sequences of the same length, up to three characters, are never stored under the same tag. Longer
-  ones are compared in full. Working out the tags of a page's text is only tested.
+  text never does. Finding those rules, and the screen's copy of that choice, are only tested.
+- A withdrawal returns what `get` would have, and leaves the table as it was if there's no such rule.
+- Two sequences of the same length, up to three characters, never have the same key. Longer ones are
+  compared in full. Reading their characters from the text is only tested.
 
-**Checked on every call:** each piece ends inside the text, at the end of a character. The indexes into
-the tables are checked too. Only a bug in the package could fail these checks, and it would panic.
+**Checked on every call:** the indexes into the tables that the compiler couldn't prove. Only a bug in
+the package could fail these checks, and it would panic.
 
 **Only tested,** mostly against a plain list of rules (tests/plain.tests), as rules come and go:
 - The longest rule wins, and each piece has the right glyph.
+- The pieces cover the text from start to end, in order, with no gap or overlap, and none is empty.
+- The font is asked about just the characters that no rule covers, in their order.
+- Only an empty or conflicting rule is refused, and that leaves the table as it was.
 - Withdrawing a rule hides no other, and leaves no marker behind.
 - The order in which rules came and went makes no difference.
 - A search stays within the limit on probes.
 
-test/large.stet also runs a text of four million characters, a rule of 100,000 characters, 2,000 rules
-that each begin the next, and 100,000 rules with the same beginning.
+test/large.stet also runs the benchmark's book, a text of four million characters, a rule of 100,000
+characters, 2,000 rules that each begin the next, and 100,000 rules with the same beginning.
