@@ -35,7 +35,7 @@
 =Index_glyphs#20b0b6d5 3903f34d 4096 10dd80000101909d801b74803663801b7472bb34011b74725de301dbb572cb1080000101909d801b748036637d1b747fbb34011b747f5de301dbb57f10dd8000017f00017d10dd8010dd7f0001015d467fa3b87f27117f02ba7710dd7f000101ee4a7f00017f000172fc477f00017500017f00017f00007f10dd7d28da7d00000112167d000001f8187d1b747d09c97d000101d5817e10dd7ed0787d131c7d00027d00017d02ba7800010100010110dd7d00017d00010110dd7d32117d000001
 =Index_has_longer_rules#3890cd0a 8f1758a7 4096 edac801b74800001801b7480d1eb800001760002801b747f1f9d7f1b747f09c97f00017ed5817c10dd7c174f7b00017b02ba7800017200010110dd7f00017b00017e00017f00010110dd7f30047b00017f000080
 =Index_make_path#378047e7 0f42596e 16384 585b801b74801b7474f08074585b6c43af740001801b748410dd830001801f3a810001831b7486cb1085000101909d851b74853663851b7401bb34011b74015de301dbb501f04a85bb348310dd834c2e831b748309c983000180d5818210dd82d07881131c7e00028100018102ba7f00017400017410dd8300018100018010dd83000181842b801b7401cb10012e1601253e013e80801b7401cb10012e1601253e011b7480f0808000017a585b80000183000001000080
-=Index_remove#75e03810 7f85a805 4096 10dd80000101909d801b74803663801b7472bb34011b74725de301dbb572cb1080000101909d801b748036637d1b747fbb34011b747f5de301dbb57f10dd8000017f00017d10dd8012167f1f9d7f1b747f09c97f00017ed5817810dd77174f7500017502ba7500017400010110dd7f00017500017f00017f00010110dd7fabc3750001015d4675a3b87627117402ba7010dd75000173237373000173000101fc477300010100017300017343af7500017f00017f585b7d4360801b7480491a801b7472bb34011b74727e9601a1527210dd8043af013e8080585b7e000180000080
+=Index_remove#75e03810 681126df 4096 10dd80000101909d801b74803663801b7472bb34011b74725de301dbb572cb1080000101909d801b748036637d1b747fbb34011b747f5de301dbb57f10dd8000017f00017d10dd8012167f1f9d7f1b747f09c97f00017ed5817810dd77174f7500017502ba7500017400010110dd7f00017500017f00017f00010110dd7fabc3750001015d4675a3b87627117402ba7010dd75000173237373000173000101fc477300010100017300017343af7500017f00017f585b7d909d801b7480491a801b7472bb34011b74727e9601a1527210dd8043af013e8080585b7e000180000080
 =Index_remove_from_entry#971c1108 beae9e56 1024 43af801b7482f0808200010110dd82dbb5821b747ff0807f000101585b7f0001801b7480f0808000010110dd8010dd801b7473f0807300010100017310dd80000101000080
 =Index_remove_marker#fd81d26d f77f677f 1024 6e5780950d8040397e00017e10dd8010dd7e4f777ecdcb7e0001800000015a7e80
 =Index_search#501bb386 a1885ede 8192 93a28010dd8010dd01000101909d801b74803663801b7401bb34011b74015de301dbb5014e00801f9d801b748009c980000101d5818110dd81174f8000018002ba7d00010100010110dd8000018000010100018000010110dd8000068000017c00017fc93b800000010001801b748331e6823562822fc68200017bcb1082232682cdcb821b7486cb108500017e909d851b74853663851b7401bb34011b74015de301dbb501f04a85bb348100018200000110dd01585b01000101447901bb340193a2011b7401362d0100010110dd823b54811b748109c981000180d5818010dd80d0787f131c7d00027f00017f02ba7d00017500010110dd8100017f00018010dd8100067f00017c00017d10dd7f00017d00017c00017f00000100018200000100000110dd801b747eedac7e1b747e00017e1b747ed1eb7e00017700027e909d7d1b747d36637d1b7401bb34011b74015de301dbb5019d4d7d0001015d467da3b87e27117c02ba7b10dd7d00017cee4a78000176000177fc47780001770001750001788ef67d00017700017c00017d000180000080
@@ -71,4 +71,4 @@
 =GlyphTable_add#9700080d acfcb5e2 262144 10dd8000000110dd80000101909d801b74803663801b7476bb34711b74755de301dbb575cb1080000171909d801b74803663781b7480bb34711b74805de301dbb58010dd8000018000017810dd8010dd80585b645d4680d5818027117b02ba7ba3b880ee4a6b00016600016afc476b00016a000166abc36b00010100036b00016a0001669b196b00016a00016600016b000001000001b68780000180000172f493801b748000018010dd802e5b7720e380bb3480585b0128da806f756900018010dd800001011b74801f9d801b748009c980000180d5817810dd77174f6f00016f02ba7700017500010110dd8000016f00018000018000010110dd80abc36f0001015d466fd5817127117102ba6e10dd6f00010123736f00016d00016dfc476f00016e00016c00016f43af6f0001801b74801b7480af2073cdcb6daf2073cdcb6d585b73000180000001585b7810dd80a3b86600000100006693a280b78280000001
 =GlyphTable_get#56ea4fc5 62aef67a 4096 30fd80
 =GlyphTable_shape#f201eeec 1d40f25d 32768 1b7480585b80bb34011b7401abc30193a201cdcb01000001909d011b74013663011b7401bb34011b74015de301dbb501b15b01000101000101000080
-=GlyphTable_withdraw#6a459f04 9b70778d 4096 abc38064d680b78280000001000001
+=GlyphTable_withdraw#6a459f04 f959d4d1 4096 abc380e71480b78280000001000001

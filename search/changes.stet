@@ -36,6 +36,7 @@ fn Index.add_to_entry(edit self, sequence: Str, scope: Scope, glyph: Glyph) -> G
 
 // Removes a rule that's stored, along with the markers that only it needed.
 pub fn Index.remove(edit self, sequence: Str, scope: Scope) {
+  require not sequence.is_empty()
   proved require @glyphs(sequence).get(scope) is not none
 
   if Pair.of(sequence) is some(pair) {
