@@ -18,7 +18,6 @@ pub inline fn Index.add(edit self, sequence: Str, scope: Scope, glyph: Glyph) ->
 fn Index.add_to_entry(edit self, sequence: Str, scope: Scope, glyph: Glyph) -> Glyph? {
   require not sequence.is_empty()
 
-  hint.no_inline()
   path = @make_path(sequence)
   id = path[path.size - 1]
   if @entries[id].glyphs.get(scope) is some(existing) { return existing }
@@ -160,7 +159,6 @@ fn Index.set_glyph(edit self, sequence: Str, path: [Id], scope: Scope, glyph: Gl
 
 inline fn Index.update_heirs_of_pair(edit self, sequence: Str, pair: Pair) {
   ancestor = @initial(pair.first) else return
-  hint.cold_path()
   @update_heirs(ancestor, sequence, 2, Bests.of(@pairs.glyphs(pair), sequence.size))
 }
 

@@ -7,7 +7,6 @@
 
 part changes
 
-import hint
 import ./family { Family, Place }
 import ./flat { FlatTable, Id }
 import ./lengths { Length }

@@ -4,7 +4,6 @@
 // from a pair or steps over a rule to reach one, so a pair needs only its own glyphs, and its
 // marker is just a count.
 
-import hint
 import ./flat { spread }
 import ./rules { Glyph, Glyphs, Scope }
 import ./tally { Tally }
@@ -154,8 +153,6 @@ fn Pairs.vacate(edit self, emptied: Size) {
 }
 
 fn Pairs.resize(edit self, capacity: Size) {
-  hint.no_inline()
-
   // The old slots are freed first, so that the rows can grow into their memory.
   @slots = []
   @rows.reserve_exact(capacity / 2 + 1 - @rows.size)

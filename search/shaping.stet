@@ -1,7 +1,6 @@
 // Splits text into pieces. The screen settles one character after another, with no branch that
 // depends on which they are, until it comes to one that needs a search.
 
-import hint
 import masks
 import ./markers { Index }
 import ./reader { Reader }
@@ -75,9 +74,8 @@ inline fn add_searched<E>(
   piece.end
 }
 
-// Keeping this apart leaves the registers to `settle`.
+// `search_at` is inlined, and in the caller it would take the registers that `settle` needs.
 fn search(index: Index, edit reader: Reader, at: Size, direction: Direction) -> Match? {
-  hint.no_inline()
   index.search_at(edit reader, at, direction).best
 }
 

@@ -1,7 +1,6 @@
 // A count for each code point, in about a byte for each. The characters of one script lie close
 // together, so the counts are kept in pages, and a page is made when it's first needed.
 
-import hint
 import sorted { SortedMap }
 
 const page_size = 64
@@ -33,10 +32,7 @@ pub inline fn Tally.add(edit self, code: u32) {
   if count < full { count += 1 } else { @add_excess(code) }
 }
 
-fn Tally.add_excess(edit self, code: u32) {
-  hint.no_inline()
-  @excess.get_or_insert(code, 0) += 1
-}
+fn Tally.add_excess(edit self, code: u32) { @excess.get_or_insert(code, 0) += 1 }
 
 pub fn Tally.subtract(edit self, code: u32) {
   require @has(code)
@@ -50,7 +46,6 @@ pub fn Tally.subtract(edit self, code: u32) {
 
 // Returns the new page's place.
 fn Tally.make_page(edit self, page: Size) -> u16 {
-  hint.no_inline()
   @pages.push([0; page_size])
   @directory.grow_to(page + 1, 0)
   @directory[page] = u16(@pages.size)
