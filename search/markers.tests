@@ -67,6 +67,27 @@ test "two sequences with the same tag are told apart" {
   expect index.glyph_at(first) is none and index.glyph_at(second) == 2
 }
 
+// The Thue-Morse sequence and its opposite have the same fingerprint, whatever odd base it has.
+fn thue_morse(even: Str, odd: Str) -> Text {
+  "の" + List.filled_by(1024, n => if u64(n).count_ones() % 2 == 0 { even } else { odd }).join("")
+}
+
+test "two sequences with the same tag and the same size in bytes are told apart" {
+  first = thue_morse("あ", "い")
+  second = thue_morse("い", "あ")
+  expect Run.of(first).tag() == Run.of(second).tag() and first.size == second.size
+
+  var index = Index.new()
+  _ = index.add(first, :general, 1)
+  expect index.glyph_at(second) is none and index.glyphs(second).general is none
+
+  expect index.add(second, :general, 2) is none
+  expect index.glyph_at(first) == 1 and index.glyph_at(second) == 2
+
+  index.remove(first, :general)
+  expect index.glyph_at(first) is none and index.glyph_at(second) == 2
+}
+
 test "a sequence of NULs isn't mistaken for a vacant slot" {
   length = each(1, 2, 3, 4)
   nuls = "\u{0}".repeat(length)
