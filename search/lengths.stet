@@ -10,11 +10,15 @@
 //
 // The tree doesn't depend on which lengths are in use, so a rule of a new length moves no markers.
 
+part proofs/lengths
+
 // A sequence's length in characters.
 pub type Length = Size where it >= 1
 
 // Returns the size of the step that reaches `length`.
 pub fn step_to(length: Length) -> Length {
+  claim result == last_step(length)
+
   if length == 1 { 1 } else { lowest_bit(length - 1) }
 }
 
@@ -22,11 +26,38 @@ pub fn step_to(length: Length) -> Length {
 // A rule needs an entry at each length that these steps land on.
 pub inline fn step_toward(reached: Size, length: Length) -> Length {
   require reached < length
+  claim reached + result <= length
+  claim if is_on_way(reached, length) {
+    is_on_way(reached + result, length) and parent_length(reached + result) == reached
+  }
 
   if reached == 0 { 1 } else { longest_step(length - reached) }
 }
 
 // A set of steps is kept as their sum. This returns the one to try first.
-pub inline fn longest_step(steps: Length) -> Length { 1 << (steps.bit_width() - 1) }
+pub inline fn longest_step(steps: Length) -> Length {
+  claim is_power_of_two(result) and result <= steps < 2 * result
+
+  1 << (steps.bit_width() - 1)
+}
 
 fn lowest_bit(n: Length) -> Length { n & -n }
+
+pub spec fn is_power_of_two(n: Size) -> Bool { n >= 1 and (n & (n - 1)) == 0 }
+
+pub spec fn has_step(steps: Size, step: Size) -> Bool { (steps & step) != 0 }
+
+// The size of the step that reaches `length`.
+pub spec fn last_step(length: Size) -> Size {
+  claim is_power_of_two(result) and (length <= 1 or result < length)
+
+  if length <= 1 { 1 } else { (length - 1) & (1 - length) }
+}
+
+// The length from which a search steps to this one.
+pub spec fn parent_length(length: Size) -> Int { length - last_step(length) }
+
+// Whether a search that's heading for `length` hits `reached`.
+pub spec fn is_on_way(reached: Size, length: Size) -> Bool {
+  reached <= length and (reached <= 1 or length < reached + last_step(reached))
+}

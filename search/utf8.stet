@@ -1,21 +1,63 @@
 // Reads characters from a Str, which is known to be valid, so this doesn't check it as std does.
 
+part proofs/utf8
+
 // Returns the code point that starts at byte `at`, and where it ends.
 pub inline fn code_at(text: Str, at: Size) -> (u32, Size) {
+  claim if text.is_boundary(at) { result.0 == code(text, at) and result.1 == after(text, at) }
+
+  proof if at < text.size and text.is_boundary(at) { char_is_whole(text, at) }
+  prove if at < text.size and text.is_boundary(at) { code(text, at) == utf8_point(text, at) }
   bytes = text.bytes
   lead = u32(bytes[at])
 
   // Each byte's top bits are known, so one constant clears them all.
   if 0xe0 <= lead < 0xf0 {
     last = u32(bytes[at + 2])
+    proof if text.is_boundary(at) { three_bytes(bytes[at], bytes[at + 1], bytes[at + 2]) }
     ((lead << 12) ^ (u32(bytes[at + 1]) << 6) ^ last ^ 0xe_2080, at + 3)
   } else if lead < 0x80 {
     (lead, at + 1)
   } else if lead < 0xe0 {
+    proof if text.is_boundary(at) { two_bytes(bytes[at], bytes[at + 1]) }
     ((lead << 6) ^ u32(bytes[at + 1]) ^ 0x3080, at + 2)
   } else {
     last = u32(bytes[at + 3])
     middle = (u32(bytes[at + 1]) << 12) ^ (u32(bytes[at + 2]) << 6)
+    proof if text.is_boundary(at) {
+      four_bytes(bytes[at], bytes[at + 1], bytes[at + 2], bytes[at + 3])
+    }
+
     ((lead << 18) ^ middle ^ last ^ 0x3c8_2080, at + 4)
   }
 }
+
+// The code point that starts at byte `at`.
+pub spec fn code(text: [u8], at: Int) -> u32 {
+  opaque
+
+  claim result < 0x11_0000
+
+  if 0 <= at < text.size and utf8_whole(text, at) { u32(utf8_point(text, at)) } else { 0 }
+}
+
+// Where the character that starts at byte `at` ends.
+pub spec fn after(text: [u8], at: Int) -> Int {
+  claim at < result <= at + 4
+
+  at + utf8_width(text.get(at) else 0)
+}
+
+// The number of characters that start before byte `at`.
+pub spec fn rank(text: [u8], at: Int) -> Int {
+  decreases at
+  claim 0 <= result <= max(at, 0)
+
+  if at <= 0 {
+    0
+  } else {
+    rank(text, at - 1) + Int(at <= text.size and text.is_boundary(at - 1))
+  }
+}
+
+pub spec fn length(text: [u8]) -> Int { rank(text, text.size) }
