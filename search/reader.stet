@@ -4,6 +4,8 @@
 // more than the text, as it can with long rules, the text is decoded once. From then on, any run
 // takes one multiplication, however long it is.
 
+part proofs/reader
+
 import ./utf8
 
 // A fingerprint is the characters, read as the digits of a number in this base. The base is above
@@ -19,6 +21,40 @@ const decoding_overhead = 64
 // The `length` characters in `text[start..end]`.
 pub data Run { start: Size, end: Size, length: Size, fingerprint: u64 }
 
+// Whether the run has the right length and fingerprint for its place in `text`.
+pub spec fn Run.is_in(self, text: [u8]) -> Bool {
+  @start <= @end
+    and text.is_boundary(@start)
+    and text.is_boundary(@end)
+    and @length == utf8.rank(text, @end) - utf8.rank(text, @start)
+    and @fingerprint == fingerprint_of(text, @start, @end)
+}
+
+// Whether `longer` is this run with `length` characters in all, or none if the text has too few.
+pub spec fn Run.grows_to(self, longer: Run?, text: [u8], length: Int) -> Bool {
+  match longer {
+    some(run) => run.is_in(text) and run.start == @start and run.length == length
+    none => utf8.length(text) - utf8.rank(text, @start) < length
+  }
+}
+
+spec fn fingerprint_of(text: [u8], start: Int, end: Int) -> u64 {
+  decreases end - start
+
+  if end <= start { return 0 }
+  before = fingerprint_of(text, start, end - 1)
+  if text.is_boundary(end - 1) { with_digit(before, utf8.code(text, end - 1)) } else { before }
+}
+
+// The tag that a sequence is stored under.
+pub spec fn tag_of_sequence(sequence: [u8]) -> u64 {
+  opaque
+
+  claim result != 0
+
+  tag_of(fingerprint_of(sequence, 0, sequence.size))
+}
+
 pub inline fn Run.empty(at: Size) -> Run { Run { start: at, end: at, length: 0, fingerprint: 0 } }
 
 pub inline fn Run.of_char(code: u32, start: Size, end: Size) -> Run {
@@ -27,9 +63,18 @@ pub inline fn Run.of_char(code: u32, start: Size, end: Size) -> Run {
 
 // Returns the run with `count` more characters, or none if the text ends first.
 pub inline fn Run.longer(self, text: Str, count: Size) -> Run? {
+  proved require @is_in(text)
+  claim @grows_to(result, text, @length + count)
+
   var end = @end, fingerprint = @fingerprint
-  for _ in 0..count {
+  for _done in 0..count {
+    invariant @start <= end
+      and text.is_boundary(end)
+      and fingerprint == fingerprint_of(text, @start, end)
+    invariant utf8.rank(text, end) == utf8.rank(text, @end) + _done
+
     if end >= text.size { return none }
+    proof one_more_char(text, @start, end)
     (code, next) = utf8.code_at(text, end)
     (end, fingerprint) = (next, with_digit(fingerprint, code))
   }
@@ -39,6 +84,15 @@ pub inline fn Run.longer(self, text: Str, count: Size) -> Run? {
 
 // Returns the run of all of a sequence's characters.
 pub fn Run.of(sequence: Str) -> Run {
+  claim result.is_in(sequence) and result.start == 0 and result.end == sequence.size
+
+  proof utf8.length_counts_chars(sequence)
+  prove every end in 0..sequence.size {
+    if sequence.is_boundary(end) { utf8.rank(sequence, end) < utf8.length(sequence) }
+  } by {
+    utf8.rank_grows(sequence, end, sequence.size)
+  }
+
   Run.empty(0).longer(sequence, sequence.char_count()) else panic("the characters were counted")
 }
 
@@ -46,16 +100,6 @@ pub fn Run.of(sequence: Str) -> Run {
 pub inline fn Run.tag(self) -> u64 { tag_of(@fingerprint) }
 
 pub inline fn tag_of_char(code: u32) -> u64 { tag_of(with_digit(0, code)) }
-
-// Short sequences aren't compared character by character, so the search depends on this. Leading
-// zeros don't change a fingerprint, so it covers the lengths below three as well.
-pub proof fn short_tags_are_exact(a: [Char; max_exact_length], b: [Char; max_exact_length]) {
-  claim if tag_of_three(a) == tag_of_three(b) { a == b }
-}
-
-spec fn tag_of_three(chars: [Char; 3]) -> u64 {
-  tag_of(with_digit(with_digit(with_digit(0, u32(chars[0])), u32(chars[1])), u32(chars[2])))
-}
 
 // A place between two characters, with the fingerprint of all the text before it.
 data Boundary { at: Size, fingerprint: u64 }
@@ -69,15 +113,39 @@ pub type Reader {
   // The index of the boundary where the latest run starts.
   cursor: Size = 0,
 }
+  claim if @boundaries.is_empty() {
+    @cursor == 0
+  } else {
+    @boundaries.size == utf8.length(@text) + 1
+  }
+  claim are_boundaries(@boundaries, @text)
+
+spec fn are_boundaries(boundaries: [Boundary], text: [u8]) -> Bool {
+  every n, boundary in boundaries {
+    text.is_boundary(boundary.at)
+      and utf8.rank(text, boundary.at) == n
+      and boundary.fingerprint == fingerprint_of(text, 0, boundary.at)
+  }
+}
+
+// A run may start at this byte or after it.
+pub spec fn Reader.position(self) -> Int { @boundaries.get(@cursor)?.at else 0 }
 
 pub inline fn Reader.new(text: Str) -> Reader {
+  claim result.text == text and result.position() == 0
+
   Reader { text, allowance: text.size + decoding_overhead }
 }
 
 // Returns the run made longer to fit `span`, or none if the text ends first. No run may start
 // before one that was asked for earlier.
 pub inline fn Reader.extend(edit self, run: Run, span: Span) -> Run? {
+  proved require run.is_in(@text), @position() <= run.start, run.length <= span.length
+  claim @text == old @text and @position() <= run.start
+  claim run.grows_to(result, @text, span.length)
+
   count = span.length - run.length
+  proof utf8.rank_grows(@text, run.end, @text.size)
   if count > @text.size - run.end { return none }
   if count <= @allowance {
     @allowance -= count
@@ -85,24 +153,55 @@ pub inline fn Reader.extend(edit self, run: Run, span: Span) -> Run? {
   }
 
   if @boundaries.is_empty() { @decode() }
-  while @boundaries[@cursor].at < run.start { @cursor += 1 }
+  while @boundaries[@cursor].at < run.start {
+    invariant @position() <= run.start
+
+    proof {
+      utf8.ranks_are_ordered(@text, @position(), run.start)
+      utf8.rank_grows(@text, run.start, @text.size)
+      utf8.ranks_are_ordered(@text, run.start, @boundaries[@cursor + 1].at)
+    }
+
+    @cursor += 1
+  }
+
   last = try @boundaries.get(@cursor + span.length)
+  proof {
+    utf8.ranks_are_ordered(@text, last.at, run.start)
+    fingerprints_join(@text, run.start, last.at)
+  }
+
   fingerprint = last.fingerprint -% @boundaries[@cursor].fingerprint *% span.weight
   Run { start: run.start, end: last.at, length: span.length, fingerprint }
 }
 
 fn Reader.decode(edit self) {
+  proved require @boundaries.is_empty()
+  claim @text == old @text and @position() == 0 and not @boundaries.is_empty()
+
   @allowance = 0
   @boundaries.reserve_exact(@text.char_count() + 1)
   var run = Run.empty(0)
   loop {
+    invariant run.is_in(@text) and run.start == 0 and run.length == @boundaries.size
+    invariant are_boundaries(@boundaries, @text)
+    invariant (@boundaries.first()?.at else run.end) == 0
+
+    proof utf8.rank_grows(@text, run.end, @text.size)
     @boundaries.push(Boundary { at: run.end, fingerprint: run.fingerprint })
     run = run.longer(@text, 1) else break
   }
 }
 
 // A number of characters, with the base raised to that power.
-pub type Span { length: Size, weight: u64 }
+pub type Span { pub readonly length: Size, weight: u64 }
+  claim @weight == weight_of(@length)
+
+spec fn weight_of(length: Int) -> u64 {
+  decreases length
+
+  if length <= 0 { 1 } else { weight_of(length - 1) *% base }
+}
 
 pub fn Span.empty() -> Span { Span { length: 0, weight: 1 } }
 

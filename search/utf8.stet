@@ -48,6 +48,18 @@ pub spec fn after(text: [u8], at: Int) -> Int {
   at + utf8_width(text.get(at) else 0)
 }
 
+// Where the last character before byte `at` starts.
+pub spec fn before(text: [u8], at: Int) -> Int {
+  decreases at
+  claim if 0 < at <= text.size {
+    0 <= result < at and every inside in result + 1..at { not text.is_boundary(inside) }
+  }
+
+  claim result == 0 or text.is_boundary(result)
+
+  if at <= 1 { 0 } else if text.is_boundary(at - 1) { at - 1 } else { before(text, at - 1) }
+}
+
 // The number of characters that start before byte `at`.
 pub spec fn rank(text: [u8], at: Int) -> Int {
   decreases at

@@ -16,6 +16,13 @@ pub proof fn char_is_whole(text: Str, at: Int) {
     or text[at..][utf8_width(text[at])..][0] == text[after(text, at)]
 }
 
+pub proof fn char_before(text: Str, at: Int) {
+  require at > 0, text.is_boundary(at)
+  claim text.is_boundary(before(text, at)) and after(text, before(text, at)) == at
+
+  char_is_whole(text, before(text, at))
+}
+
 pub proof fn rank_grows(text: [u8], from: Int, to: Int) {
   require 0 <= from <= to <= text.size
   claim rank(text, from) <= rank(text, to) <= rank(text, from) + to - from
