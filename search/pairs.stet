@@ -4,8 +4,8 @@
 // from a pair or steps over a rule to reach one, so a pair needs only its own glyphs, and its
 // marker is just a count.
 
-import ./flat { spread }
 import ./rules { Glyph, Glyphs, Scope }
+import ./slots { spread }
 import ./tally { Tally }
 import ./utf8
 
