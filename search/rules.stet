@@ -32,6 +32,14 @@ pub fn Glyphs.set(edit self, scope: Scope, glyph: Glyph?) {
   }
 }
 
+// These rules, after `set`.
+pub spec fn Glyphs.with_glyph(self, scope: Scope, glyph: Glyph?) -> Glyphs {
+  match scope {
+    :general => Glyphs { ..self, general: glyph }
+    :vertical => Glyphs { ..self, vertical: glyph }
+  }
+}
+
 // Chooses among the rules for a sequence of `size` bytes.
 pub fn Glyphs.winner(self, size: Size, direction: Direction) -> Match? {
   require size >= 1

@@ -38,6 +38,33 @@ pub proof fn ranks_are_ordered(text: [u8], a: Int, b: Int) {
   rank_grows(text, min(a, b), max(a, b))
 }
 
+// Where a sequence's first two characters end tells whether it has one, two or more.
+pub proof fn first_chars_end(text: Str) {
+  spec middle = after(text, 0)
+  spec end = after(text, middle)
+  claim text.is_boundary(0) and (length(text) == 0) == (text.size == 0)
+  claim if text.size > 0 {
+    text.is_boundary(middle)
+      and rank(text, middle) == 1
+      and (length(text) == 1) == (middle == text.size)
+  }
+
+  claim if middle < text.size {
+    text.is_boundary(end) and rank(text, end) == 2 and (length(text) == 2) == (end == text.size)
+  }
+
+  ranks_are_ordered(text, 0, text.size)
+  if text.size > 0 {
+    char_is_whole(text, 0)
+    ranks_are_ordered(text, middle, text.size)
+  }
+
+  if middle < text.size {
+    char_is_whole(text, middle)
+    ranks_are_ordered(text, end, text.size)
+  }
+}
+
 pub proof fn rank_counts_chars(text: [u8], at: Int) {
   require 0 <= at <= text.size
   claim rank(text, at) == text[..at].char_count()

@@ -1,0 +1,110 @@
+// What Pairs keeps true of its slots and rows.
+
+part of pairs
+
+spec fn Row.first(self) -> Int { @key() % (1 << code_bits) }
+
+spec fn glyphs_in(rows: [Row], key: u64) -> Glyphs {
+  if rows.find_where(row => row.key() == key) is some(n) { rows[n].glyphs() } else { Glyphs {} }
+}
+
+spec fn have_own_keys(rows: [Row]) -> Bool {
+  every n, row in rows {
+    every other in 0..n { rows[other].key() != row.key() }
+  }
+}
+
+// Whether no slot from `from` up to `to` is vacant.
+spec fn is_full(slots: [u32], from: Int, to: Int) -> Bool {
+  every slot, place in slots {
+    if is_between(from, slot, to) { place != vacant }
+  }
+}
+
+// Whether each row has one slot, which its probe reaches. A `gap` isn't vacant, but has no row.
+spec fn is_index(slots: [u32], rows: [Row], gap: Size?) -> Bool {
+  slots.size <= 1 << 48
+    and is_capacity(slots.size)
+    and slots.count(place => place != vacant) == rows.size + Int(gap is not none)
+    and (if gap is some(slot) { slot < slots.size and slots[slot] != vacant })
+    and (every slot, place in slots {
+      if place != vacant and slot != gap {
+        place <= rows.size
+          and is_full(slots, home_of(rows[place - 1].key(), slots.size), slot)
+          and every other in 0..slot { other == gap or slots[other] != place }
+      }
+    })
+    and every n in 0..rows.size {
+      any slot, place in slots { slot != gap and place == n + 1 }
+    }
+}
+
+// The table compares only keys, so it depends on this.
+proof fn keys_are_exact(pair: Pair) {
+  require pair.is_valid()
+  claim every other: Pair {
+    if other.is_valid() and other.key() == pair.key() { other == pair }
+  }
+
+  claim pair.key() % (1 << code_bits) == pair.first
+}
+
+proof fn row_changed(slots: [u32], before: [Row], rows: [Row], n: Int) {
+  require is_index(slots, before, none), have_own_keys(before), 0 <= n < before.size == rows.size
+  require rows == before.with_item_at(n, rows[n]), rows[n].key() == before[n].key()
+  claim is_index(slots, rows, none) and have_own_keys(rows)
+  claim every key: u64 {
+    glyphs_in(rows, key)
+      == if key == rows[n].key() { rows[n].glyphs() } else { glyphs_in(before, key) }
+  }
+
+  claim every first: u32 {
+    rows.count(row => row.first() == first) == before.count(row => row.first() == first)
+  }
+}
+
+proof fn slot_added(slots_before: [u32], slots: [u32], before: [Row], rows: [Row], slot: Int) {
+  require is_index(slots_before, before, none), 0 <= slot < slots_before.size == slots.size
+  require rows.size == before.size + 1, rows[..before.size] == before
+  require slots == slots_before.with_item_at(slot, slots[slot]),
+    slots_before[slot] == vacant,
+    slots[slot] == rows.size
+  require is_full(slots_before, home_of(rows[before.size].key(), slots.size), slot)
+  claim is_index(slots, rows, none)
+}
+
+proof fn row_added(slots_before: [u32], slots: [u32], before: [Row], rows: [Row], slot: Int) {
+  require is_index(slots_before, before, none), 0 <= slot < slots_before.size == slots.size
+  require rows.size == before.size + 1, rows[..before.size] == before
+  require slots == slots_before.with_item_at(slot, slots[slot]),
+    slots_before[slot] == vacant,
+    slots[slot] == rows.size
+
+  spec added = rows[before.size]
+
+  require is_full(slots_before, home_of(added.key(), slots.size), slot)
+  require have_own_keys(before), every row in before { row.key() != added.key() }
+
+  claim is_index(slots, rows, none) and have_own_keys(rows)
+  claim every key: u64 {
+    glyphs_in(rows, key) == if key == added.key() { added.glyphs() } else { glyphs_in(before, key) }
+  }
+
+  slot_added(slots_before, slots, before, rows, slot)
+}
+
+pub proof fn stored_has_first(pairs: Pairs, pair: Pair) {
+  require pair.is_valid()
+  claim if pairs.stored(pair) != Glyphs {} { pairs.has_first(pair.first) }
+}
+
+// One of the stored pairs that begin with this character.
+pub spec fn Pairs.one_with_first(self, first: u32) -> Pair {
+  opaque
+
+  claim result.is_valid()
+  claim if @has_first(first) { result.first == first and @stored(result) != Glyphs {} }
+
+  row = @rows.first_where(row => row.first() == first) else return Pair { first: 0, second: 0 }
+  Pair { first, second: u32(row.key() / (1 << code_bits)) }
+}
