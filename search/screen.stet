@@ -4,7 +4,7 @@
 // It may send a character to the search for nothing, but it never settles one at which a longer
 // rule could match.
 
-import ./rules { Direction, Glyph, Glyphs, Scope }
+import ./rules { Direction, Glyph, Glyphs, Match, Scope }
 
 // A character of the Basic Multilingual Plane. `unknown` stands for any other, and for the end of a
 // text. The search handles those, and the character before each.
@@ -12,6 +12,8 @@ pub type Unit = u16 where it < 0xd800 or it >= 0xe000
 pub const unknown: Unit = 0xffff
 
 pub inline fn unit_of(code: u32) -> Unit {
+  claim result == min(code, unknown)
+
   if code < unknown { Unit(code) } else { unknown }
 }
 
@@ -44,8 +46,95 @@ pub type Screen {
   lookups: Box<[Lookup; 2]>,
   used_classes: Size,
 }
+  claim 2 <= @used_classes <= class_count and @classes.value[unknown] == searched
+  claim every class in @classes.value { class < @used_classes }
+  claim every unit, class in @classes.value {
+    every other in 0..unit { class <= searched or @classes.value[other] != class }
+  }
+  claim every lookup in @lookups.value { lookup.is_valid(@used_classes) }
+
+spec fn Lookup.is_valid(self, used_classes: Int) -> Bool {
+  @leads[searched] == u32.max_value()
+    and @follows[searched] == u32.max_value()
+    and @rules[unmentioned] is none
+    and every class in 0..class_count {
+      if class < used_classes {
+        (@leads[class] & every_lead) != 0 and (@follows[class] & every_follow) != 0
+      } else {
+        @rules[class] is none
+      }
+    }
+}
+
+pub spec fn Screen.class_of(self, code: u32) -> Class { @classes.value[min(code, unknown)] }
+
+// Whether the screen has this character's `own` rules, or always sends it to the search.
+pub spec fn Screen.knows(self, code: u32, own: Glyphs) -> Bool {
+  opaque
+  class = @class_of(code)
+  class == searched or every direction: Direction {
+    @lookups.value[Int(direction)].has_winner(class, own.winner(1, direction))
+  }
+}
+
+pub spec fn Lookup.has_winner(self, class: Class, winner: Match?) -> Bool {
+  @rules[class] == winner?.scope and if winner is some(found) { @glyphs[class] == found.glyph }
+}
+
+// Whether the screen sends these two characters to the search, and will until `first` is unlinked.
+pub spec fn Screen.is_linked(self, first: u32, second: u32, direction: Direction) -> Bool {
+  opaque
+  (leader, follower) = (@class_of(first), @class_of(second))
+  leader == searched
+    or follower == searched
+    or (leader != unmentioned
+      and follower != unmentioned
+      and @lookups.value[Int(direction)].needs_search(leader, follower))
+}
+
+// Whether the screen knows all that it did `before`, apart from about one character's own rules.
+pub spec fn Screen.keeps_singles(self, before: Screen, changed: u32?) -> Bool {
+  every code: u32 {
+    every own: Glyphs {
+      if code != changed and before.knows(code, own) { @knows(code, own) }
+    }
+  }
+}
+
+// Whether it has all the links that it had `before`, apart from those from one character.
+pub spec fn Screen.keeps_links(self, before: Screen, unlinked: u32?) -> Bool {
+  every first: u32 {
+    every second: u32 {
+      every direction: Direction {
+        if first != unlinked and before.is_linked(first, second, direction) {
+          @is_linked(first, second, direction)
+        }
+      }
+    }
+  }
+}
+
+// What the screen says of a character that it settles, given the one after it.
+pub proof fn settled_is_known(
+  screen: Screen,
+  code: u32,
+  next: u32,
+  direction: Direction,
+  own: Glyphs,
+) {
+  spec lookup = screen.lookup(direction)
+
+  require not lookup.needs_search(screen.class_of(code), screen.class_of(next))
+
+  claim code < unknown and next < unknown and not screen.is_linked(code, next, direction)
+  claim if screen.knows(code, own) {
+    lookup.has_winner(screen.class_of(code), own.winner(1, direction))
+  }
+}
 
 pub fn Screen.new() -> Screen {
+  claim every code: u32 { result.knows(code, Glyphs {}) }
+
   var screen = Screen {
     classes: Box.of([unmentioned; 1 << 16]),
     lookups: Box.of([Lookup {}; 2]),
@@ -53,8 +142,8 @@ pub fn Screen.new() -> Screen {
   }
 
   screen.classes.value[unknown] = searched
-  screen.reset(unmentioned, every_lead, every_follow)
-  screen.reset(searched, u32.max_value(), u32.max_value())
+  reset(edit screen.lookups.value, unmentioned, every_lead, every_follow)
+  reset(edit screen.lookups.value, searched, u32.max_value(), u32.max_value())
   screen
 }
 
@@ -64,6 +153,8 @@ pub inline fn Screen.lookup(self, direction: Direction) -> read Lookup {
 
 // Records the rules that one character has now.
 pub fn Screen.set_single(edit self, code: u32, own: Glyphs) {
+  claim @knows(code, own) and @keeps_singles(old self, code) and @keeps_links(old self, none)
+
   class = @class_for(unit_of(code))
   for direction in Direction.all {
     winner = own.winner(1, direction)
@@ -75,34 +166,69 @@ pub fn Screen.set_single(edit self, code: u32, own: Glyphs) {
 
 // Records that a rule begins with these two characters.
 pub inline fn Screen.link(edit self, first: u32, second: u32, scope: Scope) {
+  claim every direction: Direction {
+    if scope is :general or direction is :vertical { @is_linked(first, second, direction) }
+  }
+
+  claim @keeps_singles(old self, none) and @keeps_links(old self, none)
+
   if first < unknown and second < unknown { @link_units(Unit(first), Unit(second), scope) }
 }
 
 fn Screen.link_units(edit self, first: Unit, second: Unit, scope: Scope) {
+  claim every direction: Direction {
+    if scope is :general or direction is :vertical { @is_linked(first, second, direction) }
+  }
+
+  claim @keeps_singles(old self, none) and @keeps_links(old self, none)
+
   leader = @class_for(first)
   follower = @class_for(second)
-  bit = u32(4) << (follower % 30)
-  for direction in Direction.all {
-    if scope is :vertical and direction is :horizontal { continue }
-    edit lookup = @lookups.value[Int(direction)]
-    lookup.leads[leader] |= bit
-    lookup.follows[follower] |= bit
+  @lookups.value[Int(Direction.vertical)].link(leader, follower)
+  if scope is :general {
+    @lookups.value[Int(Direction.horizontal)].link(leader, follower)
   }
+}
+
+inline fn Lookup.link(edit self, leader: Class, follower: Class) {
+  claim @needs_search(leader, follower) and @rules == old @rules and @glyphs == old @glyphs
+  claim every used: Size {
+    if (old self).is_valid(used) { @is_valid(used) }
+  }
+
+  claim every class: Class {
+    every next: Class {
+      if (old self).needs_search(class, next) { @needs_search(class, next) }
+    }
+  }
+
+  bit = u32(4) << (follower % 30)
+  @leads[leader] |= bit
+  @follows[follower] |= bit
 }
 
 // Records that no longer rule begins with this character. Rules may share a link, so one that's
 // withdrawn leaves its link until then.
 pub fn Screen.unlink(edit self, first: u32) {
+  claim @keeps_singles(old self, none) and @keeps_links(old self, first)
+
   class = @classes.value[unit_of(first)]
   if class == searched { return }
   for edit lookup in @lookups.value { lookup.leads[class] = every_lead }
 }
 
 fn Screen.class_for(edit self, unit: Unit) -> Class {
+  claim result == @class_of(unit) and result != unmentioned
+  claim every other: u32 {
+    if (old self).class_of(other) != unmentioned { @class_of(other) == (old self).class_of(other) }
+  }
+
+  claim @keeps_singles(old self, none) and @keeps_links(old self, none)
+
   if @classes.value[unit] == unmentioned {
     if Class.of(@used_classes) is some(class) {
       @used_classes += 1
-      @reset(class, every_lead, every_follow)
+      reset(edit @lookups.value, class, every_lead, every_follow)
       @classes.value[unit] = class
     } else {
       @classes.value[unit] = searched
@@ -112,8 +238,8 @@ fn Screen.class_for(edit self, unit: Unit) -> Class {
   @classes.value[unit]
 }
 
-fn Screen.reset(edit self, class: Class, leads: u32, follows: u32) {
-  for edit lookup in @lookups.value {
+fn reset(edit lookups: [Lookup; 2], class: Class, leads: u32, follows: u32) {
+  for edit lookup in lookups {
     (lookup.leads[class], lookup.follows[class]) = (leads, follows)
   }
 }

@@ -1,8 +1,8 @@
 fn Screen.searches(self, first: Char, second: Char, direction: Direction = :vertical) -> Bool {
-  @lookup(direction).needs_search(@class_of(first), @class_of(second))
+  @lookup(direction).needs_search(@class_of_char(first), @class_of_char(second))
 }
 
-fn Screen.class_of(self, char: Char) -> Class { @classes.value[unit_of(u32(char))] }
+fn Screen.class_of_char(self, char: Char) -> Class { @classes.value[unit_of(u32(char))] }
 
 test "only the two characters that begin a rule are searched, and only where it applies" {
   var screen = Screen.new()
