@@ -73,3 +73,28 @@ pub spec fn rank(text: [u8], at: Int) -> Int {
 }
 
 pub spec fn length(text: [u8]) -> Int { rank(text, text.size) }
+
+// The first `count` characters of a text, or all of it if it has fewer.
+pub spec fn beginning(text: Str, count: Int) -> Str {
+  opaque
+
+  claim text.starts_with(result) and text.is_boundary(result.size)
+  claim length(result) == max(0, min(count, length(text)))
+    and rank(text, result.size) == length(result)
+
+  end = end_of_chars(text, count)
+  proof beginning_agrees(text, text[..end])
+  text[..end]
+}
+
+spec fn end_of_chars(text: Str, count: Int) -> Int {
+  decreases count
+  claim text.is_boundary(result) and rank(text, result) == max(0, min(count, length(text)))
+
+  if count <= 0 { return 0 }
+  end = end_of_chars(text, count - 1)
+  proof ranks_are_ordered(text, end, text.size)
+  if end == text.size { return end }
+  proof char_is_whole(text, end)
+  after(text, end)
+}

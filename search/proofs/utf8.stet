@@ -113,6 +113,38 @@ pub proof fn beginning_agrees(text: Str, sequence: Str) {
   part_agrees(text, 0, sequence)
 }
 
+// A text has only one beginning of each length.
+pub proof fn beginning_is_unique(text: Str, sequence: Str) {
+  require text.starts_with(sequence)
+  claim beginning(text, length(sequence)) == sequence and length(sequence) <= length(text)
+
+  beginning_agrees(text, sequence)
+  rank_grows(text, sequence.size, text.size)
+  ranks_are_ordered(text, sequence.size, beginning(text, length(sequence)).size)
+}
+
+pub proof fn beginnings_nest(text: Str, shorter: Int, longer: Int) {
+  require 0 <= shorter <= longer <= length(text)
+
+  spec (a, b) = (beginning(text, shorter), beginning(text, longer))
+  claim b.starts_with(a) and beginning(b, shorter) == a and (shorter < longer) == (a.size < b.size)
+
+  ranks_are_ordered(text, a.size, b.size)
+  beginning_is_unique(b, a)
+}
+
+// Two texts that begin with the same one or two code points begin with the same bytes.
+pub proof fn codes_are_exact(a: Str, b: Str) {
+  require 1 <= length(a) <= 2, length(a) <= length(b), code(a, 0) == code(b, 0)
+  require length(a) == 1 or code(a, after(a, 0)) == code(b, after(b, 0))
+  claim b.starts_with(a) and (length(a) == length(b)) == (a == b)
+
+  first_chars_end(a)
+  first_chars_end(b)
+  code_is_exact(a, 0, b, 0)
+  if length(a) == 2 { code_is_exact(a, after(a, 0), b, after(b, 0)) }
+}
+
 // A character's bytes follow from its code point.
 pub proof fn code_is_exact(a: Str, at: Int, b: Str, other_at: Int) {
   require at < a.size, a.is_boundary(at), other_at < b.size, b.is_boundary(other_at)

@@ -1,0 +1,66 @@
+// Lemmas about which rule is the longest.
+
+part of model
+
+// Only the first `size` bytes matter.
+pub proof fn longest_is_local(rules: Rules, a: [u8], b: [u8], size: Size, direction: Direction) {
+  require size <= min(a.size, b.size), a[..size] == b[..size]
+  decreases size
+  claim longest(rules, a, size, direction) == longest(rules, b, size, direction)
+  claim rule_at(rules, a, size, direction) == rule_at(rules, b, size, direction)
+
+  if size > 0 { longest_is_local(rules, a, b, Size(size - 1), direction) }
+}
+
+// The longest rule is beyond the first `shorter` bytes, or else is the longest within them.
+pub proof fn longest_splits(
+  rules: Rules,
+  text: [u8],
+  shorter: Size,
+  size: Size,
+  direction: Direction,
+) {
+  require shorter <= size
+
+  spec found = longest(rules, text, size, direction)
+  claim found == (beyond(found, shorter) else longest(rules, text, shorter, direction))
+}
+
+// A rule that's found is for a whole sequence of characters.
+pub proof fn rule_is_sequence(rules: Rules, text: Str, size: Size, direction: Direction) {
+  require rule_at(rules, text, size, direction) is not none
+  claim text.is_boundary(size) and glyphs_of(rules, text[..size]) != Glyphs {}
+
+  unfold rule_at(rules, text, size, direction)
+  utf8_match(text, text.bytes[..size], 0)
+}
+
+pub proof fn rule_is_winner(rules: Rules, text: [u8], size: Size, direction: Direction) {
+  require 1 <= size <= text.size
+  claim rule_at(rules, text, size, direction)
+    == glyphs_of(rules, text[..size]).winner(size, direction)
+}
+
+pub proof fn change_leaves_others(rules: Rules, sequence: Str, scope: Scope, glyph: Glyph?) {
+  spec now = changed(rules, sequence, scope, glyph)
+  claim glyphs_of(now, sequence) == glyphs_of(rules, sequence).with_glyph(scope, glyph)
+  claim every other: Text {
+    other == sequence or glyphs_of(now, other) == glyphs_of(rules, other)
+  }
+}
+
+// A change to a sequence's rules only matters to a text that it begins, and only at its own size.
+pub proof fn change_is_local(
+  rules: Rules,
+  sequence: Str,
+  scope: Scope,
+  glyph: Glyph?,
+  text: Str,
+  direction: Direction,
+) {
+  spec now = changed(rules, sequence, scope, glyph)
+  claim every size: Size {
+    (size == sequence.size and text.starts_with(sequence))
+      or rule_at(now, text, size, direction) == rule_at(rules, text, size, direction)
+  }
+}
