@@ -36,7 +36,7 @@ pub inline fn step_toward(reached: Size, length: Length) -> Length {
 
 // A set of steps is kept as their sum. This returns the one to try first.
 pub inline fn longest_step(steps: Length) -> Length {
-  claim is_power_of_two(result) and result <= steps < 2 * result
+  claim result == top_step(steps)
 
   1 << (steps.bit_width() - 1)
 }
@@ -46,6 +46,25 @@ fn lowest_bit(n: Length) -> Length { n & -n }
 pub spec fn is_power_of_two(n: Size) -> Bool { n >= 1 and (n & (n - 1)) == 0 }
 
 pub spec fn has_step(steps: Size, step: Size) -> Bool { (steps & step) != 0 }
+
+// The longest of some steps.
+pub spec fn top_step(steps: Size) -> Size {
+  opaque
+
+  claim is_power_of_two(result)
+  claim if steps > 0 { result <= steps < 2 * result and has_step(steps, result) }
+
+  if steps == 0 { 1 } else { Size(1 << (steps.bit_width() - 1)) }
+}
+
+// The number of bits in a sum of steps, which is the most that a search can try from there.
+pub spec fn width(steps: Size) -> Int {
+  opaque
+
+  claim result >= 0
+
+  steps.bit_width()
+}
 
 // The size of the step that reaches `length`.
 pub spec fn last_step(length: Size) -> Size {

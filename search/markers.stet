@@ -5,13 +5,17 @@
 // search must hit on its way to that rule. A marker can lead to a rule that then doesn't match, so
 // it also holds the best of the rules that the search stepped over. The search never backtracks.
 
-part changes
+part changes, proofs/invariants, proofs/searching
 
 import ./family { Family, Place }
 import ./flat { FlatTable, Id }
-import ./lengths { Length }
-import ./pairs { Pair, Pairs }
+import ./lengths {
+  Length, has_step, is_on_way, is_power_of_two, last_step, parent_length, top_step, width,
+}
+import ./model { Rules, beyond, glyphs_of, longest, rule_at }
+import ./pairs { Pair, Pairs, first_two }
 import ./reader { Reader, Run, Span, max_exact_length, tag_of_char }
+import ./reader { char_is_run, run_is_sequence, short_tags_are_exact, tag_of_sequence }
 import ./rules { Direction, Glyph, Glyphs, Match, Scope }
 import ./screen { Screen }
 import ./utf8
@@ -45,34 +49,83 @@ pub type Index {
   // The entries that are free to use again.
   unused: List<Id> = [],
   pub readonly screen: Screen = Screen.new(),
+  // The rules in force. proofs/invariants.stet says how the other fields agree with them.
+  pub readonly rules: ProofOnly<Rules> = proof_only(SpecMap<(Text, Scope), Glyph>()),
+  ids: ProofOnly<Ids> = proof_only(SpecMap<Text, Id>()),
 }
 
 pub data Search { best: Match? = none, probes: Int = 0 }
 
-pub fn Index.new() -> Index { Index {} }
+pub fn Index.new() -> Index {
+  claim result.is_valid() and result.rules.is_empty()
+
+  Index {}
+}
 
 // Finds the rule that wins at byte `at` of the reader's text.
 pub inline fn Index.search_at(self, edit reader: Reader, at: Size, direction: Direction) -> Search {
+  proved require @is_searchable(), reader.text.is_boundary(at), reader.position() <= at
+  spec rest = (old reader).text[at..]
+  claim result.best == longest(@rules, rest, rest.size, direction)
+  claim result.probes <= @probe_limit(rest)
+  claim reader.text == old reader.text and reader.position() <= at
+
   text = reader.text
+  proof if @levels.is_empty() and @pairs.is_empty() { empty_has_no_rules(self, rest, direction) }
   if at >= text.size or (@levels.is_empty() and @pairs.is_empty()) { return Search {} }
 
   (first, end) = utf8.code_at(text, at)
   var run = Run.of_char(first, at, end), best: Match? = none, probes = 1, steps: Size = 0
+  proof {
+    utf8.part_agrees(text, at, rest)
+    utf8.first_chars_end(rest)
+    char_is_run(text, at)
+    search_starts(self, rest, direction)
+  }
+
   if @initial(first) is some(id) {
     best = @entries[id].best(direction)
     steps = @entries[id].steps
   }
 
   while steps > 0 {
+    invariant reader.text == text and reader.position() <= at
+    invariant run.is_in(text) and run.start == at and 1 <= run.length <= utf8.length(rest)
+    invariant best == longest_in(@rules, rest, run.length, direction)
+    invariant can_reach(@ids, rest, run.length, steps)
+    invariant probes + width(steps) <= @probe_limit(rest)
+    invariant if run.length == 1 {
+      not has_step(steps, 1) and (probes < @probe_limit(rest) or not @pairs.has_first(first))
+    }
+
+    spec untried = steps
     step = lengths.longest_step(steps)
     steps -= step
+    proof {
+      search_misses(self, rest, run.length, untried)
+      lengths.trying_narrows(untried, steps)
+    }
+
+    prove if run.length + step <= @levels.size {
+      @levels[run.length + step - 1].span.length == run.length + step
+    }
+
     longer = reader.extend(run, @level(run.length + step).span) else continue
     probes += 1
-    entry = @entries[@probe(text, longer) else continue]
+    proof run_is_beginning(text, at, longer)
+    id = @probe(text, longer) else continue
+    entry = @entries[id]
+    proof {
+      search_hits(self, rest, run.length, untried, id, direction)
+      lengths.trying_narrows(untried, entry.steps)
+    }
+
     run = longer
     steps = entry.steps
     best = entry.best(direction) else best
   }
+
+  proof search_ends(self, rest, run.length, direction)
 
   // The step to a pair is the shortest from length 1, so it comes last.
   if run.length == 1 and end < text.size and @pairs.any_begin_with(first) {
@@ -86,16 +139,35 @@ pub inline fn Index.search_at(self, edit reader: Reader, at: Size, direction: Di
 
 // Finds the rule that wins at the start of `text`. It reads no further than the longest rule could.
 pub fn Index.search(self, text: Str, direction: Direction) -> Search {
+  proved require @is_searchable()
+  claim result.best == longest(@rules, text, text.size, direction)
+  claim result.probes <= @probe_limit(text)
+
   var reader = Reader.new(text)
   @search_at(edit reader, 0, direction)
 }
 
 // Returns the entry for one character.
 inline fn Index.initial(self, code: u32) -> Id? {
+  proved require @is_linked()
+  claim every text: Text {
+    if text.size > 0 and utf8.code(text, 0) == code { result == entry_for(@ids, text, 1) }
+  } by {
+    first_level_has_entry(self, text)
+  }
+
   (try @levels.first()).ids.get(tag_of_char(code), _ => true)
 }
 
 inline fn Index.probe(self, text: Str, run: Run) -> Id? {
+  proved require @is_linked(), run.is_in(text)
+  claim result == @ids.get(text[run.start..run.end])
+
+  proof {
+    run_is_sequence(run, text, text[run.start..run.end])
+    level_has_entry(self, text[run.start..run.end])
+  }
+
   @level(run.length).ids.get(run.tag(), id => {
     run.length <= max_exact_length or @entries[id].sequence.bytes == text.bytes[run.start..run.end]
   })
@@ -103,6 +175,14 @@ inline fn Index.probe(self, text: Str, run: Run) -> Id? {
 
 // Returns the rules for exactly this sequence.
 pub fn Index.glyphs(self, sequence: Str) -> Glyphs {
+  proved require @is_searchable()
+  claim result == glyphs_of(@rules, sequence)
+
+  proof {
+    utf8.length_counts_chars(sequence)
+    level_has_entry(self, sequence)
+  }
+
   if Pair.of(sequence) is some(pair) { return @pairs.glyphs(pair) }
 
   // A character has at most four bytes, so this spares reading a long text.

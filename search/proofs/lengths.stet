@@ -6,6 +6,27 @@ part of lengths
 pub proof fn way_leads_through_parent(reached: Size, length: Size) {
   require reached < length
   claim is_on_way(reached, length) == is_on_way(reached, Size(parent_length(length))) by bits
+  claim if is_on_way(reached, length) and reached >= 1 {
+    top_step(Size(length - reached))
+      == if reached == parent_length(length) {
+        last_step(length)
+      } else {
+        top_step(Size(parent_length(length) - reached))
+      }
+  }
+
+  if is_on_way(reached, length) and reached >= 1 {
+    rest = Size(length - reached)
+    prove last_step(length) == rest & -rest by bits
+    top_stays(rest, last_step(length))
+  }
+}
+
+proof fn top_stays(steps: Size, shortest: Size) {
+  require steps > 0, shortest == steps & -steps
+  claim shortest <= steps
+    and top_step(steps)
+      == if shortest == steps { shortest } else { top_step(Size(steps - shortest)) } by bits
 }
 
 // Each step is shorter than the one before it.
@@ -23,3 +44,30 @@ pub proof fn stepping_over(over: Size, length: Size) {
 }
 
 pub proof fn no_step_from_pair(length: Size) { claim parent_length(length) != 2 by bits }
+
+// A step that's shorter than the last one leads to a child.
+pub proof fn step_is_last(reached: Size, step: Size) {
+  require is_power_of_two(step),
+    reached == 1 or (reached > 1 and step < last_step(reached)),
+    reached + step <= 1 << 56
+  claim last_step(Size(reached + step)) == step by bits
+}
+
+pub proof fn top_step_is_longest(steps: Size, step: Size) {
+  require is_power_of_two(step), has_step(steps, step)
+  claim step <= top_step(steps) and steps > 0 by bits
+}
+
+pub proof fn removing_leaves_others(steps: Size, removed: Size, step: Size) {
+  require is_power_of_two(removed), has_step(steps, removed), is_power_of_two(step)
+  claim removed <= steps
+    and has_step(Size(steps - removed), step) == (has_step(steps, step) and step != removed) by bits
+}
+
+// Trying the longest step leaves fewer to try, whether it hits or misses.
+pub proof fn trying_narrows(steps: Size, left: Size) {
+  require steps > 0, left < top_step(steps)
+  claim width(left) < width(steps) by bits
+  claim has_step(steps, 1)
+    or (width(steps) >= 2 and not has_step(Size(steps - top_step(steps)), 1)) by bits
+}
