@@ -69,16 +69,57 @@ fn Index.has_longer_rules(self, first: u32) -> Bool {
 // Returns the entries that a search hits on its way to `sequence`, ending with that sequence's own.
 // It adds a marker for each one that's missing.
 fn Index.make_path(edit self, sequence: Str) -> List<Id> {
+  proved require @is_searchable(), are_needed(@entries, none), utf8.length(sequence) is not 0 | 2
+  claim @is_searchable() and @has_same_rules(old self) and are_needed(@entries, result.last())
+  claim is_path(@entries, result)
+    and result.last() is some(id)
+    and @entries.get(id)?.sequence == sequence
+  claim if (old @ids).has(sequence) { identical(self, old self) }
+
   length = sequence.char_count()
+  proof {
+    utf8.length_counts_chars(sequence)
+    utf8.beginning_is_unique(sequence, sequence)
+    level_has_entry(self, sequence)
+  }
+
   while @levels.size < length {
+    invariant are_in_levels(@entries, @levels)
+    invariant if (old @ids).has(sequence) { identical(@levels, old @levels) }
+
     span = (@levels.last()?.span else Span.empty()).one_longer()
     @levels.push(Level { span, ids: FlatTable.new() })
+    proof flat.empty_has_no_ids(@levels[@levels.size - 1].ids)
   }
 
   var path = List<Id>(), run = Run.empty(0)
   while run.length < length {
+    invariant @is_searchable() and @has_same_rules(old self) and are_needed(@entries, path.last())
+    invariant run.is_in(sequence) and run.start == 0 and is_on_way(run.length, length)
+    invariant is_path(@entries, path) and path.is_empty() == (run.length == 0)
+    invariant if path.last() is some(id) {
+      @entries.get(id)?.sequence == utf8.beginning(sequence, run.length)
+    }
+
+    invariant if (old @ids).has(sequence) { identical(self, old self) }
+
     run = run.longer(sequence, lengths.step_toward(run.length, length))
       else panic("the characters were counted")
+    proof {
+      run_is_beginning(sequence, 0, run)
+      run_is_sequence(run, sequence, sequence[..run.end])
+      parent_is_beginning(sequence, run.length)
+      lengths.pair_is_on_no_way(length)
+      if @ids.has(sequence) and run.length < length {
+        way_is_marked(self, sequence, run.length, length)
+      }
+
+      if @ids.has(sequence[..run.end]) and run.length > 1 {
+        parent_is_marked(self, sequence, run.length)
+      }
+    }
+
+    prove is_parent(@entries, path.last(), sequence[..run.end])
     path.push(@probe(sequence, run) else @add_marker(sequence[..run.end], run, path.last()))
   }
 
@@ -87,39 +128,87 @@ fn Index.make_path(edit self, sequence: Str) -> List<Id> {
 
 // Adds an entry that has no rules of its own.
 fn Index.add_marker(edit self, sequence: Str, run: Run, parent: Id?) -> Id {
+  proved require @is_searchable(), are_needed(@entries, parent), not @ids.has(sequence)
+  proved require run.length == utf8.length(sequence),
+    run.length is not 0 | 2,
+    run.tag() == tag_of_sequence(sequence)
+  proved require is_parent(@entries, parent, sequence)
+  claim @is_searchable() and @has_same_rules(old self) and are_needed(@entries, result)
+  claim @entries.get(result)?.sequence == sequence and @entries[result].length > 0
+  claim every id, entry in old @entries {
+    entry.length == 0 or @entries.get(id) is some(kept) and kept.has_same_rules(entry)
+  }
+
   var marker = Entry { sequence, length: run.length }
   step = lengths.step_to(run.length)
+  proof if parent is some(above) { steps_are_short(self, above) }
 
   // Any rule that it steps over is reached by one of the parent's shorter steps.
   if parent is some(above) and (@steps_from(above) & (step - 1)) != 0 {
     marker.inherit(@bests(sequence), sequence.size, @entries[above].sequence.size)
+  } else {
+    proof {
+      skips_no_rule(self, sequence, parent, :horizontal)
+      skips_no_rule(self, sequence, parent, :vertical)
+    }
   }
 
+  prove marker.horizontal == best_for(@rules, sequence, :horizontal)
+    and marker.vertical == best_for(@rules, sequence, :vertical)
   id = @unused.pop() else Id(@entries.size)
-  if id < @entries.size { @entries[id] = marker } else { @entries.push(marker) }
-  @level(run.length).ids.insert(run.tag(), id)
+  prove (@entries.get(id)?.length else 0) == 0 and id <= @entries.size
+  spec var index = 0
   if parent is some(above) {
     place = @find_child(above, run.length, sequence)
+    spec index = @entries[above].children.index_of(place)
     @entries[above].children.insert(place, id)
     @entries[above].steps |= step
   }
 
+  if id < @entries.size { @entries[id] = marker } else { @entries.push(marker) }
+  @level(run.length).ids.insert(run.tag(), id)
+  @ids = proof_only(@ids.with_entry(sequence, id))
+  prove has_new_leaf(@entries, old @entries, id, parent, index)
+  proof leaf_keeps_tree(@entries, old @entries, old @ids, id, parent, index)
+  prove are_free(@entries, @unused)
+  prove are_in_levels(@entries, @levels)
+  prove have_rules(@entries, @ids, @rules)
+  prove have_bests(@entries, @rules)
   id
 }
 
 // Returns an entry's steps, including any from a single character to a pair.
 fn Index.steps_from(self, id: Id) -> Size {
+  proved require have_ids(@entries, @ids), id < @entries.size, @entries[id].steps < 1 << 56
+  claim result == @steps_at(id)
+
+  proof utf8.first_chars_end(@entries[id].sequence)
   entry = @entries[id]
   entry.steps | Int(entry.length == 1 and @pairs.any_begin_with(utf8.code_at(entry.sequence, 0).0))
 }
 
 // Removes an entry that isn't needed. Its parent keeps the step if that leads to any other entry.
 fn Index.remove_marker(edit self, id: Id, parent: Id?) {
+  proved require @is_searchable(), are_needed(@entries, id), id < @entries.size
+  proved require @entries[id].length > 0,
+    not @entries[id].is_needed(),
+    is_parent(@entries, parent, @entries[id].sequence)
+  claim @is_searchable() and @has_same_rules(old self) and are_needed(@entries, parent)
+  claim every other, entry in old @entries {
+    other == id or @entries.get(other) is some(kept) and kept.has_same_rules(entry)
+  }
+
   length = @entries[id].length
+  spec var index = 0
   if parent is some(above) {
     place = @find_child(above, length, @entries[id].sequence)
+    spec index = @entries[above].children.index_of(place)
+    proof child_is_found(self, id, above, index)
+    prove is_sorted(@entries, @entries[above].children.ids())
     @entries[above].children.remove(place)
     sibling = @entries[above].children.get(@find_child(above, length, ""))
+    prove (sibling is some(other) and @entries.get(other)?.length == length)
+      == has_child_of_length(old @entries, @entries[above].children.ids(), length)
     if sibling.map(other => @entries[other].length) != length {
       @entries[above].steps -= lengths.step_to(length)
     }
@@ -128,10 +217,22 @@ fn Index.remove_marker(edit self, id: Id, parent: Id?) {
   marker = replace(edit @entries[id], Entry {})
   @level(length).ids.remove(Run.of(marker.sequence).tag(), id)
   @unused.push(id)
+  @ids = proof_only(@ids.without(marker.sequence))
+  prove has_lost_leaf(@entries, old @entries, id, parent, index)
+  proof lost_leaf_keeps_tree(@entries, old @entries, old @ids, id, parent, index)
+  prove are_free(@entries, @unused)
+  prove are_in_levels(@entries, @levels)
+  prove have_rules(@entries, @ids, @rules)
+  prove have_bests(@entries, @rules)
 }
 
 // Returns the place among an entry's children that this length and sequence sort to.
 fn Index.find_child(self, parent: Id, length: Size, sequence: Str) -> Place {
+  proved require parent < @entries.size, is_sorted(@entries, @entries[parent].children.ids())
+  spec children = @entries[parent].children
+  claim children.has_place(result)
+  claim sorts_to(@entries, children.ids(), length, sequence, children.index_of(result))
+
   @entries[parent].children.find(id => {
     child = @entries[id]
     child.length < length or (child.length == length and child.sequence < sequence)
@@ -190,6 +291,11 @@ fn Bests.of(own: Glyphs, size: Size) -> Bests {
 }
 
 fn Index.bests(self, text: Str) -> Bests {
+  proved require @is_searchable()
+  claim result.horizontal == longest(@rules, text, text.size, :horizontal)
+  claim result.vertical == longest(@rules, text, text.size, :vertical)
+
+  proof model.general_wins_both_ways(@rules, text, text.size)
   vertical = @search(text, :vertical).best
   horizontal = if vertical?.scope == Scope.vertical {
     @search(text, :horizontal).best

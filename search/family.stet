@@ -66,7 +66,26 @@ pub inline fn Family.find(self, is_before: fn(Id) -> Bool) -> Place {
     if chunk > 0 { split_at(@chunks, chunk - 1) }
   }
 
-  Place { chunk, at: @chunks[chunk].partition_point(is_before) }
+  at = @chunks[chunk].partition_point(is_before)
+  prove at == @chunks[chunk].size or not is_before(@chunks[chunk][at])
+  prove at < @chunks[chunk].size or chunk == @chunks.size - 1
+  spec start = joined(@chunks[..chunk]).size
+  prove @index_of(Place { chunk, at }) == start + at
+  prove if at < @chunks[chunk].size {
+    @ids().get(start + at) == @chunks[chunk][at]
+  } else {
+    start + at == @ids().size
+  }
+
+  prove if at > 0 {
+    @ids().get(start + at - 1) == @chunks[chunk][at - 1]
+  } else if chunk > 0 {
+    @ids().get(start - 1) == @chunks[chunk - 1].last()
+  } else {
+    start == 0
+  }
+
+  Place { chunk, at }
 }
 
 // Returns the id at a place, or none at the end.

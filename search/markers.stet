@@ -5,7 +5,7 @@
 // search must hit on its way to that rule. A marker can lead to a rule that then doesn't match, so
 // it also holds the best of the rules that the search stepped over. The search never backtracks.
 
-part changes, proofs/invariants, proofs/searching
+part changes, proofs/invariants, proofs/searching, proofs/changing
 
 import ./family { Family, Place }
 import ./flat { FlatTable, Id }

@@ -43,7 +43,7 @@ pub proof fn stepping_over(over: Size, length: Size) {
   if parent_length(length) > 1 { steps_shrink(length) }
 }
 
-pub proof fn no_step_from_pair(length: Size) { claim parent_length(length) != 2 by bits }
+pub proof fn pair_is_on_no_way(length: Size) { claim is_on_way(2, length) == (length == 2) }
 
 // A step that's shorter than the last one leads to a child.
 pub proof fn step_is_last(reached: Size, step: Size) {
@@ -70,4 +70,19 @@ pub proof fn trying_narrows(steps: Size, left: Size) {
   claim width(left) < width(steps) by bits
   claim has_step(steps, 1)
     or (width(steps) >= 2 and not has_step(Size(steps - top_step(steps)), 1)) by bits
+}
+
+pub proof fn adding_leaves_others(steps: Size, added: Size) {
+  require is_power_of_two(added), steps < 1 << 56, added < 1 << 56
+  claim added <= steps | added < 1 << 56 by bits
+  claim every step: Size {
+    if is_power_of_two(step) {
+      has_step(Size(steps | added), step) == (has_step(steps, step) or step == added)
+    }
+  } by bits
+}
+
+pub proof fn shorter_step_shows(steps: Size, shorter: Size, step: Size) {
+  require is_power_of_two(shorter), is_power_of_two(step), shorter < step, has_step(steps, shorter)
+  claim steps & (step - 1) != 0 by bits
 }

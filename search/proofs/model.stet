@@ -26,6 +26,16 @@ pub proof fn longest_splits(
   claim found == (beyond(found, shorter) else longest(rules, text, shorter, direction))
 }
 
+// Unless a vertical rule wins in vertical text, the same rule wins in horizontal text.
+pub proof fn general_wins_both_ways(rules: Rules, text: [u8], size: Size) {
+  decreases size
+
+  spec vertical = longest(rules, text, size, :vertical)
+  claim vertical?.scope == Scope.vertical or longest(rules, text, size, :horizontal) == vertical
+
+  if size > 0 { general_wins_both_ways(rules, text, Size(size - 1)) }
+}
+
 // A rule that's found is for a whole sequence of characters.
 pub proof fn rule_is_sequence(rules: Rules, text: Str, size: Size, direction: Direction) {
   require rule_at(rules, text, size, direction) is not none

@@ -103,12 +103,13 @@ proof fn steps_are_short(index: Index, id: Id) {
   spec entry = index.entries[id]
   claim if entry.length > 1 { entry.steps < last_step(entry.length) }
   claim if entry.length == 1 { not has_step(entry.steps, 1) }
+  claim entry.steps < 1 << 56
 
   if has_step(entry.steps, 1) { step_has_child(index, id, 1) }
-  if entry.length > 1 and entry.steps > 0 {
+  if entry.steps > 0 {
     step = top_step(entry.steps)
     step_has_child(index, id, step)
-    lengths.steps_shrink(Size(entry.length + step))
+    if entry.length > 1 { lengths.steps_shrink(Size(entry.length + step)) }
   }
 }
 
