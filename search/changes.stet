@@ -6,28 +6,59 @@ part of markers
 // glyph, and changes nothing.
 pub inline fn Index.add(edit self, sequence: Str, scope: Scope, glyph: Glyph) -> Glyph? {
   require not sequence.is_empty()
+  proved require @is_valid()
+  claim @is_valid() and result == (old @rules).get((sequence, scope))
+  claim if result is none {
+    identical(@rules, changed(old @rules, sequence, scope, glyph))
+  } else {
+    identical(self, old self)
+  }
+
+  proof {
+    utf8.first_chars_end(sequence)
+    model.change_leaves_others(@rules, sequence, scope, glyph)
+  }
 
   pair = Pair.of(sequence) else return @add_to_entry(sequence, scope, glyph)
+  prove @pairs.stored(pair).get(scope) == @rules.get((sequence, scope))
   if @pairs.add(pair, scope, glyph) is some(existing) { return existing }
-  @update_heirs_of_pair(sequence, pair)
+  proof pair_keeps_rules(self, old self, sequence, scope, glyph)
+  @follow_pair(sequence, pair, proof_only(scope), proof_only(glyph))
   @screen.link(pair.first, pair.second, scope)
+  prove is_screened(@screen, @rules)
   none
 }
 
 // Does the same for a sequence that isn't a pair.
 fn Index.add_to_entry(edit self, sequence: Str, scope: Scope, glyph: Glyph) -> Glyph? {
   require not sequence.is_empty()
+  proved require @is_valid(), utf8.length(sequence) != 2
+  claim @is_valid() and result == (old @rules).get((sequence, scope))
+  claim if result is none {
+    identical(@rules, changed(old @rules, sequence, scope, glyph))
+  } else {
+    identical(self, old self)
+  }
+
+  proof {
+    utf8.first_chars_end(sequence)
+    model.change_leaves_others(@rules, sequence, scope, glyph)
+  }
 
   path = @make_path(sequence)
   id = path[path.size - 1]
+  prove @entries[id].glyphs == glyphs_of(@rules, sequence)
   if @entries[id].glyphs.get(scope) is some(existing) { return existing }
   @set_glyph(sequence, path, scope, glyph)
+  prove @entries[id].glyphs == glyphs_of(@rules, sequence)
 
   (first, end) = utf8.code_at(sequence, 0)
   if end == sequence.size {
     @screen.set_single(first, @entries[id].glyphs)
+    proof single_is_screened(@screen, old @screen, old @rules, sequence, scope, glyph)
   } else {
     @screen.link(first, utf8.code_at(sequence, end).0, scope)
+    prove is_screened(@screen, @rules)
   }
 
   none
@@ -36,11 +67,18 @@ fn Index.add_to_entry(edit self, sequence: Str, scope: Scope, glyph: Glyph) -> G
 // Removes a rule that's stored, along with the markers that only it needed.
 pub fn Index.remove(edit self, sequence: Str, scope: Scope) {
   require not sequence.is_empty()
-  proved require @glyphs(sequence).get(scope) is not none
+  proved require @is_valid(), @rules.has((sequence, scope))
+  claim @is_valid() and identical(@rules, changed(old @rules, sequence, scope, none))
+
+  proof {
+    utf8.first_chars_end(sequence)
+    model.change_leaves_others(@rules, sequence, scope, none)
+  }
 
   if Pair.of(sequence) is some(pair) {
     @pairs.remove(pair, scope)
-    @update_heirs_of_pair(sequence, pair)
+    proof pair_keeps_rules(self, old self, sequence, scope, none)
+    @follow_pair(sequence, pair, proof_only(scope), proof_only(none))
   } else {
     @remove_from_entry(sequence, scope)
   }
@@ -48,21 +86,64 @@ pub fn Index.remove(edit self, sequence: Str, scope: Scope) {
   (first, end) = utf8.code_at(sequence, 0)
   if end == sequence.size {
     @screen.set_single(first, @glyphs(sequence))
+    proof single_is_screened(@screen, old @screen, old @rules, sequence, scope, none)
   } else if not @has_longer_rules(first) {
     @screen.unlink(first)
   }
 }
 
 fn Index.remove_from_entry(edit self, sequence: Str, scope: Scope) {
+  proved require @is_searchable(), are_needed(@entries, none), utf8.length(sequence) is not 0 | 2
+  spec now = changed(old @rules, sequence, scope, none)
+  claim @is_searchable() and are_needed(@entries, none)
+  claim identical(@rules, now) and identical(@screen, old @screen)
+
   var path = @make_path(sequence)
   @set_glyph(sequence, path, scope, none)
-  while path.pop() is some(id) and not @entries[id].is_needed() { @remove_marker(id, path.last()) }
-  while @levels.last()?.ids.size == 0 { _ = @levels.pop() }
-  if @levels.is_empty() { (@entries, @unused) = ([], []) }
+  spec settled = self
+  while path.last() is some(id) and not @entries[id].is_needed() {
+    invariant @is_searchable() and @has_same_rules(settled)
+    invariant is_path(@entries, path) and are_needed(@entries, path.last())
+
+    prove every n in 0..path.size - 1 { path[n] != id } by {
+      path_begins_last(@entries, @ids, path, n)
+    }
+
+    _ = path.pop()
+    @remove_marker(id, path.last())
+  }
+
+  prove are_needed(@entries, none)
+  while @levels.last()?.ids.size == 0 {
+    invariant are_in_levels(@entries, @levels)
+
+    proof flat.empty_has_no_ids(@levels[@levels.size - 1].ids)
+    prove every id, entry in @entries { entry.length < @levels.size } by {
+      prove @ids.get(entry.sequence) == Id(id)
+    }
+
+    _ = @levels.pop()
+  }
+
+  if @levels.is_empty() {
+    prove every other: Text { not @ids.has(other) }
+    (@entries, @unused) = ([], [])
+  }
 }
 
 // Returns whether any rule of several characters begins with this one.
 fn Index.has_longer_rules(self, first: u32) -> Bool {
+  proved require @is_searchable()
+  claim every sequence: Text {
+    if utf8.length(sequence) > 1
+        and utf8.code(sequence, 0) == first
+        and glyphs_of(@rules, sequence) != Glyphs {} {
+      result
+    }
+  } by {
+    longer_rule_shows(self, sequence)
+  }
+
   @pairs.any_begin_with(first) or (@initial(first) is some(id) and @entries[id].steps != 0)
 }
 
@@ -241,46 +322,209 @@ fn Index.find_child(self, parent: Id, length: Size, sequence: Str) -> Place {
 
 // Changes one of the rules for `sequence`, and updates every entry that could hold a copy of it.
 fn Index.set_glyph(edit self, sequence: Str, path: [Id], scope: Scope, glyph: Glyph?) {
-  id = path[path.size - 1]
-  @entries[id].glyphs.set(scope, glyph)
+  proved require @is_searchable(), is_path(@entries, path), are_needed(@entries, path.last())
+  proved require path.last() is some(last) and @entries.get(last)?.sequence == sequence
+  claim @is_searchable() and identical(@rules, changed(old @rules, sequence, scope, glyph))
+  claim have_same_places(@entries, old @entries)
+    and is_path(@entries, path)
+    and identical(@screen, old @screen)
+  claim are_needed(@entries, if glyph is none { path.last() } else { none })
 
-  var bests = Bests.of(@entries[id].glyphs, sequence.size)
+  id = path[path.size - 1]
+  length = @entries[id].length
+  prove length == utf8.length(sequence)
+    and length > 0
+    and length != 2
+    and @entries[id].glyphs == glyphs_of(@rules, sequence)
+  var own = @entries[id].glyphs
+  own.set(scope, glyph)
+  var bests = Bests.of(own, sequence.size)
+  proof {
+    utf8.length_counts_chars(sequence)
+    own_rules_stand(@rules, sequence, scope, glyph, :horizontal)
+    own_rules_stand(@rules, sequence, scope, glyph, :vertical)
+  }
+
   if glyph is none {
-    shorter = @bests(sequence.first_chars(@entries[id].length - 1))
+    beginning = sequence.first_chars(length - 1)
+    shorter = @bests(beginning)
     bests.horizontal = bests.horizontal else shorter.horizontal
     bests.vertical = bests.vertical else shorter.vertical
+    proof {
+      own_or_shorter(@rules, sequence, scope, glyph, beginning, :horizontal)
+      own_or_shorter(@rules, sequence, scope, glyph, beginning, :vertical)
+    }
   }
 
+  prove bests.stand_for(@rules, changed(@rules, sequence, scope, glyph), sequence)
   parent_size = if path.size == 1 { 0 } else { @entries[path[path.size - 2]].sequence.size }
+  proof utf8.first_chars_end(parent_of(sequence))
+  prove parent_size == parent_of(sequence).size
+  @entries[id].glyphs = own
   @entries[id].inherit(bests, sequence.size, parent_size)
-  for ancestor in path[..path.size - 1] {
-    @update_heirs(ancestor, sequence, @entries[id].length, bests)
+  spec with_own = @entries
+  proof places_keep_links(self, old self)
+  for n, ancestor in path[..path.size - 1] {
+    invariant have_same_places(@entries, old @entries) and @is_linked()
+    invariant path[n] < with_own.size
+      and have_followed(@entries, with_own, sequence, bests, 0, with_own[path[n]].length)
+
+    proof {
+      path_begins_last(old @entries, @ids, path, n)
+      path_begins_last(old @entries, @ids, path, n + 1)
+      heirs_hang_from_path(with_own, sequence, with_own[path[n + 1]].length)
+    }
+
+    @update_heirs(ancestor, sequence, length, bests)
   }
+
+  proof {
+    prove every other, entry in old @entries { (entry.sequence == sequence) == (other == id) }
+    change_is_followed(@entries, old @entries, @ids, @rules, sequence, scope, glyph, bests)
+    model.change_leaves_others(@rules, sequence, scope, glyph)
+  }
+
+  prove every other, entry in old @entries {
+    @entries[other].glyphs == if other == id { own } else { entry.glyphs }
+  }
+
+  @rules = proof_only(changed(@rules, sequence, scope, glyph))
 }
 
-inline fn Index.update_heirs_of_pair(edit self, sequence: Str, pair: Pair) {
-  ancestor = @initial(pair.first) else return
-  @update_heirs(ancestor, sequence, 2, Bests.of(@pairs.glyphs(pair), sequence.size))
+// Follows a change that `pairs` has made to one of a pair's rules.
+inline fn Index.follow_pair(
+  edit self,
+  sequence: Str,
+  pair: Pair,
+  scope: ProofOnly<Scope>,
+  glyph: ProofOnly<Glyph?>,
+) {
+  spec now = changed(old @rules, sequence, scope, glyph)
+  proved require @is_linked(), have_bests(@entries, @rules), are_needed(@entries, none)
+  proved require utf8.length(sequence) == 2,
+    pair == first_two(sequence),
+    has_pairs(@pairs, now),
+    have_rules(@entries, @ids, now)
+  claim @is_searchable()
+    and are_needed(@entries, none)
+    and identical(@rules, now)
+    and identical(@screen, old @screen)
+
+  proof {
+    utf8.first_chars_end(sequence)
+    model.change_leaves_others(@rules, sequence, scope, glyph)
+    own_rules_stand(@rules, sequence, scope, glyph, :horizontal)
+    own_rules_stand(@rules, sequence, scope, glyph, :vertical)
+  }
+
+  spec bests = Bests.of(@pairs.stored(pair), sequence.size)
+  if @initial(pair.first) is some(ancestor) {
+    prove entry_for(@ids, sequence, 1) == ancestor
+      and ancestor < @entries.size
+      and @entries[ancestor].length == 1
+    @update_heirs(ancestor, sequence, 2, Bests.of(@pairs.glyphs(pair), sequence.size))
+  } else {
+    proof heirs_need_initial(self, sequence)
+  }
+
+  prove have_followed(@entries, old @entries, sequence, bests, 0, 2)
+  prove every entry in old @entries { entry.sequence != sequence }
+  proof change_is_followed(@entries, old @entries, @ids, @rules, sequence, scope, glyph, bests)
+  @rules = proof_only(changed(@rules, sequence, scope, glyph))
 }
 
 // Updates the children of `ancestor` that step over `sequence`, which has `length` characters.
 fn Index.update_heirs(edit self, ancestor: Id, sequence: Str, length: Size, bests: Bests) {
+  proved require @is_linked(), length == utf8.length(sequence), ancestor < @entries.size
+  proved require @entries[ancestor].length > 0, sequence.starts_with(@entries[ancestor].sequence)
+  spec from = old @entries[ancestor].length
+  claim have_followed(@entries, old @entries, sequence, bests, from, from + 1)
+  claim have_same_places(@entries, old @entries) and @is_linked()
+
+  spec children = @entries[ancestor].children.ids()
+  proof heirs_are_children(self, ancestor, sequence)
   parent_size = @entries[ancestor].sequence.size
   var steps = @entries[ancestor].steps
   while steps > 0 {
+    invariant have_same_places(@entries, old @entries)
+    invariant every id, entry in old @entries {
+      if entry.is_heir(sequence, from, from + 1) and not has_step(steps, last_step(entry.length)) {
+        @entries[id].has_followed(entry, sequence, bests)
+      } else {
+        identical(@entries[id], entry)
+      }
+    }
+
+    spec untried = steps
     step = lengths.longest_step(steps)
     steps -= step
     heir_length = @entries[ancestor].length + step
+    prove every entry in old @entries {
+      if entry.is_heir(sequence, from, from + 1) {
+        has_step(untried, last_step(entry.length))
+            == (entry.length == heir_length or has_step(steps, last_step(entry.length)))
+          and not (entry.length >= heir_length and has_step(steps, last_step(entry.length)))
+      }
+    } by {
+      lengths.removing_leaves_others(untried, step, last_step(entry.length))
+      if has_step(untried, last_step(entry.length)) {
+        lengths.top_step_is_longest(untried, last_step(entry.length))
+      }
+    }
+
     if heir_length <= length { break }
 
+    prove is_sorted(@entries, children)
     var place = @find_child(ancestor, heir_length, sequence)
+    spec family = @entries[ancestor].children
+    spec first = family.index_of(place)
+    prove sorts_to(old @entries, children, heir_length, sequence, first)
+    prove every entry in old @entries {
+      if entry.sequence.starts_with(sequence) { not entry.sequence < sequence }
+    } by {
+      heirs_sort_together(sequence, sequence, entry.sequence)
+    }
+
     while @entries[ancestor].children.get(place) is some(id) {
+      invariant have_same_places(@entries, old @entries)
+        and family.has_place(place)
+        and first <= family.index_of(place)
+      invariant every other, entry in old @entries {
+        if entry.is_heir(sequence, from, from + 1)
+            and (not has_step(untried, last_step(entry.length))
+              or (entry.length == heir_length
+                and any n in 0..family.index_of(place) { children[n] == other })) {
+          @entries[other].has_followed(entry, sequence, bests)
+        } else {
+          identical(@entries[other], entry)
+        }
+      }
+
+      spec index = family.index_of(place)
+      prove children.get(index) == id and every n in 0..index { children[n] != id }
       edit heir = @entries[id]
-      if heir.length != heir_length or not heir.sequence.starts_with(sequence) { break }
+      if heir.length != heir_length or not heir.sequence.starts_with(sequence) {
+        prove every n in index..children.size {
+          not ((old @entries)[children[n]].length == heir_length
+            and (old @entries)[children[n]].sequence.starts_with(sequence))
+        } by {
+          heirs_sort_together(
+            sequence,
+            (old @entries)[id].sequence,
+            (old @entries)[children[n]].sequence,
+          )
+        }
+
+        break
+      }
+
       heir.inherit(bests, sequence.size, parent_size)
       place = @entries[ancestor].children.next(place)
     }
   }
+
+  prove have_followed(@entries, old @entries, sequence, bests, from, from + 1)
+  proof places_keep_links(self, old self)
 }
 
 // The rules that win at the start of some text, in each direction.

@@ -5,14 +5,14 @@
 // search must hit on its way to that rule. A marker can lead to a rule that then doesn't match, so
 // it also holds the best of the rules that the search stepped over. The search never backtracks.
 
-part changes, proofs/invariants, proofs/searching, proofs/changing
+part changes, proofs/invariants, proofs/searching, proofs/changing, proofs/inheriting
 
 import ./family { Family, Place }
 import ./flat { FlatTable, Id }
 import ./lengths {
   Length, has_step, is_on_way, is_power_of_two, last_step, parent_length, top_step, width,
 }
-import ./model { Rules, beyond, glyphs_of, longest, rule_at }
+import ./model { Rules, beyond, changed, glyphs_of, longest, rule_at, size_of }
 import ./pairs { Pair, Pairs, first_two }
 import ./reader { Reader, Run, Span, max_exact_length, tag_of_char }
 import ./reader { char_is_run, run_is_sequence, short_tags_are_exact, tag_of_sequence }
