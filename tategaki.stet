@@ -6,6 +6,7 @@
 pub module
 
 import ./search/markers { Index }
+import ./search/model { divides, follows_font }
 import ./search/rules
 import ./search/shaping
 
@@ -31,15 +32,15 @@ Refusal is Shown {
 }
 
 pub type GlyphTable { index: Index, pub readonly rule_count: Size }
+  claim @index.is_valid()
 
 pub fn GlyphTable.new() -> GlyphTable { GlyphTable { index: Index.new(), rule_count: 0 } }
 
 // Adds a rule that sets `sequence` as `glyph`. It does nothing if that very rule is in force.
 pub fn GlyphTable.add(edit self, sequence: Str, scope: Scope, glyph: Glyph) fails Refusal {
-  tested claim fails
-    == (sequence.is_empty() or ((old self).get(sequence, scope) else glyph) != glyph)
-  tested claim if fails { identical(self, old self) }
-  tested claim if succeeds { @get(sequence, scope) == glyph }
+  claim fails == (sequence.is_empty() or ((old self).rule(sequence, scope) else glyph) != glyph)
+  claim if fails { identical(self, old self) }
+  claim if succeeds { @rule(sequence, scope) == glyph }
 
   if sequence.is_empty() { fail :empty_sequence }
   if @index.add(sequence, scope, glyph) is some(existing) {
@@ -52,9 +53,9 @@ pub fn GlyphTable.add(edit self, sequence: Str, scope: Scope, glyph: Glyph) fail
 
 // Withdraws a rule and returns its glyph, or returns none if the rule wasn't in force.
 pub fn GlyphTable.withdraw(edit self, sequence: Str, scope: Scope) -> Glyph? {
-  claim result == (old self).get(sequence, scope)
+  claim result == (old self).rule(sequence, scope)
   claim if result is none { identical(self, old self) }
-  tested claim @get(sequence, scope) is none
+  claim @rule(sequence, scope) is none
 
   glyph = try @get(sequence, scope)
   @index.remove(sequence, scope)
@@ -64,6 +65,8 @@ pub fn GlyphTable.withdraw(edit self, sequence: Str, scope: Scope) -> Glyph? {
 
 // Returns the glyph of the rule for exactly this sequence and scope, if one is in force.
 pub fn GlyphTable.get(self, sequence: Str, scope: Scope) -> Glyph? {
+  claim result == @rule(sequence, scope)
+
   @index.glyphs(sequence).get(scope)
 }
 
@@ -75,18 +78,61 @@ pub fn GlyphTable.shape<E>(
   direction: Direction,
   font: fn(Char) -> Glyph fails E,
 ) -> List<Piece> fails E {
-  tested claim if succeeds { divides(result, text, text.size) }
+  // Every character is in exactly one piece.
+  claim if succeeds { divides(result, text, text.size) }
+
+  // A piece is the rule that wins where it starts. If none applies, it's one character.
+  claim if succeeds {
+    every piece in result {
+      match @winner(text[piece.start..], direction) {
+        some(found) => piece.end - piece.start == found.size
+          and piece.glyph == found.glyph
+          and piece.rule == found.scope
+        none => text[piece.start..piece.end].char_count() == 1 and piece.rule is none
+      }
+    }
+  } by {
+    shaping.uncovered_are_chars(result, @index.rules, text, direction)
+  }
+
+  // A piece that has no rule has the font's glyph for its character.
+  claim if succeeds {
+    every piece in result { follows_font(piece, text, font) }
+  }
+
+  // No page uses a rule that was withdrawn or refused, or sets a vertical shape on its side.
+  claim if succeeds {
+    every piece in result {
+      if piece.rule is some(scope) {
+        @rule(text[piece.start..piece.end], scope) == piece.glyph
+          and (scope is :general or direction is :vertical)
+      }
+    }
+  } by {
+    shaping.rules_are_in_force(result, @index.rules, text, direction)
+  }
 
   shaping.shape(@index, text, direction, font)
 }
 
 // Returns the rule that wins at the start of `text`, or none if no rule applies there.
 pub fn GlyphTable.longest_match(self, text: Str, direction: Direction) -> Match? {
-  tested claim if result is some(found) { @get(text[..found.size], found.scope) == found.glyph }
-  tested claim every size in (result?.size else 0) + 1..text.size + 1 {
+  claim result == @winner(text, direction)
+
+  // The rule is in force, and no longer one applies.
+  claim if result is some(found) { @rule(text[..found.size], found.scope) == found.glyph }
+  claim every size in (result?.size else 0) + 1..text.size + 1 {
     if text.is_boundary(size) { not @has_rule(text[..size], direction) }
   }
 
+  // Vertical text gets the vertical rule of that length if there is one. Horizontal text never
+  // does.
+  claim if result is some(found) {
+    (found.scope is :vertical)
+      == (direction is :vertical and @rule(text[..found.size], :vertical) is not none)
+  }
+
+  proof model.longest_is_in_force(@index.rules, text, direction)
   @index.search(text, direction).best
 }
 
@@ -97,17 +143,19 @@ pub fn GlyphTable.probe_count(self, text: Str) -> Int {
   @index.search(text, :vertical).probes
 }
 
-spec fn GlyphTable.has_rule(self, sequence: Str, direction: Direction) -> Bool {
-  @get(sequence, :general) is not none
-    or (direction is :vertical and @get(sequence, :vertical) is not none)
+// The glyph of a rule that's in force, as `get` returns it.
+pub spec fn GlyphTable.rule(self, sequence: Str, scope: Scope) -> Glyph? {
+  @index.rules.get((sequence, scope))
 }
 
-// Whether the pieces cover `text[..end]` in order, with no gap or overlap, and each has at least
-// one whole character.
-spec fn divides(pieces: [Piece], text: Str, end: Int) -> Bool {
-  (pieces.last()?.end else 0) == end and every i, piece in pieces {
-    piece.start == (if i == 0 { 0 } else { pieces[i - 1].end })
-      and piece.start < piece.end
-      and text.is_boundary(piece.end)
-  }
+// The rule that wins at the start of a text, as `longest_match` returns it.
+pub spec fn GlyphTable.winner(self, text: Str, direction: Direction) -> Match? {
+  require text.size <= 1 << 48
+
+  model.longest(@index.rules, text, text.size, direction)
+}
+
+spec fn GlyphTable.has_rule(self, sequence: Str, direction: Direction) -> Bool {
+  @rule(sequence, :general) is not none
+    or (direction is :vertical and @rule(sequence, :vertical) is not none)
 }

@@ -3,7 +3,7 @@
 
 part proofs/model
 
-import ./rules { Direction, Glyph, Glyphs, Match, Scope }
+import ./rules { Direction, Glyph, Glyphs, Match, Piece, Scope }
 import ./utf8
 
 // The glyph of each rule that's in force, by its sequence and scope.
@@ -49,6 +49,36 @@ pub spec fn longest(rules: Rules, text: [u8], size: Size, direction: Direction) 
 
   if size == 0 { return none }
   rule_at(rules, text, size, direction) else longest(rules, text, Size(size - 1), direction)
+}
+
+// Whether the pieces cover `text[..end]` in order, with no gap or overlap, and each has at least
+// one whole character.
+pub spec fn divides(pieces: [Piece], text: Str, end: Int) -> Bool {
+  (pieces.last()?.end else 0) == end and every i, piece in pieces {
+    piece.start == (if i == 0 { 0 } else { pieces[i - 1].end })
+      and piece.start < piece.end
+      and text.is_boundary(piece.end)
+  }
+}
+
+// Whether a piece is the longest rule that applies where it starts, or one character if none does.
+pub spec fn is_right(piece: Piece, rules: Rules, text: Str, direction: Direction) -> Bool {
+  opaque
+  piece.start < text.size <= 1 << 48
+    and text.is_boundary(piece.start)
+    and match longest(rules, text[piece.start..], Size(text.size - piece.start), direction) {
+      some(found) => piece.end == piece.start + found.size
+        and piece.glyph == found.glyph
+        and piece.rule == found.scope
+      none => piece.end == utf8.after(text, piece.start) and piece.rule is none
+    }
+}
+
+// Whether a piece has a rule, or else has the glyph that the font gives its character.
+pub spec fn follows_font<E>(piece: Piece, text: Str, font: fn(Char) -> Glyph fails E) -> Bool {
+  piece.rule is not none
+    or (Char.of(utf8.code(text, piece.start)) is some(char)
+      and (font(char) catch _ { return false }) == piece.glyph)
 }
 
 pub spec fn size_of(found: Match?) -> Size {

@@ -1,13 +1,17 @@
 // Splits text into pieces. The screen settles one character after another, with no branch that
 // depends on which they are, until it comes to one that needs a search.
 
+part proofs/shaping
+
 import masks
-import ./markers { Index }
+import ./markers { Index, is_screened }
+import ./model { Rules, divides, follows_font, is_right, longest }
+import ./pairs { first_two }
 import ./reader { Reader }
-import ./rules { Direction, Glyph, Match, Piece }
-import ./screen { Class, Lookup, Screen, Unit }
+import ./rules { Direction, Glyph, Glyphs, Match, Piece }
+import ./screen { Class, Lookup, Screen, Unit, settled_is_known, unknown }
 import ./utf8
-import ./window { Window, look_size, prefetch }
+import ./window { Window, decoded_window_shows, look_size, prefetch }
 
 // A text of up to this many bytes is searched in less time than a window takes to set up.
 const max_tiny_size = 6
@@ -18,10 +22,20 @@ pub inline fn shape<E>(
   direction: Direction,
   font: fn(Char) -> Glyph fails E,
 ) -> List<Piece> fails E {
+  proved require index.is_valid()
+  claim if succeeds { are_pieces(result, index.rules, text, direction, text.size) }
+  claim if succeeds {
+    every piece in result { follows_font(piece, text, font) }
+  }
+
   if text.size > max_tiny_size { return shape_by_windows(index, text, direction, font) }
 
   var reader = Reader.new(text), pieces = List<Piece>(), at: Size = 0
   while at < text.size {
+    invariant reader.text == text and reader.position() <= at and text.is_boundary(at)
+    invariant are_pieces(pieces, index.rules, text, direction, at)
+    invariant every piece in pieces { follows_font(piece, text, font) }
+
     at = add_searched(index, edit reader, at, direction, edit pieces, font)
   }
 
@@ -34,17 +48,43 @@ simd fn shape_by_windows<E>(
   direction: Direction,
   font: fn(Char) -> Glyph fails E,
 ) -> List<Piece> fails E {
+  proved require index.is_valid()
+  claim if succeeds { are_pieces(result, index.rules, text, direction, text.size) }
+  claim if succeeds {
+    every piece in result { follows_font(piece, text, font) }
+  }
+
   prefetch(text)
   var reader = Reader.new(text), window = Window.new(), pieces = List<Piece>(), at: Size = 0
   while at < text.size {
+    invariant reader.text == text and reader.position() <= at and text.is_boundary(at)
+    invariant are_pieces(pieces, index.rules, text, direction, at)
+    invariant every piece in pieces { follows_font(piece, text, font) }
+
     origin = at
     limit = origin + window.fill(text.bytes[origin..])
     if origin == 0 {
       pieces.reserve(window.char_count + count_starts(text.bytes[limit..]))
     }
 
+    proof decoded_window_shows(window, text, origin, limit)
+    spec scene = Scene {
+      rules: index.rules,
+      screen: index.screen,
+      direction,
+      text,
+      window,
+      origin,
+      limit,
+    }
+
     while at < limit {
-      at = settle(index.screen, direction, window, origin, at, edit pieces, font)
+      invariant origin <= at
+      invariant reader.text == text and reader.position() <= at and text.is_boundary(at)
+      invariant are_pieces(pieces, index.rules, text, direction, at)
+      invariant every piece in pieces { follows_font(piece, text, font) }
+
+      at = settle(index.screen, direction, window, origin, at, edit pieces, font, proof_only(scene))
       at = add_searched(index, edit reader, at, direction, edit pieces, font)
     }
   }
@@ -63,6 +103,21 @@ inline fn add_searched<E>(
   edit pieces: List<Piece>,
   font: fn(Char) -> Glyph fails E,
 ) -> Size fails E {
+  spec text = (old reader).text
+  proved require index.is_valid(), text.is_boundary(at), reader.position() <= at < text.size
+  proved require are_pieces(pieces, index.rules, text, direction, at)
+  claim reader.text == text and reader.position() <= at
+  claim if succeeds {
+    at < result
+      and text.is_boundary(result)
+      and are_pieces(pieces, index.rules, text, direction, result)
+  }
+
+  claim if succeeds {
+    has_one_more(pieces, old pieces) and follows_font(pieces[pieces.size - 1], text, font)
+  }
+
+  proof piece_ends_whole(index.rules, text, at, direction)
   piece = if search(index, edit reader, at, direction) is some(found) {
     Piece { start: at, end: at + found.size, glyph: found.glyph, rule: found.scope }
   } else {
@@ -76,6 +131,11 @@ inline fn add_searched<E>(
 
 // `search_at` is inlined, and in the caller it would take the registers that `settle` needs.
 fn search(index: Index, edit reader: Reader, at: Size, direction: Direction) -> Match? {
+  proved require index.is_valid(), reader.text.is_boundary(at), reader.position() <= at
+  spec rest = (old reader).text[at..]
+  claim result == longest(index.rules, rest, rest.size, direction)
+  claim reader.text == old reader.text and reader.position() <= at
+
   index.search_at(edit reader, at, direction).best
 }
 
@@ -99,20 +159,53 @@ inline fn settle<E>(
   start: Size,
   edit pieces: List<Piece>,
   font: fn(Char) -> Glyph fails E,
+  scene: ProofOnly<Scene>,
 ) -> Size fails E {
+  proved require scene.is_valid(), identical(scene.screen, screen), identical(scene.window, window)
+  proved require scene.direction == direction, scene.origin == origin, origin <= start < scene.limit
+  proved require scene.text.is_boundary(start), scene.has_pieces(pieces, start)
+  claim if succeeds {
+    start <= result < scene.limit
+      and scene.text.is_boundary(result)
+      and scene.has_pieces(pieces, result)
+  }
+
+  claim if succeeds and every piece in old pieces { follows_font(piece, scene.text, font) } {
+    every piece in pieces { follows_font(piece, scene.text, font) }
+  }
+
   classes = screen.classes.value[..]
   lookup = screen.lookup(direction)
   unit = window.units[start - origin]
   var cursor = Cursor { at: start, unit, class: classes[unit] }
   loop {
+    invariant start <= cursor.at and cursor.is_in(scene) and scene.has_pieces(pieces, cursor.at)
+    invariant if every piece in old pieces { follows_font(piece, scene.text, font) } {
+      every piece in pieces { follows_font(piece, scene.text, font) }
+    }
+
     (units, starts) = window.look(cursor.at - origin)
     (cursor.from, cursor.starts) = (cursor.at, starts)
 
     // The compiler wouldn't unroll this. Three characters take at most nine bytes.
     while cursor.at - cursor.from <= look_size - 9 {
-      if not cursor.settle_one(classes, lookup, units, edit pieces, font) { return cursor.at }
-      if not cursor.settle_one(classes, lookup, units, edit pieces, font) { return cursor.at }
-      if not cursor.settle_one(classes, lookup, units, edit pieces, font) { return cursor.at }
+      invariant start <= cursor.at and cursor.is_in(scene) and scene.has_pieces(pieces, cursor.at)
+      invariant cursor.looks_at(scene, units)
+      invariant if every piece in old pieces { follows_font(piece, scene.text, font) } {
+        every piece in pieces { follows_font(piece, scene.text, font) }
+      }
+
+      if not cursor.settle_one(classes, lookup, units, edit pieces, font, scene) {
+        return cursor.at
+      }
+
+      if not cursor.settle_one(classes, lookup, units, edit pieces, font, scene) {
+        return cursor.at
+      }
+
+      if not cursor.settle_one(classes, lookup, units, edit pieces, font, scene) {
+        return cursor.at
+      }
     }
   }
 }
@@ -125,17 +218,38 @@ inline fn Cursor.settle_one<E>(
   units: [Unit],
   edit pieces: List<Piece>,
   font: fn(Char) -> Glyph fails E,
+  scene: ProofOnly<Scene>,
 ) -> Bool fails E {
+  proved require scene.is_valid(),
+    classes == scene.screen.classes.value,
+    identical(lookup, scene.screen.lookup(scene.direction))
+  proved require @is_in(scene),
+    @looks_at(scene, units),
+    @at - @from <= look_size - 3,
+    scene.has_pieces(pieces, @at)
+  claim if succeeds {
+    @is_in(scene) and @looks_at(scene, units) and scene.has_pieces(pieces, @at)
+  }
+
+  claim if succeeds { @from == old @from and old @at <= @at <= old @at + 3 }
+  claim if succeeds {
+    pieces == old pieces
+      or (has_one_more(pieces, old pieces)
+        and follows_font(pieces[pieces.size - 1], scene.text, font))
+  }
+
   offset = masks.first_set_bit(@starts)
   next = units[offset]
   next_class = classes[next]
   if lookup.needs_search(@class, next_class) { return false }
+  proof next_start_is_next_char(self, scene, units, offset)
 
   // The rule's glyph is read even if there's no rule, so that a simple font needs no branch.
   rule = lookup.rules[@class]
   ruled = lookup.glyphs[@class]
   glyph = if rule is none { font(Char(u32(@unit))) } else { ruled }
   end = @from + offset
+  proof settled_is_right(scene, Piece { start: @at, end, glyph, rule })
   pieces.push(Piece { start: @at, end, glyph, rule })
   (@at, @unit, @class) = (end, next, next_class)
   @starts = masks.clear_first_set_bit(@starts)

@@ -45,6 +45,28 @@ pub proof fn rule_is_sequence(rules: Rules, text: Str, size: Size, direction: Di
   utf8_match(text, text.bytes[..size], 0)
 }
 
+pub proof fn longest_is_in_force(rules: Rules, text: Str, direction: Direction) {
+  claim if longest(rules, text, text.size, direction) is some(found) {
+    text.is_boundary(found.size)
+      and rules.get((text[..found.size], found.scope)) == found.glyph
+      and (found.scope is :vertical)
+        == (direction is :vertical and rules.has((text[..found.size], :vertical)))
+  }
+
+  claim every size in size_of(longest(rules, text, text.size, direction)) + 1..=text.size {
+    if text.is_boundary(size) {
+      not rules.has((text[..size], :general))
+        and (direction is :horizontal or not rules.has((text[..size], :vertical)))
+    }
+  } by {
+    prove rule_at(rules, text, Size(size), direction) is none
+  }
+
+  if longest(rules, text, text.size, direction) is some(found) {
+    rule_is_sequence(rules, text, found.size, direction)
+  }
+}
+
 pub proof fn rule_is_winner(rules: Rules, text: [u8], size: Size, direction: Direction) {
   require 1 <= size <= text.size
   claim rule_at(rules, text, size, direction)

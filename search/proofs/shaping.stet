@@ -1,0 +1,179 @@
+// Why the screen gives a character the piece that a search would.
+
+part of shaping
+
+// Whether these are the right pieces for `text[..end]`.
+pub spec fn are_pieces(
+  pieces: [Piece],
+  rules: Rules,
+  text: Str,
+  direction: Direction,
+  end: Int,
+) -> Bool {
+  divides(pieces, text, end) and every piece in pieces { is_right(piece, rules, text, direction) }
+}
+
+spec fn has_one_more(pieces: [Piece], before: [Piece]) -> Bool {
+  pieces.size == before.size + 1 and pieces[..before.size] == before
+}
+
+// What stays the same while the characters in one window are settled.
+spec data Scene {
+  rules: Rules,
+  screen: Screen,
+  direction: Direction,
+  text: Text,
+  window: Window,
+  origin: Int,
+  limit: Int,
+}
+
+spec fn Scene.is_valid(self) -> Bool {
+  @text.size <= 1 << 48 and is_screened(@screen, @rules) and @window.shows(@text, @origin, @limit)
+}
+
+spec fn Scene.has_pieces(self, pieces: [Piece], end: Int) -> Bool {
+  are_pieces(pieces, @rules, @text, @direction, end)
+}
+
+// Whether the cursor is at a character in the window, and has its unit and class.
+spec fn Cursor.is_in(self, scene: Scene) -> Bool {
+  code = utf8.code(scene.text, @at)
+  scene.origin <= @at < scene.limit
+    and scene.text.is_boundary(@at)
+    and @unit == min(code, unknown)
+    and @class == scene.screen.class_of(code)
+}
+
+// Whether `units` and the cursor's `starts` are for the part of the window that it's looking at.
+spec fn Cursor.looks_at(self, scene: Scene, units: [Unit]) -> Bool {
+  offset = @from - scene.origin
+  0 <= offset <= scene.window.units.size - units.size
+    and @from <= @at
+    and units.size > look_size
+    and units == scene.window.units[offset..offset + units.size]
+    and every k in 0..=look_size {
+      has_bit(@starts, k) == (@from + k > @at and scene.window.is_start(offset + k))
+    }
+}
+
+pub proof fn uncovered_are_chars(pieces: [Piece], rules: Rules, text: Str, direction: Direction) {
+  require are_pieces(pieces, rules, text, direction, text.size)
+  claim every piece in pieces {
+    text.is_boundary(piece.start)
+      and text.is_boundary(piece.end)
+      and piece.start < piece.end
+      and if piece.rule is none { text[piece.start..piece.end].char_count() == 1 }
+  } by {
+    prove is_right(piece, rules, text, direction)
+    utf8.char_is_whole(text, piece.start)
+    utf8.part_agrees(text, piece.start, text[piece.start..piece.end])
+    utf8.length_counts_chars(text[piece.start..piece.end])
+  }
+}
+
+pub proof fn rules_are_in_force(pieces: [Piece], rules: Rules, text: Str, direction: Direction) {
+  require are_pieces(pieces, rules, text, direction, text.size)
+  claim every piece in pieces {
+    text.is_boundary(piece.start)
+      and text.is_boundary(piece.end)
+      and piece.start < piece.end
+      and if piece.rule is some(scope) {
+        rules.get((text[piece.start..piece.end], scope)) == piece.glyph
+          and (scope is :general or direction is :vertical)
+      }
+  } by {
+    prove is_right(piece, rules, text, direction)
+    model.longest_is_in_force(rules, text[piece.start..], direction)
+  }
+}
+
+proof fn piece_ends_whole(rules: Rules, text: Str, at: Size, direction: Direction) {
+  require at < text.size, text.is_boundary(at)
+
+  spec rest = text[at..]
+  claim text.is_boundary(utf8.after(text, at))
+  claim if longest(rules, rest, rest.size, direction) is some(found) {
+    text.is_boundary(at + found.size)
+  }
+
+  utf8.char_is_whole(text, at)
+  if longest(rules, text[at..], text[at..].size, direction) is some(found) {
+    model.rule_is_sequence(rules, text[at..], found.size, direction)
+  }
+}
+
+// If the screen settles a character, the first of `starts` is where it ends, inside the window.
+proof fn next_start_is_next_char(cursor: Cursor, scene: Scene, units: [Unit], offset: Int) {
+  require scene.is_valid(),
+    cursor.is_in(scene),
+    cursor.looks_at(scene, units),
+    cursor.at - cursor.from <= look_size - 3
+  require offset == masks.first_set_bit(cursor.starts), 0 <= offset < units.size
+  require not scene.screen.lookup(scene.direction)
+    .needs_search(cursor.class, scene.screen.class_of(u32(units[offset])))
+
+  spec end = utf8.after(scene.text, cursor.at)
+  claim cursor.from + offset == end
+    and end <= cursor.at + 3
+    and end < scene.limit
+    and scene.text.is_boundary(end)
+  claim units[offset] == utf8.code(scene.text, end)
+    and cursor.unit == utf8.code(scene.text, cursor.at)
+
+  code = utf8.code(scene.text, cursor.at)
+  settled_is_known(scene.screen, code, u32(units[offset]), scene.direction, Glyphs {})
+  utf8.char_is_whole(scene.text, cursor.at)
+  prove code == utf8_point(scene.text, cursor.at) and end <= cursor.at + 3
+  stop = min(end, scene.limit) - cursor.from
+  prove has_bit(cursor.starts, stop) and every k in 0..stop { not has_bit(cursor.starts, k) }
+  prove offset == stop
+}
+
+// The screen never settles a character at which a longer rule matches, and its copy of the
+// character's own rule is current.
+proof fn settled_is_right(scene: Scene, piece: Piece) {
+  spec text = scene.text
+  spec lookup = scene.screen.lookup(scene.direction)
+  spec class = scene.screen.class_of(utf8.code(text, piece.start))
+
+  require scene.is_valid(),
+    text.is_boundary(piece.start),
+    piece.end == utf8.after(text, piece.start),
+    piece.end < text.size
+  require not lookup.needs_search(class, scene.screen.class_of(utf8.code(text, piece.end)))
+  require piece.rule == lookup.rules[class],
+    piece.rule is none or piece.glyph == lookup.glyphs[class]
+
+  claim is_right(piece, scene.rules, text, scene.direction)
+
+  rest = text[piece.start..]
+  size = Size(piece.end - piece.start)
+  utf8.part_agrees(text, piece.start, rest)
+  utf8.first_chars_end(rest)
+  utf8.beginning_agrees(rest, rest[..size])
+  own = model.glyphs_of(scene.rules, rest[..size])
+  settled_is_known(
+    scene.screen,
+    utf8.code(text, piece.start),
+    utf8.code(text, piece.end),
+    scene.direction,
+    own,
+  )
+  prove utf8.length(rest[..size]) == 1 and scene.screen.knows(utf8.code(rest, 0), own)
+  model.rule_is_winner(scene.rules, rest, size, scene.direction)
+  prove every other: Size {
+    if model.rule_at(scene.rules, rest, other, scene.direction) is not none { other == size }
+  } by {
+    model.rule_is_sequence(scene.rules, rest, other, scene.direction)
+    model.rule_is_winner(scene.rules, rest, other, scene.direction)
+    utf8.beginning_agrees(rest, rest[..other])
+    utf8.first_chars_end(rest[..other])
+    prove if other != size {
+      utf8.length(rest[..other]) > 1 and first_two(rest[..other]) == first_two(rest)
+    }
+  }
+
+  prove longest(scene.rules, rest, rest.size, scene.direction)
+    == model.rule_at(scene.rules, rest, size, scene.direction)
+}
