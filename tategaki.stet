@@ -33,14 +33,24 @@ Refusal is Shown {
 
 pub type GlyphTable { index: Index, pub readonly rule_count: Size }
   claim @index.is_valid()
+  // `rule_count` is the number of rules in force.
+  claim @rule_count == @index.rules.size()
 
-pub fn GlyphTable.new() -> GlyphTable { GlyphTable { index: Index.new(), rule_count: 0 } }
+pub fn GlyphTable.new() -> GlyphTable {
+  claim result.rule_count == 0 and every sequence: Text { not result.has_rule(sequence, :vertical) }
+
+  GlyphTable { index: Index.new(), rule_count: 0 }
+}
 
 // Adds a rule that sets `sequence` as `glyph`. It does nothing if that very rule is in force.
 pub fn GlyphTable.add(edit self, sequence: Str, scope: Scope, glyph: Glyph) fails Refusal {
   claim fails == (sequence.is_empty() or ((old self).rule(sequence, scope) else glyph) != glyph)
-  claim if fails { identical(self, old self) }
+  claim if fails :empty_sequence { sequence.is_empty() }
+  claim if fails :conflict(existing) { (old self).rule(sequence, scope) == existing }
+  claim if fails or (old self).rule(sequence, scope) is not none { identical(self, old self) }
   claim if succeeds { @rule(sequence, scope) == glyph }
+  claim @keeps_other_rules(old self, sequence, scope)
+  claim @rule_count == old @rule_count + Int(succeeds and (old self).rule(sequence, scope) is none)
 
   if sequence.is_empty() { fail :empty_sequence }
   if @index.add(sequence, scope, glyph) is some(existing) {
@@ -56,6 +66,23 @@ pub fn GlyphTable.withdraw(edit self, sequence: Str, scope: Scope) -> Glyph? {
   claim result == (old self).rule(sequence, scope)
   claim if result is none { identical(self, old self) }
   claim @rule(sequence, scope) is none
+  claim @keeps_other_rules(old self, sequence, scope)
+  claim @rule_count == old @rule_count - Int(result is not none)
+
+  // It hides no other rule: whichever won at the start of a text still does, unless it was this
+  // one.
+  claim every text: Text {
+    every direction: Direction {
+      before = (old self).winner(text, direction)
+      @winner(text, direction) == before
+        or (before is some(lost)
+          and lost.size == sequence.size
+          and text.starts_with(sequence)
+          and lost.scope == scope)
+    }
+  } by {
+    model.withdrawal_hides_none(old @index.rules, sequence, scope, text, direction)
+  }
 
   glyph = try @get(sequence, scope)
   @index.remove(sequence, scope)
@@ -139,8 +166,42 @@ pub fn GlyphTable.longest_match(self, text: Str, direction: Direction) -> Match?
 // Returns how many lengths `longest_match` probes to find the rule that wins at the start of
 // `text`. `shape` settles most characters with no probe at all.
 pub fn GlyphTable.probe_count(self, text: Str) -> Int {
+  // If no rule has more than n characters, that's at most 1 + ⌈log₂ n⌉.
+  claim every n: Size {
+    if n >= 1 and model.are_within(@index.rules, n) { result <= 1 + (n - 1).bit_width() }
+  } by {
+    markers.probes_are_few(@index, text, n)
+  }
+
   // A search takes the same path in either direction.
   @index.search(text, :vertical).probes
+}
+
+// A page depends only on the rules in force, and not on the order in which they came and went.
+pub proof fn same_rules_give_same_page(
+  a: GlyphTable,
+  b: GlyphTable,
+  text: Str,
+  direction: Direction,
+  font: fn(Char) -> Glyph,
+) {
+  require every sequence: Text {
+    every scope: Scope { a.rule(sequence, scope) == b.rule(sequence, scope) }
+  }
+
+  claim if a.shape(text, direction, font) returns first
+      and b.shape(text, direction, font) returns second {
+    first == second
+  } by {
+    shaping.pieces_are_unique(
+      a.shape(text, direction, font),
+      a.index.rules,
+      b.shape(text, direction, font),
+      b.index.rules,
+      text,
+      direction,
+    )
+  }
 }
 
 // The glyph of a rule that's in force, as `get` returns it.
@@ -153,6 +214,21 @@ pub spec fn GlyphTable.winner(self, text: Str, direction: Direction) -> Match? {
   require text.size <= 1 << 48
 
   model.longest(@index.rules, text, text.size, direction)
+}
+
+// Whether every rule but the one for this sequence and scope is as it was `before`.
+spec fn GlyphTable.keeps_other_rules(
+  self,
+  before: GlyphTable,
+  sequence: Str,
+  scope: Scope,
+) -> Bool {
+  every other: Text {
+    every other_scope: Scope {
+      (other == sequence and other_scope == scope)
+        or @rule(other, other_scope) == before.rule(other, other_scope)
+    }
+  }
 }
 
 spec fn GlyphTable.has_rule(self, sequence: Str, direction: Direction) -> Bool {

@@ -81,6 +81,15 @@ pub spec fn follows_font<E>(piece: Piece, text: Str, font: fn(Char) -> Glyph fai
       and (font(char) catch _ { return false }) == piece.glyph)
 }
 
+// Whether no rule has more than `length` characters.
+pub spec fn are_within(rules: Rules, length: Int) -> Bool {
+  every sequence: Text {
+    every scope: Scope {
+      if rules.has((sequence, scope)) { sequence.char_count() <= length }
+    }
+  }
+}
+
 pub spec fn size_of(found: Match?) -> Size {
   if found is some(rule) { rule.size } else { 0 }
 }

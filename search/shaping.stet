@@ -8,7 +8,7 @@ import ./markers { Index, is_screened }
 import ./model { Rules, divides, follows_font, is_right, longest }
 import ./pairs { first_two }
 import ./reader { Reader }
-import ./rules { Direction, Glyph, Glyphs, Match, Piece }
+import ./rules { Direction, Glyph, Glyphs, Match, Piece, Scope }
 import ./screen { Class, Lookup, Screen, Unit, settled_is_known, unknown }
 import ./utf8
 import ./window { Window, decoded_window_shows, look_size, prefetch }

@@ -86,3 +86,8 @@ pub proof fn shorter_step_shows(steps: Size, shorter: Size, step: Size) {
   require is_power_of_two(shorter), is_power_of_two(step), shorter < step, has_step(steps, shorter)
   claim steps & (step - 1) != 0 by bits
 }
+
+pub proof fn width_is_at_most(steps: Size, limit: Size) {
+  require steps == 0 or top_step(steps) <= limit
+  claim width(steps) <= limit.bit_width() by bits
+}

@@ -96,3 +96,45 @@ pub proof fn change_is_local(
       or rule_at(now, text, size, direction) == rule_at(rules, text, size, direction)
   }
 }
+
+pub proof fn withdrawal_hides_none(
+  rules: Rules,
+  sequence: Str,
+  scope: Scope,
+  text: Str,
+  direction: Direction,
+) {
+  spec before = longest(rules, text, text.size, direction)
+  claim longest(changed(rules, sequence, scope, none), text, text.size, direction) == before
+    or (before is some(lost)
+      and lost.size == sequence.size
+      and text.starts_with(sequence)
+      and lost.scope == scope)
+
+  now = changed(rules, sequence, scope, none)
+  change_is_local(rules, sequence, scope, none, text, direction)
+  change_leaves_others(rules, sequence, scope, none)
+  if sequence.size > 0 and text.starts_with(sequence) {
+    rule_is_winner(rules, text, sequence.size, direction)
+    rule_is_winner(now, text, sequence.size, direction)
+  }
+}
+
+pub proof fn same_rules_give_same_longest(
+  a: Rules,
+  b: Rules,
+  text: Str,
+  size: Size,
+  direction: Direction,
+) {
+  require every sequence: Text {
+    every scope: Scope { a.get((sequence, scope)) == b.get((sequence, scope)) }
+  }
+
+  decreases size
+  claim longest(a, text, size, direction) == longest(b, text, size, direction)
+
+  if size > 0 {
+    same_rules_give_same_longest(a, b, text, Size(size - 1), direction)
+  }
+}

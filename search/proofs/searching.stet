@@ -71,7 +71,7 @@ proof fn parent_is_marked(index: Index, text: Str, length: Size) {
 }
 
 // An entry's step leads to a child, which has the length that a search would expect.
-proof fn step_has_child(index: Index, id: Id, step: Size) {
+proof fn step_has_child(index: Index, id: Size, step: Size) {
   require index.is_linked(), id < index.entries.size
 
   spec entry = index.entries[id]
@@ -349,5 +349,53 @@ proof fn empty_has_no_rules(index: Index, text: Str, direction: Direction) {
   if longest(index.rules, text, text.size, direction) is some(found) {
     model.rule_is_sequence(index.rules, text, found.size, direction)
     level_has_entry(index, text[..found.size])
+  }
+}
+
+// No entry is longer than the longest rule, since each leads to one.
+proof fn entry_is_short(index: Index, id: Size, most: Size) {
+  require index.is_valid(), model.are_within(index.rules, most), id < index.entries.size
+  decreases max(index.levels.size - index.entries[id].length, 0)
+  claim index.entries[id].length <= most
+
+  own = index.entries[id]
+  if own.steps > 0 {
+    step_has_child(index, id, top_step(own.steps))
+    if index.entries.find_where(child => child.length > own.length) is some(child) {
+      entry_is_short(index, Size(child), most)
+    }
+  } else {
+    utf8.length_counts_chars(own.sequence)
+  }
+}
+
+pub proof fn probes_are_few(index: Index, text: Str, most: Size) {
+  require index.is_valid(), model.are_within(index.rules, most), most >= 1
+  claim index.probe_limit(text) <= 1 + (most - 1).bit_width()
+
+  if entry_for(index.ids, text, 1) is some(id) and id < index.entries.size {
+    steps = index.entries[id].steps
+    if steps > 0 {
+      step_has_child(index, id, top_step(steps))
+      prove every child in 0..index.entries.size { index.entries[child].length <= most } by {
+        entry_is_short(index, Size(child), most)
+      }
+
+      prove index.entries[id].length == 1 and top_step(steps) < most
+    }
+
+    lengths.width_is_at_most(steps, Size(most - 1))
+  }
+
+  if index.pairs.has_first(utf8.code(text, 0)) {
+    pair = index.pairs.one_with_first(utf8.code(text, 0))
+    prove is_spelled(pair)
+    prove every sequence: Text {
+      if utf8.length(sequence) == 2 and first_two(sequence) == pair { most >= 2 }
+    } by {
+      utf8.length_counts_chars(sequence)
+    }
+
+    prove most >= 2
   }
 }

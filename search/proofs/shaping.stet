@@ -88,6 +88,48 @@ pub proof fn rules_are_in_force(pieces: [Piece], rules: Rules, text: Str, direct
   }
 }
 
+// The rules in force decide all of a text's pieces, apart from the glyphs that the font gives.
+pub proof fn pieces_are_unique(
+  a: [Piece],
+  a_rules: Rules,
+  b: [Piece],
+  b_rules: Rules,
+  text: Str,
+  direction: Direction,
+) {
+  require are_pieces(a, a_rules, text, direction, text.size),
+    are_pieces(b, b_rules, text, direction, text.size)
+  require every sequence: Text {
+    every scope: Scope {
+      a_rules.get((sequence, scope)) == b_rules.get((sequence, scope))
+    }
+  }
+
+  claim a.size == b.size
+  claim every n in 0..min(a.size, b.size) { are_alike(a[n], b[n]) }
+
+  prove every piece in b { is_right(piece, a_rules, text, direction) } by {
+    prove is_right(piece, b_rules, text, direction)
+    model.same_rules_give_same_longest(
+      a_rules,
+      b_rules,
+      text[piece.start..],
+      Size(text.size - piece.start),
+      direction,
+    )
+  }
+
+  prove every n in 0..min(a.size, b.size) { are_alike(a[n], b[n]) }
+}
+
+// Whether two pieces are the same, apart from any glyph that the font gave them.
+pub spec fn are_alike(a: Piece, b: Piece) -> Bool {
+  a.start == b.start
+    and a.end == b.end
+    and a.rule == b.rule
+    and (a.rule is none or a.glyph == b.glyph)
+}
+
 proof fn piece_ends_whole(rules: Rules, text: Str, at: Size, direction: Direction) {
   require at < text.size, text.is_boundary(at)
 
