@@ -44,6 +44,7 @@ pub fn GlyphTable.new() -> GlyphTable {
 
 // Adds a rule that sets `sequence` as `glyph`. It does nothing if that very rule is in force.
 pub fn GlyphTable.add(edit self, sequence: Str, scope: Scope, glyph: Glyph) fails Refusal {
+  claim terminates
   claim fails == (sequence.is_empty() or ((old self).rule(sequence, scope) else glyph) != glyph)
   claim if fails :empty_sequence { sequence.is_empty() }
   claim if fails :conflict(existing) { (old self).rule(sequence, scope) == existing }
@@ -63,6 +64,7 @@ pub fn GlyphTable.add(edit self, sequence: Str, scope: Scope, glyph: Glyph) fail
 
 // Withdraws a rule and returns its glyph, or returns none if the rule wasn't in force.
 pub fn GlyphTable.withdraw(edit self, sequence: Str, scope: Scope) -> Glyph? {
+  claim terminates
   claim result == (old self).rule(sequence, scope)
   claim if result is none { identical(self, old self) }
   claim @rule(sequence, scope) is none
@@ -93,6 +95,8 @@ pub fn GlyphTable.withdraw(edit self, sequence: Str, scope: Scope) -> Glyph? {
 // Returns the glyph of the rule for exactly this sequence and scope, if one is in force.
 pub fn GlyphTable.get(self, sequence: Str, scope: Scope) -> Glyph? {
   claim result == @rule(sequence, scope)
+  claim never panics
+  claim terminates
 
   @index.glyphs(sequence).get(scope)
 }
@@ -105,6 +109,9 @@ pub fn GlyphTable.shape<E>(
   direction: Direction,
   font: fn(Char) -> Glyph fails E,
 ) -> List<Piece> fails E {
+  claim never panics
+  claim terminates
+
   // Every character is in exactly one piece.
   claim if succeeds { divides(result, text, text.size) }
 
@@ -145,6 +152,8 @@ pub fn GlyphTable.shape<E>(
 // Returns the rule that wins at the start of `text`, or none if no rule applies there.
 pub fn GlyphTable.longest_match(self, text: Str, direction: Direction) -> Match? {
   claim result == @winner(text, direction)
+  claim never panics
+  claim terminates
 
   // The rule is in force, and no longer one applies.
   claim if result is some(found) { @rule(text[..found.size], found.scope) == found.glyph }
@@ -166,6 +175,9 @@ pub fn GlyphTable.longest_match(self, text: Str, direction: Direction) -> Match?
 // Returns how many lengths `longest_match` probes to find the rule that wins at the start of
 // `text`. `shape` settles most characters with no probe at all.
 pub fn GlyphTable.probe_count(self, text: Str) -> Int {
+  claim never panics
+  claim terminates
+
   // If no rule has more than n characters, that's at most 1 + ⌈log₂ n⌉.
   claim every n: Size {
     if n >= 1 and model.are_within(@index.rules, n) { result <= 1 + (n - 1).bit_width() }

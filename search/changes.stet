@@ -176,6 +176,7 @@ fn Index.make_path(edit self, sequence: Str) -> List<Id> {
   var path = List<Id>(), run = Run.empty(0)
   while run.length < length {
     invariant @is_searchable() and @has_same_rules(old self) and are_needed(@entries, path.last())
+    invariant length <= @levels.size
     invariant run.is_in(sequence) and run.start == 0 and is_on_way(run.length, length)
     invariant is_path(@entries, path) and path.is_empty() == (run.length == 0)
     invariant if path.last() is some(id) {
@@ -214,6 +215,7 @@ fn Index.add_marker(edit self, sequence: Str, run: Run, parent: Id?) -> Id {
     run.length is not 0 | 2,
     run.tag() == tag_of_sequence(sequence)
   proved require is_parent(@entries, parent, sequence)
+  claim @levels.size == old @levels.size
   claim @is_searchable() and @has_same_rules(old self) and are_needed(@entries, result)
   claim @entries.get(result)?.sequence == sequence and @entries[result].length > 0
   claim every id, entry in old @entries {

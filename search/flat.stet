@@ -4,7 +4,7 @@
 
 part proofs/flat
 
-import ./slots { home, home_of, is_between, is_capacity, next, passes, spread }
+import ./slots { home, home_of, is_between, is_capacity, next, passes, spread, way_to }
 
 pub type Id = u32
 
@@ -95,6 +95,7 @@ inline fn FlatTable.find(self, tag: u64, is_wanted: fn(Id) -> Bool) -> Size? {
   if (filter & filter_bit(tag)) == 0 { return none }
 
   while @tags[slot] != vacant {
+    decreases way_to(slot, vacancy(@tags), @tags.size)
     invariant slot < @tags.size
     invariant every passed in 0..@tags.size {
       if is_between(home_of(tag, @tags.size), passed, slot) and @tags[passed] == tag {
@@ -121,6 +122,7 @@ inline fn FlatTable.place(edit self, tag: u64, id: Id) {
   proof filter_grows(@tags, @filters, slot, tag)
   @filters[slot] |= filter_bit(tag)
   while @tags[slot] != vacant {
+    decreases way_to(slot, vacancy(@tags), @tags.size)
     invariant slot < @tags.size and is_full(@tags, home_of(tag, @tags.size), slot)
 
     slot = next(slot, @tags.size)
@@ -139,12 +141,13 @@ inline fn FlatTable.vacate(edit self, emptied: Size) {
     @tag_of(other) == if other == old @ids[emptied] { vacant } else { (old self).tag_of(other) }
   }
 
-  spec stop = @tags.find(vacant) else 0
+  spec stop = vacancy(@tags)
   prove @tags[stop] == vacant
   first = home(@tags[emptied], @tags.size)
   @slot_of = proof_only(@slot_of.without(@ids[emptied]))
   var gap = emptied, slot = next(gap, @tags.size)
   while @tags[slot] != vacant {
+    decreases way_to(slot, stop, @tags.size)
     invariant @tags.size == old @tags.size and @ids.size == @tags.size
     invariant max(gap, slot) < @tags.size and gap != slot and not is_between(gap, stop, slot)
     invariant @tags[gap] != vacant and @tags[stop] == vacant
@@ -187,13 +190,14 @@ inline fn FlatTable.vacate(edit self, emptied: Size) {
 
 // Returns the filter for the keys whose home is `first`.
 fn filter_for(tags: [u64], first: Size) -> u16 {
-  proved require is_capacity(tags.size), first < tags.size, are_reachable(tags)
+  proved require is_capacity(tags.size), first < tags.size, are_reachable(tags), tags.has(vacant)
   claim every tag in tags {
     if tag != vacant and home_of(tag, tags.size) == first { is_in_filter(tag, result) }
   }
 
   var filter: u16 = 0, slot = first
   while tags[slot] != vacant {
+    decreases way_to(slot, vacancy(tags), tags.size)
     invariant slot < tags.size
     invariant every passed, tag in tags {
       if is_between(first, passed, slot) and home_of(tag, tags.size) == first {

@@ -84,6 +84,7 @@ pub inline fn Index.search_at(self, edit reader: Reader, at: Size, direction: Di
   }
 
   if @initial(first) is some(id) {
+    proof steps_are_short(self, id)
     best = @entries[id].best(direction)
     steps = @entries[id].steps
   }
@@ -93,6 +94,7 @@ pub inline fn Index.search_at(self, edit reader: Reader, at: Size, direction: Di
     invariant run.is_in(text) and run.start == at and 1 <= run.length <= utf8.length(rest)
     invariant best == longest_in(@rules, rest, run.length, direction)
     invariant can_reach(@ids, rest, run.length, steps)
+    invariant steps == 0 or run.length + top_step(steps) <= @levels.size
     invariant probes + width(steps) <= @probe_limit(rest)
     invariant if run.length == 1 {
       not has_step(steps, 1) and (probes < @probe_limit(rest) or not @pairs.has_first(first))
@@ -117,6 +119,7 @@ pub inline fn Index.search_at(self, edit reader: Reader, at: Size, direction: Di
     entry = @entries[id]
     proof {
       search_hits(self, rest, run.length, untried, id, direction)
+      steps_are_short(self, id)
       lengths.trying_narrows(untried, entry.steps)
     }
 
@@ -160,8 +163,9 @@ inline fn Index.initial(self, code: u32) -> Id? {
 }
 
 inline fn Index.probe(self, text: Str, run: Run) -> Id? {
-  proved require @is_linked(), run.is_in(text)
+  proved require @is_linked(), run.is_in(text), 1 <= run.length <= @levels.size
   claim result == @ids.get(text[run.start..run.end])
+  claim if result is some(id) { id < @entries.size }
 
   proof {
     run_is_sequence(run, text, text[run.start..run.end])
@@ -180,6 +184,7 @@ pub fn Index.glyphs(self, sequence: Str) -> Glyphs {
 
   proof {
     utf8.length_counts_chars(sequence)
+    utf8.first_chars_end(sequence)
     level_has_entry(self, sequence)
   }
 

@@ -8,7 +8,7 @@ part proofs/pairs
 
 import ./rules { Glyph, Glyphs, Scope }
 import ./slots as probing {
-  home, home_of, is_between, is_capacity, next, passes, scaling_keeps_capacity,
+  home, home_of, is_between, is_capacity, next, passes, scaling_keeps_capacity, way_to,
 }
 import ./tally { Tally }
 import ./utf8
@@ -216,7 +216,7 @@ pub spec fn Pairs.follows(self, before: Pairs, pair: Pair, scope: Scope, glyph: 
 
 // Returns the slot that has this key, or else the vacant one where it would go.
 inline fn slot_for(slots: [u32], rows: [Row], key: u64) -> Size {
-  proved require slots.size > 0, is_index(slots, rows, none), have_own_keys(rows)
+  proved require rows.size < slots.size, is_index(slots, rows, none), have_own_keys(rows)
   claim result < slots.size and is_full(slots, home_of(key, slots.size), result)
   claim if slots[result] == vacant {
     every row in rows { row.key() != key }
@@ -229,6 +229,7 @@ inline fn slot_for(slots: [u32], rows: [Row], key: u64) -> Size {
 
   var slot = home(key, slots.size)
   while slots[slot] != vacant and rows[slots[slot] - 1].key() != key {
+    decreases way_to(slot, vacancy(slots), slots.size)
     invariant slot < slots.size
     invariant every passed, place in slots {
       if is_between(home_of(key, slots.size), passed, slot) {
@@ -269,10 +270,11 @@ fn vacate(edit slots: [u32], rows: [Row], emptied: Size) {
   proved require emptied < slots.size, is_index(slots, rows, emptied), rows.size + 1 < slots.size
   claim is_index(slots, rows, none)
 
-  spec stop = slots.find(vacant) else 0
+  spec stop = vacancy(slots)
   prove slots[stop] == vacant
   var gap = emptied, slot = next(gap, slots.size)
   while slots[slot] != vacant {
+    decreases way_to(slot, stop, slots.size)
     invariant max(gap, slot) < slots.size and gap != slot and not is_between(gap, stop, slot)
     invariant slots[stop] == vacant and is_index(slots, rows, gap)
     invariant every kept, place in slots {
@@ -305,6 +307,7 @@ fn resize(edit slots: List<u32>, edit rows: List<Row>, capacity: Size) {
 
     var slot = home(row.key(), capacity)
     while slots[slot] != vacant {
+      decreases way_to(slot, vacancy(slots), capacity)
       invariant slot < capacity and is_full(slots, home_of(row.key(), capacity), slot)
 
       slot = next(slot, capacity)

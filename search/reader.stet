@@ -116,7 +116,7 @@ pub type Reader {
   claim if @boundaries.is_empty() {
     @cursor == 0
   } else {
-    @boundaries.size == utf8.length(@text) + 1
+    @cursor < @boundaries.size and @boundaries.size == utf8.length(@text) + 1
   }
   claim are_boundaries(@boundaries, @text)
 
@@ -154,7 +154,7 @@ pub inline fn Reader.extend(edit self, run: Run, span: Span) -> Run? {
 
   if @boundaries.is_empty() { @decode() }
   while @boundaries[@cursor].at < run.start {
-    invariant @position() <= run.start
+    invariant @position() <= run.start and @cursor < @boundaries.size
 
     proof {
       utf8.ranks_are_ordered(@text, @position(), run.start)

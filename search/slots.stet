@@ -48,6 +48,11 @@ pub spec fn is_between(from: Int, slot: Int, to: Int) -> Bool {
   if from <= to { from <= slot < to } else { from <= slot or slot < to }
 }
 
+// How far a probe has to go from one slot to another.
+pub spec fn way_to(from: Int, to: Int, capacity: Int) -> Int {
+  if from <= to { to - from } else { to - from + capacity }
+}
+
 pub spec fn is_capacity(capacity: Size) -> Bool { capacity == 0 or is_power_of_two(capacity) }
 
 pub proof fn scaling_keeps_capacity(capacity: Size) {

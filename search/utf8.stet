@@ -4,29 +4,28 @@ part proofs/utf8
 
 // Returns the code point that starts at byte `at`, and where it ends.
 pub inline fn code_at(text: Str, at: Size) -> (u32, Size) {
-  claim if text.is_boundary(at) { result.0 == code(text, at) and result.1 == after(text, at) }
+  proved require at < text.size, text.is_boundary(at)
+  claim result.0 == code(text, at) and result.1 == after(text, at)
 
-  proof if at < text.size and text.is_boundary(at) { char_is_whole(text, at) }
-  prove if at < text.size and text.is_boundary(at) { code(text, at) == utf8_point(text, at) }
+  proof char_is_whole(text, at)
+  prove code(text, at) == utf8_point(text, at)
   bytes = text.bytes
   lead = u32(bytes[at])
 
   // Each byte's top bits are known, so one constant clears them all.
   if 0xe0 <= lead < 0xf0 {
     last = u32(bytes[at + 2])
-    proof if text.is_boundary(at) { three_bytes(bytes[at], bytes[at + 1], bytes[at + 2]) }
+    proof three_bytes(bytes[at], bytes[at + 1], bytes[at + 2])
     ((lead << 12) ^ (u32(bytes[at + 1]) << 6) ^ last ^ 0xe_2080, at + 3)
   } else if lead < 0x80 {
     (lead, at + 1)
   } else if lead < 0xe0 {
-    proof if text.is_boundary(at) { two_bytes(bytes[at], bytes[at + 1]) }
+    proof two_bytes(bytes[at], bytes[at + 1])
     ((lead << 6) ^ u32(bytes[at + 1]) ^ 0x3080, at + 2)
   } else {
     last = u32(bytes[at + 3])
     middle = (u32(bytes[at + 1]) << 12) ^ (u32(bytes[at + 2]) << 6)
-    proof if text.is_boundary(at) {
-      four_bytes(bytes[at], bytes[at + 1], bytes[at + 2], bytes[at + 3])
-    }
+    proof four_bytes(bytes[at], bytes[at + 1], bytes[at + 2], bytes[at + 3])
 
     ((lead << 18) ^ middle ^ last ^ 0x3c8_2080, at + 4)
   }
@@ -36,7 +35,7 @@ pub inline fn code_at(text: Str, at: Size) -> (u32, Size) {
 pub spec fn code(text: [u8], at: Int) -> u32 {
   opaque
 
-  claim result < 0x11_0000
+  claim result < 0x11_0000 and not 0xd800 <= result < 0xe000
 
   if 0 <= at < text.size and utf8_whole(text, at) { u32(utf8_point(text, at)) } else { 0 }
 }

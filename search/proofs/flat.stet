@@ -2,6 +2,17 @@
 
 part of flat
 
+// A vacant slot, at which any probe would end.
+spec fn vacancy(tags: [u64]) -> Int {
+  opaque
+
+  claim if tags.count(tag => tag != vacant) < tags.size or tags.has(vacant) {
+    0 <= result < tags.size and tags[result] == vacant
+  }
+
+  tags.find(vacant) else 0
+}
+
 // Whether no slot from `from` up to `to` is vacant.
 spec fn is_full(tags: [u64], from: Int, to: Int) -> Bool {
   every slot in 0..tags.size {

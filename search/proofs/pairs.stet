@@ -14,6 +14,17 @@ spec fn have_own_keys(rows: [Row]) -> Bool {
   }
 }
 
+// A vacant slot, at which any probe would end.
+spec fn vacancy(slots: [u32]) -> Int {
+  opaque
+
+  claim if slots.count(place => place != vacant) < slots.size {
+    0 <= result < slots.size and slots[result] == vacant
+  }
+
+  slots.find(vacant) else 0
+}
+
 // Whether no slot from `from` up to `to` is vacant.
 spec fn is_full(slots: [u32], from: Int, to: Int) -> Bool {
   every slot, place in slots {

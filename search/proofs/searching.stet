@@ -104,6 +104,7 @@ proof fn steps_are_short(index: Index, id: Id) {
   claim if entry.length > 1 { entry.steps < last_step(entry.length) }
   claim if entry.length == 1 { not has_step(entry.steps, 1) }
   claim entry.steps < 1 << 56
+  claim entry.steps == 0 or entry.length + top_step(entry.steps) <= index.levels.size
 
   if has_step(entry.steps, 1) { step_has_child(index, id, 1) }
   if entry.steps > 0 {
