@@ -64,6 +64,7 @@ pub fn GlyphTable.add(edit self, sequence: Str, scope: Scope, glyph: Glyph) fail
 
 // Withdraws a rule and returns its glyph, or returns none if the rule wasn't in force.
 pub fn GlyphTable.withdraw(edit self, sequence: Str, scope: Scope) -> Glyph? {
+  claim never panics
   claim terminates
   claim result == (old self).rule(sequence, scope)
   claim if result is none { identical(self, old self) }

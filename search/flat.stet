@@ -70,7 +70,7 @@ pub fn FlatTable.insert(edit self, tag: u64, id: Id) {
 
 // Removes an id that's in the table.
 pub fn FlatTable.remove(edit self, tag: u64, id: Id) {
-  proved require tag != vacant
+  proved require tag != vacant, @tag_of(id) == tag
   claim every other: Id {
     @tag_of(other) == if other == id { vacant } else { (old self).tag_of(other) }
   }

@@ -185,7 +185,7 @@ pub inline fn Pairs.add(edit self, pair: Pair, scope: Scope, glyph: Glyph) -> Gl
 
 // Removes a rule that's stored.
 pub fn Pairs.remove(edit self, pair: Pair, scope: Scope) {
-  proved require pair.is_valid()
+  proved require pair.is_valid(), @stored(pair).get(scope) is not none
   claim @follows(old self, pair, scope, none)
 
   proof keys_are_exact(pair)

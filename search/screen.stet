@@ -5,6 +5,7 @@
 // rule could match.
 
 import ./rules { Direction, Glyph, Glyphs, Match, Scope }
+import ./utf8 { is_code }
 
 // A character of the Basic Multilingual Plane. `unknown` stands for any other, and for the end of a
 // text. The search handles those, and the character before each.
@@ -12,6 +13,7 @@ pub type Unit = u16 where it < 0xd800 or it >= 0xe000
 pub const unknown: Unit = 0xffff
 
 pub inline fn unit_of(code: u32) -> Unit {
+  proved require is_code(code)
   claim result == min(code, unknown)
 
   if code < unknown { Unit(code) } else { unknown }
@@ -153,6 +155,7 @@ pub inline fn Screen.lookup(self, direction: Direction) -> read Lookup {
 
 // Records the rules that one character has now.
 pub fn Screen.set_single(edit self, code: u32, own: Glyphs) {
+  proved require is_code(code)
   claim @knows(code, own) and @keeps_singles(old self, code) and @keeps_links(old self, none)
 
   class = @class_for(unit_of(code))
@@ -166,6 +169,7 @@ pub fn Screen.set_single(edit self, code: u32, own: Glyphs) {
 
 // Records that a rule begins with these two characters.
 pub inline fn Screen.link(edit self, first: u32, second: u32, scope: Scope) {
+  proved require is_code(first), is_code(second)
   claim every direction: Direction {
     if scope is :general or direction is :vertical { @is_linked(first, second, direction) }
   }
@@ -210,6 +214,7 @@ inline fn Lookup.link(edit self, leader: Class, follower: Class) {
 // Records that no longer rule begins with this character. Rules may share a link, so one that's
 // withdrawn leaves its link until then.
 pub fn Screen.unlink(edit self, first: u32) {
+  proved require is_code(first)
   claim @keeps_singles(old self, none) and @keeps_links(old self, first)
 
   class = @classes.value[unit_of(first)]

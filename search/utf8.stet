@@ -31,11 +31,14 @@ pub inline fn code_at(text: Str, at: Size) -> (u32, Size) {
   }
 }
 
+// Whether a number is some character's code point.
+pub spec fn is_code(n: Int) -> Bool { 0 <= n < 0x11_0000 and not 0xd800 <= n < 0xe000 }
+
 // The code point that starts at byte `at`.
 pub spec fn code(text: [u8], at: Int) -> u32 {
   opaque
 
-  claim result < 0x11_0000 and not 0xd800 <= result < 0xe000
+  claim is_code(result)
 
   if 0 <= at < text.size and utf8_whole(text, at) { u32(utf8_point(text, at)) } else { 0 }
 }
