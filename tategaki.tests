@@ -62,6 +62,23 @@ test "a rule whose characters all have four bytes can be found and withdrawn" {
   expect house.withdraw("𠮷\u{e0100}", :general) == 1
 }
 
+// The claim on `probe_count` is only a limit, which a count that was too low would meet.
+test "each length that's probed is counted" {
+  var house = GlyphTable.new()
+  expect house.probe_count("株式会社") == 0
+
+  house.add("株式", :general, 1)
+  expect house.probe_count("会社") == 1 and house.probe_count("株") == 1
+  expect house.probe_count("株式会社") == 2
+
+  // The way to length 8 is through lengths 1, 5 and 7.
+  house.add("株式会社山田商店", :vertical, 2)
+  expect house.probe_count("株式会社山田商店") == 4
+
+  // A miss at length 5 leaves only the pair to try.
+  expect house.probe_count("株式会社川田商店") == 3
+}
+
 fn code_point(char: Char) -> Glyph { u32(char) }
 
 test "text becomes glyphs with their positions" {

@@ -132,6 +132,24 @@ test "a marker stays until the last rule that needs it has gone" {
   expect index.levels.is_empty()
 }
 
+fn Index.searches(self, first: Char, second: Char) -> Bool {
+  classes = @screen.classes.value
+  @screen.lookup(:vertical).needs_search(classes[Int(first)], classes[Int(second)])
+}
+
+// A screen that sent everything to the search would meet every claim, but be many times as slow.
+test "the screen settles a character again once its last longer rule has gone" {
+  sequences = ["株式", "株式会社"]
+  var index = index_of(["株", "株式", "株式会社"])
+  expect index.searches('株', '式') and not index.searches('株', 'の')
+
+  first = each(0, 1)
+  index.remove(sequences[first], :general)
+  expect index.searches('株', '式')
+  index.remove(sequences[1 - first], :general)
+  expect not index.searches('株', '式')
+}
+
 // Spells out a number's bits after its leading 1, which gives sequences of 1 to 6 characters.
 type Bits = Int where 2 <= it < 128
 
