@@ -14,13 +14,9 @@ pub inline fn Index.add(edit self, sequence: Str, scope: Scope, glyph: Glyph) ->
     identical(self, old self)
   }
 
-  proof {
-    utf8.first_chars_end(sequence)
-    model.change_leaves_others(@rules, sequence, scope, glyph)
-  }
+  proof { model.change_leaves_others(@rules, sequence, scope, glyph) }
 
   pair = Pair.of(sequence) else return @add_to_entry(sequence, scope, glyph)
-  prove @pairs.stored(pair).get(scope) == @rules.get((sequence, scope))
   if @pairs.add(pair, scope, glyph) is some(existing) { return existing }
   proof pair_keeps_rules(self, old self, sequence, scope, glyph)
   @follow_pair(sequence, pair, proof_only(scope), proof_only(glyph))
@@ -58,7 +54,6 @@ fn Index.add_to_entry(edit self, sequence: Str, scope: Scope, glyph: Glyph) -> G
     proof single_is_screened(@screen, old @screen, old @rules, sequence, scope, glyph)
   } else {
     @screen.link(first, utf8.code_at(sequence, end).0, scope)
-    prove is_screened(@screen, @rules)
   }
 
   none
@@ -265,7 +260,6 @@ fn Index.steps_from(self, id: Id) -> Size {
   proved require have_ids(@entries, @ids), id < @entries.size, @entries[id].steps < 1 << 56
   claim result == @steps_at(id)
 
-  proof utf8.first_chars_end(@entries[id].sequence)
   entry = @entries[id]
   entry.steps | Int(entry.length == 1 and @pairs.any_begin_with(utf8.code_at(entry.sequence, 0).0))
 }
@@ -287,7 +281,6 @@ fn Index.remove_marker(edit self, id: Id, parent: Id?) {
     place = @find_child(above, length, @entries[id].sequence)
     spec index = @entries[above].children.index_of(place)
     proof child_is_found(self, id, above, index)
-    prove is_sorted(@entries, @entries[above].children.ids())
     @entries[above].children.remove(place)
     sibling = @entries[above].children.get(@find_child(above, length, ""))
     prove (sibling is some(other) and @entries.get(other)?.length == length)
@@ -301,12 +294,7 @@ fn Index.remove_marker(edit self, id: Id, parent: Id?) {
   @level(length).ids.remove(Run.of(marker.sequence).tag(), id)
   @unused.push(id)
   @ids = proof_only(@ids.without(marker.sequence))
-  prove has_lost_leaf(@entries, old @entries, id, parent, index)
   proof lost_leaf_keeps_tree(@entries, old @entries, old @ids, id, parent, index)
-  prove are_free(@entries, @unused)
-  prove are_in_levels(@entries, @levels)
-  prove have_rules(@entries, @ids, @rules)
-  prove have_bests(@entries, @rules)
 }
 
 // Returns the place among an entry's children that this length and sequence sort to.
@@ -360,8 +348,6 @@ fn Index.set_glyph(edit self, sequence: Str, path: [Id], scope: Scope, glyph: Gl
 
   prove bests.stand_for(@rules, changed(@rules, sequence, scope, glyph), sequence)
   parent_size = if path.size == 1 { 0 } else { @entries[path[path.size - 2]].sequence.size }
-  proof utf8.first_chars_end(parent_of(sequence))
-  prove parent_size == parent_of(sequence).size
   @entries[id].glyphs = own
   @entries[id].inherit(bests, sequence.size, parent_size)
   spec with_own = @entries
@@ -413,8 +399,6 @@ inline fn Index.follow_pair(
     and identical(@screen, old @screen)
 
   proof {
-    utf8.first_chars_end(sequence)
-    model.change_leaves_others(@rules, sequence, scope, glyph)
     own_rules_stand(@rules, sequence, scope, glyph, :horizontal)
     own_rules_stand(@rules, sequence, scope, glyph, :vertical)
   }
@@ -429,8 +413,6 @@ inline fn Index.follow_pair(
     proof heirs_need_initial(self, sequence)
   }
 
-  prove have_followed(@entries, old @entries, sequence, bests, 0, 2)
-  prove every entry in old @entries { entry.sequence != sequence }
   proof change_is_followed(@entries, old @entries, @ids, @rules, sequence, scope, glyph, bests)
   @rules = proof_only(changed(@rules, sequence, scope, glyph))
 }
@@ -448,7 +430,6 @@ fn Index.update_heirs(edit self, ancestor: Id, sequence: Str, length: Size, best
   parent_size = @entries[ancestor].sequence.size
   var steps = @entries[ancestor].steps
   while steps > 0 {
-    invariant have_same_places(@entries, old @entries)
     invariant every id, entry in old @entries {
       if entry.is_heir(sequence, from, from + 1) and not has_step(steps, last_step(entry.length)) {
         @entries[id].has_followed(entry, sequence, bests)
@@ -469,9 +450,6 @@ fn Index.update_heirs(edit self, ancestor: Id, sequence: Str, length: Size, best
       }
     } by {
       lengths.removing_leaves_others(untried, step, last_step(entry.length))
-      if has_step(untried, last_step(entry.length)) {
-        lengths.top_step_is_longest(untried, last_step(entry.length))
-      }
     }
 
     if heir_length <= length { break }
@@ -481,6 +459,8 @@ fn Index.update_heirs(edit self, ancestor: Id, sequence: Str, length: Size, best
     spec family = @entries[ancestor].children
     spec first = family.index_of(place)
     prove sorts_to(old @entries, children, heir_length, sequence, first)
+
+    // No heir sorts before the sequence, so none is missed by starting there.
     prove every entry in old @entries {
       if entry.sequence.starts_with(sequence) { not entry.sequence < sequence }
     } by {
@@ -525,7 +505,6 @@ fn Index.update_heirs(edit self, ancestor: Id, sequence: Str, length: Size, best
     }
   }
 
-  prove have_followed(@entries, old @entries, sequence, bests, from, from + 1)
   proof places_keep_links(self, old self)
 }
 

@@ -102,7 +102,6 @@ pub fn Family.next(self, place: Place) -> Place {
   proved require @has_place(place), @index_of(place) < @ids().size
   claim @has_place(result) and @index_of(result) == @index_of(place) + 1
 
-  proof if place.chunk < @chunks.size { split_at(@chunks, place.chunk) }
   if place.at + 1 < @chunks[place.chunk].size {
     Place { ..place, at: place.at + 1 }
   } else {

@@ -63,7 +63,6 @@ pub fn FlatTable.insert(edit self, tag: u64, id: Id) {
     @tag_of(other) == if other == id { tag } else { (old self).tag_of(other) }
   }
 
-  proof slots.scaling_keeps_capacity(@tags.size)
   if (@size + 1) * 2 > @tags.size { @resize(max(@tags.size * 2, min_capacity)) }
   @place(tag, id)
 }
@@ -76,7 +75,6 @@ pub fn FlatTable.remove(edit self, tag: u64, id: Id) {
   }
 
   @vacate(@find(tag, stored => stored == id) else panic("only a stored id is removed"))
-  proof slots.scaling_keeps_capacity(@tags.size)
   proof empty_has_no_ids(self)
   if @size == 0 { self = FlatTable {} } else if @size * 8 <= @tags.size { @resize(@tags.size / 2) }
 }
@@ -148,12 +146,10 @@ inline fn FlatTable.vacate(edit self, emptied: Size) {
   var gap = emptied, slot = next(gap, @tags.size)
   while @tags[slot] != vacant {
     decreases way_to(slot, stop, @tags.size)
-    invariant @tags.size == old @tags.size and @ids.size == @tags.size
     invariant max(gap, slot) < @tags.size and gap != slot and not is_between(gap, stop, slot)
     invariant @tags[gap] != vacant and @tags[stop] == vacant
     invariant @size == @tags.count(tag => tag != vacant)
     invariant are_reachable(@tags)
-    invariant are_in_filters(@tags, @filters)
     invariant are_placed(@slot_of, @tags, @ids, gap)
     invariant every other: Id {
       stored_tag(@slot_of, @tags, other)
@@ -198,7 +194,6 @@ fn filter_for(tags: [u64], first: Size) -> u16 {
   var filter: u16 = 0, slot = first
   while tags[slot] != vacant {
     decreases way_to(slot, vacancy(tags), tags.size)
-    invariant slot < tags.size
     invariant every passed, tag in tags {
       if is_between(first, passed, slot) and home_of(tag, tags.size) == first {
         is_in_filter(tag, filter)

@@ -71,7 +71,6 @@ pub inline fn Index.search_at(self, edit reader: Reader, at: Size, direction: Di
   claim reader.text == old reader.text and reader.position() <= at
 
   text = reader.text
-  proof if @levels.is_empty() and @pairs.is_empty() { empty_has_no_rules(self, rest, direction) }
   if at >= text.size or (@levels.is_empty() and @pairs.is_empty()) { return Search {} }
 
   (first, end) = utf8.code_at(text, at)
@@ -90,7 +89,6 @@ pub inline fn Index.search_at(self, edit reader: Reader, at: Size, direction: Di
   }
 
   while steps > 0 {
-    invariant reader.text == text and reader.position() <= at
     invariant run.is_in(text) and run.start == at and 1 <= run.length <= utf8.length(rest)
     invariant best == longest_in(@rules, rest, run.length, direction)
     invariant can_reach(@ids, rest, run.length, steps)
@@ -120,7 +118,6 @@ pub inline fn Index.search_at(self, edit reader: Reader, at: Size, direction: Di
     proof {
       search_hits(self, rest, run.length, untried, id, direction)
       steps_are_short(self, id)
-      lengths.trying_narrows(untried, entry.steps)
     }
 
     run = longer
@@ -185,7 +182,6 @@ pub fn Index.glyphs(self, sequence: Str) -> Glyphs {
   proof {
     utf8.length_counts_chars(sequence)
     utf8.first_chars_end(sequence)
-    level_has_entry(self, sequence)
   }
 
   if Pair.of(sequence) is some(pair) { return @pairs.glyphs(pair) }

@@ -178,7 +178,6 @@ pub inline fn Pairs.add(edit self, pair: Pair, scope: Scope, glyph: Glyph) -> Gl
   @rows.push(Row.new(pair, scope, glyph))
   proof row_added(slots_before, @slots, old @rows, @rows, slot)
   @firsts.add(pair.first)
-  proof scaling_keeps_capacity(@slots.size)
   if @rows.size * 2 > @slots.size { resize(edit @slots, edit @rows, @slots.size * growth) }
   none
 }
@@ -313,8 +312,6 @@ fn resize(edit slots: List<u32>, edit rows: List<Row>, capacity: Size) {
       slot = next(slot, capacity)
     }
 
-    spec slots_before = slots
     slots[slot] = u32(n + 1)
-    proof slot_added(slots_before, slots, rows[..n], rows[..n + 1], slot)
   }
 }

@@ -68,9 +68,6 @@ pub inline fn Run.longer(self, text: Str, count: Size) -> Run? {
 
   var end = @end, fingerprint = @fingerprint
   for _done in 0..count {
-    invariant @start <= end
-      and text.is_boundary(end)
-      and fingerprint == fingerprint_of(text, @start, end)
     invariant utf8.rank(text, end) == utf8.rank(text, @end) + _done
 
     if end >= text.size { return none }
@@ -89,8 +86,6 @@ pub fn Run.of(sequence: Str) -> Run {
   proof utf8.length_counts_chars(sequence)
   prove every end in 0..sequence.size {
     if sequence.is_boundary(end) { utf8.rank(sequence, end) < utf8.length(sequence) }
-  } by {
-    utf8.rank_grows(sequence, end, sequence.size)
   }
 
   Run.empty(0).longer(sequence, sequence.char_count()) else panic("the characters were counted")
@@ -154,11 +149,8 @@ pub inline fn Reader.extend(edit self, run: Run, span: Span) -> Run? {
 
   if @boundaries.is_empty() { @decode() }
   while @boundaries[@cursor].at < run.start {
-    invariant @position() <= run.start and @cursor < @boundaries.size
-
     proof {
       utf8.ranks_are_ordered(@text, @position(), run.start)
-      utf8.rank_grows(@text, run.start, @text.size)
       utf8.ranks_are_ordered(@text, run.start, @boundaries[@cursor + 1].at)
     }
 
@@ -184,8 +176,6 @@ fn Reader.decode(edit self) {
   var run = Run.empty(0)
   loop {
     invariant run.is_in(@text) and run.start == 0 and run.length == @boundaries.size
-    invariant are_boundaries(@boundaries, @text)
-    invariant (@boundaries.first()?.at else run.end) == 0
 
     proof utf8.rank_grows(@text, run.end, @text.size)
     @boundaries.push(Boundary { at: run.end, fingerprint: run.fingerprint })

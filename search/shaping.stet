@@ -32,9 +32,8 @@ pub inline fn shape<E>(
 
   var reader = Reader.new(text), pieces = List<Piece>(), at: Size = 0
   while at < text.size {
-    invariant reader.text == text and reader.position() <= at and text.is_boundary(at)
+    // The text before `at` has the right pieces.
     invariant are_pieces(pieces, index.rules, text, direction, at)
-    invariant every piece in pieces { follows_font(piece, text, font) }
 
     at = add_searched(index, edit reader, at, direction, edit pieces, font)
   }
@@ -57,7 +56,6 @@ simd fn shape_by_windows<E>(
   prefetch(text)
   var reader = Reader.new(text), window = Window.new(), pieces = List<Piece>(), at: Size = 0
   while at < text.size {
-    invariant reader.text == text and reader.position() <= at and text.is_boundary(at)
     invariant are_pieces(pieces, index.rules, text, direction, at)
     invariant every piece in pieces { follows_font(piece, text, font) }
 
@@ -79,10 +77,8 @@ simd fn shape_by_windows<E>(
     }
 
     while at < limit {
-      invariant origin <= at
       invariant reader.text == text and reader.position() <= at and text.is_boundary(at)
       invariant are_pieces(pieces, index.rules, text, direction, at)
-      invariant every piece in pieces { follows_font(piece, text, font) }
 
       at = settle(index.screen, direction, window, origin, at, edit pieces, font, proof_only(scene))
       at = add_searched(index, edit reader, at, direction, edit pieces, font)
@@ -180,9 +176,6 @@ inline fn settle<E>(
   var cursor = Cursor { at: start, unit, class: classes[unit] }
   loop {
     invariant start <= cursor.at and cursor.is_in(scene) and scene.has_pieces(pieces, cursor.at)
-    invariant if every piece in old pieces { follows_font(piece, scene.text, font) } {
-      every piece in pieces { follows_font(piece, scene.text, font) }
-    }
 
     (units, starts) = window.look(cursor.at - origin)
     (cursor.from, cursor.starts) = (cursor.at, starts)
@@ -190,7 +183,6 @@ inline fn settle<E>(
     // The compiler wouldn't unroll this. Three characters take at most nine bytes.
     while cursor.at - cursor.from <= look_size - 9 {
       invariant start <= cursor.at and cursor.is_in(scene) and scene.has_pieces(pieces, cursor.at)
-      invariant cursor.looks_at(scene, units)
       invariant if every piece in old pieces { follows_font(piece, scene.text, font) } {
         every piece in pieces { follows_font(piece, scene.text, font) }
       }

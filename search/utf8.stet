@@ -8,7 +8,6 @@ pub inline fn code_at(text: Str, at: Size) -> (u32, Size) {
   claim result.0 == code(text, at) and result.1 == after(text, at)
 
   proof char_is_whole(text, at)
-  prove code(text, at) == utf8_point(text, at)
   bytes = text.bytes
   lead = u32(bytes[at])
 

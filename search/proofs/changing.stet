@@ -97,16 +97,9 @@ proof fn leaf_keeps_tree(
   claim are_sorted(entries)
   claim have_steps(entries)
 
-  prove every entry in before {
-    every child in entry.children.ids() { child < before.size and child != id }
-  }
-
   if parent is some(above) {
     lengths.adding_leaves_others(before[above].steps, last_step(leaf.length))
     prove entries[above].children.ids()[index] == id
-    prove every child in before[above].children.ids() { entries[above].children.ids().has(child) }
-    prove every child in before[above].children.ids() { before[child].sequence != leaf.sequence }
-    prove is_sorted(before, before[above].children.ids())
     prove is_sorted(entries, entries[above].children.ids())
   }
 }
@@ -133,7 +126,6 @@ proof fn skips_no_rule(index: Index, sequence: Str, parent: Id?, direction: Dire
     parent_is_beginning(sequence, length)
     utf8.ranks_are_ordered(sequence, parent_of(sequence).size, found.size)
     prove reached < over < length
-    lengths.stepping_over(over, length)
     if parent is some(above) {
       prove entry_for(index.ids, sequence, reached) == above
         and index.entries[above].length == reached
@@ -144,7 +136,6 @@ proof fn skips_no_rule(index: Index, sequence: Str, parent: Id?, direction: Dire
         utf8.ranks_are_ordered(sequence, found.size, utf8.after(sequence, utf8.after(sequence, 0)))
         utf8.beginning_agrees(sequence, parent_of(sequence))
         prove reached == 1 and index.pairs.has_first(utf8.code(index.entries[above].sequence, 0))
-        lengths.adding_leaves_others(own, 1)
         lengths.shorter_step_shows(index.steps_at(above), 1, step)
       } else {
         way_is_marked(index, sequence, reached, over)
@@ -215,9 +206,7 @@ proof fn child_is_found(index: Index, id: Id, parent: Id, at: Int) {
     and has_step(index.entries[parent].steps, last_step(entry.length))
     and parent != id
 
-  prove entry.length > 1 and index.ids.get(parent_of(entry.sequence)) == parent
   prove children.has(id) and is_sorted(index.entries, children)
-  if children.find(id) is some(n) { prove at <= n and not (at < n) }
 }
 
 proof fn lost_leaf_keeps_tree(

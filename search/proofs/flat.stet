@@ -67,8 +67,6 @@ proof fn filter_grows(tags: [u64], filters: [u16], slot: Size, added: u64) {
   require are_in_filters(tags, filters), slot < filters.size
   claim is_in_filter(added, filters[slot] | filter_bit(added))
   claim are_in_filters(tags, filters.with_item_at(slot, filters[slot] | filter_bit(added)))
-
-  adding_keeps_bits(filters[slot], added)
 }
 
 pub proof fn empty_has_no_ids(table: FlatTable) {

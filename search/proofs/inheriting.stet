@@ -204,7 +204,6 @@ proof fn own_or_shorter(
       else longest(rules, shorter, shorter.size, direction))
 
   utf8.length_counts_chars(shorter)
-  utf8.beginning_agrees(sequence, shorter)
   model.change_is_local(rules, sequence, scope, glyph, sequence, direction)
   model.longest_is_local(rules, sequence, shorter, shorter.size, direction)
   prove every size: Size {
@@ -212,7 +211,6 @@ proof fn own_or_shorter(
   } by {
     model.rule_is_sequence(now, sequence, size, direction)
     utf8.ranks_are_ordered(sequence, shorter.size, size)
-    utf8.ranks_are_ordered(sequence, size, sequence.size)
   }
 }
 
@@ -232,10 +230,6 @@ proof fn own_rules_stand(
   claim if glyph is not none or utf8.length(sequence) == 2 {
     stands_for(own, rules, now, sequence, direction)
   }
-
-  model.change_leaves_others(rules, sequence, scope, glyph)
-  model.rule_is_winner(now, sequence, sequence.size, direction)
-  model.rule_is_winner(rules, sequence, sequence.size, direction)
 }
 
 // Each entry on a path begins the last.
@@ -278,11 +272,7 @@ proof fn heirs_are_children(index: Index, ancestor: Id, sequence: Str) {
         and any child in parent.children.ids() { child == id }
     }
   } by {
-    prove entry.sequence.starts_with(parent.sequence)
-      and entry.length == utf8.length(entry.sequence)
     utf8.beginning_is_unique(entry.sequence, parent.sequence)
-    utf8.beginning_is_unique(entry.sequence, parent_of(entry.sequence))
-    prove index.ids.get(parent_of(entry.sequence)) == ancestor
   }
 
   claim every child in parent.children.ids() {
@@ -299,10 +289,7 @@ proof fn heirs_are_children(index: Index, ancestor: Id, sequence: Str) {
 proof fn heirs_need_initial(index: Index, sequence: Str) {
   require index.is_linked(), sequence.size > 0, entry_for(index.ids, sequence, 1) is none
   claim every entry in index.entries { not entry.is_heir(sequence, 0, 2) } by {
-    utf8.first_chars_end(sequence)
-    prove entry.length == utf8.length(entry.sequence) and index.ids.has(parent_of(entry.sequence))
     utf8.beginning_is_unique(entry.sequence, utf8.beginning(sequence, 1))
-    utf8.beginning_is_unique(entry.sequence, parent_of(entry.sequence))
   }
 }
 
@@ -313,7 +300,6 @@ proof fn heirs_sort_together(sequence: Str, earlier: Str, heir: Str) {
   claim if not earlier < sequence and earlier < heir { earlier.starts_with(sequence) }
 
   size = min(sequence.size, earlier.size)
-  less_past(heir, sequence, sequence.size)
   if earlier.bytes[..size] != sequence.bytes[..size] {
     less_before(earlier, sequence, size)
     less_before(earlier, heir, size)
@@ -357,7 +343,6 @@ proof fn single_is_screened(
 
   claim is_screened(screen, now)
 
-  model.change_leaves_others(rules, sequence, scope, glyph)
   prove every other: Text {
     if utf8.length(other) == 1 and utf8.code(other, 0) == code { other == sequence }
   } by {

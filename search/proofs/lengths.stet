@@ -17,7 +17,6 @@ pub proof fn way_leads_through_parent(reached: Size, length: Size) {
 
   if is_on_way(reached, length) and reached >= 1 {
     rest = Size(length - reached)
-    prove last_step(length) == rest & -rest by bits
     top_stays(rest, last_step(length))
   }
 }
@@ -29,18 +28,10 @@ proof fn top_stays(steps: Size, shortest: Size) {
       == if shortest == steps { shortest } else { top_step(Size(steps - shortest)) } by bits
 }
 
-// Each step is shorter than the one before it.
-pub proof fn steps_shrink(length: Size) {
-  require parent_length(length) > 1
-  claim 2 * last_step(length) <= last_step(Size(parent_length(length))) by bits
-}
-
 // A search that steps over a length is at one that's on the way to it.
 pub proof fn stepping_over(over: Size, length: Size) {
   require 0 <= parent_length(length) < over <= length
   claim is_on_way(Size(parent_length(length)), over)
-
-  if parent_length(length) > 1 { steps_shrink(length) }
 }
 
 pub proof fn pair_is_on_no_way(length: Size) { claim is_on_way(2, length) == (length == 2) }
@@ -85,9 +76,4 @@ pub proof fn adding_leaves_others(steps: Size, added: Size) {
 pub proof fn shorter_step_shows(steps: Size, shorter: Size, step: Size) {
   require is_power_of_two(shorter), is_power_of_two(step), shorter < step, has_step(steps, shorter)
   claim steps & (step - 1) != 0 by bits
-}
-
-pub proof fn width_is_at_most(steps: Size, limit: Size) {
-  require steps == 0 or top_step(steps) <= limit
-  claim width(steps) <= limit.bit_width() by bits
 }

@@ -12,20 +12,6 @@ pub proof fn longest_is_local(rules: Rules, a: [u8], b: [u8], size: Size, direct
   if size > 0 { longest_is_local(rules, a, b, Size(size - 1), direction) }
 }
 
-// The longest rule is beyond the first `shorter` bytes, or else is the longest within them.
-pub proof fn longest_splits(
-  rules: Rules,
-  text: [u8],
-  shorter: Size,
-  size: Size,
-  direction: Direction,
-) {
-  require shorter <= size
-
-  spec found = longest(rules, text, size, direction)
-  claim found == (beyond(found, shorter) else longest(rules, text, shorter, direction))
-}
-
 // Unless a vertical rule wins in vertical text, the same rule wins in horizontal text.
 pub proof fn general_wins_both_ways(rules: Rules, text: [u8], size: Size) {
   decreases size
@@ -40,9 +26,6 @@ pub proof fn general_wins_both_ways(rules: Rules, text: [u8], size: Size) {
 pub proof fn rule_is_sequence(rules: Rules, text: Str, size: Size, direction: Direction) {
   require rule_at(rules, text, size, direction) is not none
   claim text.is_boundary(size) and glyphs_of(rules, text[..size]) != Glyphs {}
-
-  unfold rule_at(rules, text, size, direction)
-  utf8_match(text, text.bytes[..size], 0)
 }
 
 pub proof fn longest_is_in_force(rules: Rules, text: Str, direction: Direction) {
@@ -58,12 +41,6 @@ pub proof fn longest_is_in_force(rules: Rules, text: Str, direction: Direction) 
       not rules.has((text[..size], :general))
         and (direction is :horizontal or not rules.has((text[..size], :vertical)))
     }
-  } by {
-    prove rule_at(rules, text, Size(size), direction) is none
-  }
-
-  if longest(rules, text, text.size, direction) is some(found) {
-    rule_is_sequence(rules, text, found.size, direction)
   }
 }
 
@@ -111,12 +88,10 @@ pub proof fn withdrawal_hides_none(
       and text.starts_with(sequence)
       and lost.scope == scope)
 
-  now = changed(rules, sequence, scope, none)
   change_is_local(rules, sequence, scope, none, text, direction)
   change_leaves_others(rules, sequence, scope, none)
   if sequence.size > 0 and text.starts_with(sequence) {
     rule_is_winner(rules, text, sequence.size, direction)
-    rule_is_winner(now, text, sequence.size, direction)
   }
 }
 

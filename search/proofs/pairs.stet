@@ -74,16 +74,6 @@ proof fn row_changed(slots: [u32], before: [Row], rows: [Row], n: Int) {
   }
 }
 
-proof fn slot_added(slots_before: [u32], slots: [u32], before: [Row], rows: [Row], slot: Int) {
-  require is_index(slots_before, before, none), 0 <= slot < slots_before.size == slots.size
-  require rows.size == before.size + 1, rows[..before.size] == before
-  require slots == slots_before.with_item_at(slot, slots[slot]),
-    slots_before[slot] == vacant,
-    slots[slot] == rows.size
-  require is_full(slots_before, home_of(rows[before.size].key(), slots.size), slot)
-  claim is_index(slots, rows, none)
-}
-
 proof fn row_added(slots_before: [u32], slots: [u32], before: [Row], rows: [Row], slot: Int) {
   require is_index(slots_before, before, none), 0 <= slot < slots_before.size == slots.size
   require rows.size == before.size + 1, rows[..before.size] == before
@@ -100,8 +90,6 @@ proof fn row_added(slots_before: [u32], slots: [u32], before: [Row], rows: [Row]
   claim every key: u64 {
     glyphs_in(rows, key) == if key == added.key() { added.glyphs() } else { glyphs_in(before, key) }
   }
-
-  slot_added(slots_before, slots, before, rows, slot)
 }
 
 pub proof fn stored_has_first(pairs: Pairs, pair: Pair) {

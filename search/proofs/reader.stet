@@ -7,7 +7,6 @@ pub proof fn run_is_sequence(run: Run, text: Str, sequence: Str) {
   require run.is_in(text), text[run.start..run.end] == sequence
   claim run.tag() == tag_of_sequence(sequence) and run.length == utf8.length(sequence)
 
-  utf8.part_agrees(text, run.start, sequence)
   prove every end in 0..=sequence.size {
     fingerprint_of(text, run.start, run.start + end) == fingerprint_of(sequence, 0, end)
   }
@@ -25,8 +24,6 @@ pub proof fn short_tags_are_exact(a: Str, b: Str) {
   require utf8.length(a) == utf8.length(b) <= max_exact_length
   claim if tag_of_sequence(a) == tag_of_sequence(b) { a == b }
 
-  unfold tag_of_sequence(a)
-  unfold tag_of_sequence(b)
   short_fingerprints_are_exact(a, a.size, b, b.size)
 }
 
@@ -38,27 +35,16 @@ proof fn short_fingerprints_are_exact(a: Str, a_end: Int, b: Str, b_end: Int) {
   claim fingerprint_of(b, 0, b_end) < short_limit(utf8.rank(b, b_end))
   claim if fingerprint_of(a, 0, a_end) == fingerprint_of(b, 0, b_end) { a[..a_end] == b[..b_end] }
 
-  utf8.ranks_are_ordered(a, 0, a_end)
   utf8.ranks_are_ordered(b, 0, b_end)
   if a_end > 0 {
     a_last = utf8.before(a, a_end)
     b_last = utf8.before(b, b_end)
     utf8.char_before(a, a_end)
-    utf8.char_before(b, b_end)
     one_more_char(a, 0, a_last)
     one_more_char(b, 0, b_last)
     short_fingerprints_are_exact(a, a_last, b, b_last)
-    prove fingerprint_of(a, 0, a_last) < short_limit(2)
-      and fingerprint_of(b, 0, b_last) < short_limit(2)
-    digit_is_exact(fingerprint_of(a, 0, a_last), utf8.code(a, a_last))
-    digit_is_exact(fingerprint_of(b, 0, b_last), utf8.code(b, b_last))
     if utf8.code(a, a_last) == utf8.code(b, b_last) { utf8.code_is_exact(a, a_last, b, b_last) }
   }
-}
-
-proof fn digit_is_exact(fingerprint: u64, code: u32) {
-  require fingerprint < short_limit(2)
-  claim with_digit(fingerprint, code) == fingerprint * base + code
 }
 
 // A fingerprint of up to three characters is below this, so it doesn't wrap.

@@ -54,7 +54,6 @@ proof fn parent_is_beginning(text: Str, length: Size) {
   require 1 <= length <= utf8.length(text)
   claim parent_of(utf8.beginning(text, length)) == utf8.beginning(text, parent_length(length))
 
-  unfold parent_of(utf8.beginning(text, length))
   utf8.beginnings_nest(text, parent_length(length), length)
 }
 
@@ -65,9 +64,6 @@ proof fn parent_is_marked(index: Index, text: Str, length: Size) {
     and has_step(index.entries[id].steps, last_step(length))
 
   parent_is_beginning(text, length)
-  if entry_for(index.ids, text, length) is some(id) {
-    prove id < index.entries.size and index.entries[id].length == length
-  }
 }
 
 // An entry's step leads to a child, which has the length that a search would expect.
@@ -83,10 +79,6 @@ proof fn step_has_child(index: Index, id: Size, step: Size) {
       and child.length > 2
       and last_step(child.length) == step
       and child.length <= index.levels.size
-  }
-
-  prove any child in entry.children.ids() {
-    index.entries.get(child)?.length == entry.length + step
   }
 
   if entry.children.ids()
@@ -110,7 +102,6 @@ proof fn steps_are_short(index: Index, id: Id) {
   if entry.steps > 0 {
     step = top_step(entry.steps)
     step_has_child(index, id, step)
-    if entry.length > 1 { lengths.steps_shrink(Size(entry.length + step)) }
   }
 }
 
@@ -127,7 +118,6 @@ proof fn search_starts(index: Index, text: Str, direction: Direction) {
     can_reach(index.ids, text, 1, 0) and best is none
   }
 
-  utf8.first_chars_end(text)
   prove every length: Size {
     if length > 1 and entry_for(index.ids, text, length) is not none {
       entry_for(index.ids, text, 1) is some(id)
@@ -143,7 +133,6 @@ proof fn search_starts(index: Index, text: Str, direction: Direction) {
     steps_are_short(index, id)
   } else if best is some(found) {
     rule_is_marked(index, text, found.size, direction)
-    utf8.ranks_are_ordered(text, found.size, utf8.beginning(text, 1).size)
   }
 }
 
@@ -187,7 +176,6 @@ proof fn search_hits(
   claim longest_in(index.rules, text, hit, direction)
     == (entry.best(direction) else longest_in(index.rules, text, reached, direction))
 
-  prove reached >= 1 and (reached == 1 or steps < last_step(reached))
   lengths.step_is_last(reached, step)
   best_is_held(index, text, hit, id, direction)
   steps_are_short(index, id)
@@ -248,9 +236,6 @@ proof fn pair_is_stored(index: Index, text: Str, direction: Direction) {
 
   utf8.first_chars_end(text)
   utf8.beginning_agrees(text, text[..size])
-  prove first_two(text[..size]) == pair and utf8.length(text[..size]) == 2
-  model.rule_is_winner(index.rules, text, size, direction)
-  pairs.stored_has_first(index.pairs, pair)
 }
 
 // Any rule that matches is a pair's, or has an entry.
@@ -265,9 +250,6 @@ proof fn rule_is_marked(index: Index, text: Str, size: Size, direction: Directio
   claim length == 2 or entry_for(index.ids, text, length) is not none
 
   model.rule_is_sequence(index.rules, text, size, direction)
-  utf8.beginning_agrees(text, text[..size])
-  utf8.beginning_is_unique(text, text[..size])
-  utf8.first_chars_end(text[..size])
 }
 
 // An entry has the longest rule so far, unless that was already known at its parent.
@@ -280,12 +262,8 @@ proof fn best_is_held(index: Index, text: Str, length: Size, id: Id, direction: 
   claim length > 1 or longest_in(index.rules, text, 0, direction) is none
 
   sequence = utf8.beginning(text, length)
-  prove id < index.entries.size and index.entries[id].sequence == sequence
   prove index.entries[id].best(direction) == best_for(index.rules, sequence, direction)
-  parent_is_beginning(text, length)
-  utf8.first_chars_end(utf8.beginning(text, 0))
   model.longest_is_local(index.rules, text, sequence, sequence.size, direction)
-  model.longest_splits(index.rules, text, parent_of(sequence).size, sequence.size, direction)
 }
 
 // A run at byte `at` covers a beginning of the rest of the text.
@@ -334,23 +312,8 @@ proof fn first_level_has_entry(index: Index, text: Str) {
   }
 
   run = Run.of_char(utf8.code(text, 0), 0, Size(utf8.after(text, 0)))
-  utf8.first_chars_end(text)
-  char_is_run(text, 0)
-  run_is_beginning(text, 0, run)
   run_is_sequence(run, text, utf8.beginning(text, 1))
   level_has_entry(index, utf8.beginning(text, 1))
-}
-
-proof fn empty_has_no_rules(index: Index, text: Str, direction: Direction) {
-  require index.is_searchable(),
-    index.levels.is_empty(),
-    every pair: Pair { index.pairs.stored(pair) == Glyphs {} }
-  claim longest(index.rules, text, text.size, direction) is none
-
-  if longest(index.rules, text, text.size, direction) is some(found) {
-    model.rule_is_sequence(index.rules, text, found.size, direction)
-    level_has_entry(index, text[..found.size])
-  }
 }
 
 // No entry is longer than the longest rule, since each leads to one.
@@ -381,11 +344,7 @@ pub proof fn probes_are_few(index: Index, text: Str, most: Size) {
       prove every child in 0..index.entries.size { index.entries[child].length <= most } by {
         entry_is_short(index, Size(child), most)
       }
-
-      prove index.entries[id].length == 1 and top_step(steps) < most
     }
-
-    lengths.width_is_at_most(steps, Size(most - 1))
   }
 
   if index.pairs.has_first(utf8.code(text, 0)) {
@@ -396,7 +355,5 @@ pub proof fn probes_are_few(index: Index, text: Str, most: Size) {
     } by {
       utf8.length_counts_chars(sequence)
     }
-
-    prove most >= 2
   }
 }

@@ -65,10 +65,7 @@ pub proof fn uncovered_are_chars(pieces: [Piece], rules: Rules, text: Str, direc
       and piece.start < piece.end
       and if piece.rule is none { text[piece.start..piece.end].char_count() == 1 }
   } by {
-    prove is_right(piece, rules, text, direction)
     utf8.char_is_whole(text, piece.start)
-    utf8.part_agrees(text, piece.start, text[piece.start..piece.end])
-    utf8.length_counts_chars(text[piece.start..piece.end])
   }
 }
 
@@ -82,9 +79,6 @@ pub proof fn rules_are_in_force(pieces: [Piece], rules: Rules, text: Str, direct
         rules.get((text[piece.start..piece.end], scope)) == piece.glyph
           and (scope is :general or direction is :vertical)
       }
-  } by {
-    prove is_right(piece, rules, text, direction)
-    model.longest_is_in_force(rules, text[piece.start..], direction)
   }
 }
 
@@ -109,7 +103,6 @@ pub proof fn pieces_are_unique(
   claim every n in 0..min(a.size, b.size) { are_alike(a[n], b[n]) }
 
   prove every piece in b { is_right(piece, a_rules, text, direction) } by {
-    prove is_right(piece, b_rules, text, direction)
     model.same_rules_give_same_longest(
       a_rules,
       b_rules,
@@ -166,10 +159,11 @@ proof fn next_start_is_next_char(cursor: Cursor, scene: Scene, units: [Unit], of
   code = utf8.code(scene.text, cursor.at)
   settled_is_known(scene.screen, code, u32(units[offset]), scene.direction, Glyphs {})
   utf8.char_is_whole(scene.text, cursor.at)
-  prove code == utf8_point(scene.text, cursor.at) and end <= cursor.at + 3
+
+  // The next start is the character's end or the window's. The window's has an `unknown` unit,
+  // which would have needed a search.
   stop = min(end, scene.limit) - cursor.from
   prove has_bit(cursor.starts, stop) and every k in 0..stop { not has_bit(cursor.starts, k) }
-  prove offset == stop
 }
 
 // The screen never settles a character at which a longer rule matches, and its copy of the
@@ -208,14 +202,7 @@ proof fn settled_is_right(scene: Scene, piece: Piece) {
     if model.rule_at(scene.rules, rest, other, scene.direction) is not none { other == size }
   } by {
     model.rule_is_sequence(scene.rules, rest, other, scene.direction)
-    model.rule_is_winner(scene.rules, rest, other, scene.direction)
     utf8.beginning_agrees(rest, rest[..other])
     utf8.first_chars_end(rest[..other])
-    prove if other != size {
-      utf8.length(rest[..other]) > 1 and first_two(rest[..other]) == first_two(rest)
-    }
   }
-
-  prove longest(scene.rules, rest, rest.size, scene.direction)
-    == model.rule_at(scene.rules, rest, size, scene.direction)
 }

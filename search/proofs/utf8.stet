@@ -34,8 +34,6 @@ pub proof fn ranks_are_ordered(text: [u8], a: Int, b: Int) {
   require text.is_boundary(a), text.is_boundary(b)
   claim (a < b) == (rank(text, a) < rank(text, b))
   claim (a == b) == (rank(text, a) == rank(text, b))
-
-  rank_grows(text, min(a, b), max(a, b))
 }
 
 // Where a sequence's first two characters end tells whether it has one, two or more.
@@ -53,16 +51,9 @@ pub proof fn first_chars_end(text: Str) {
     text.is_boundary(end) and rank(text, end) == 2 and (length(text) == 2) == (end == text.size)
   }
 
-  ranks_are_ordered(text, 0, text.size)
-  if text.size > 0 {
-    char_is_whole(text, 0)
-    ranks_are_ordered(text, middle, text.size)
-  }
+  if text.size > 0 { char_is_whole(text, 0) }
 
-  if middle < text.size {
-    char_is_whole(text, middle)
-    ranks_are_ordered(text, end, text.size)
-  }
+  if middle < text.size { char_is_whole(text, middle) }
 }
 
 pub proof fn rank_counts_chars(text: [u8], at: Int) {
@@ -90,13 +81,6 @@ pub proof fn part_agrees(text: Str, start: Int, part: Str) {
   }
 
   utf8_match(text, part, start)
-  prove every at in 0..=part.size { text.is_boundary(start + at) == part.is_boundary(at) }
-  prove every at in 0..=part.size { rank(text, start + at) == rank(text, start) + rank(part, at) }
-  prove every at in 0..part.size {
-    if part.is_boundary(at) { code(text, start + at) == code(part, at) }
-  } by {
-    char_is_whole(part, at)
-  }
 }
 
 // A text has the same characters as a sequence that begins it.
@@ -118,8 +102,6 @@ pub proof fn beginning_is_unique(text: Str, sequence: Str) {
   require text.starts_with(sequence)
   claim beginning(text, length(sequence)) == sequence and length(sequence) <= length(text)
 
-  beginning_agrees(text, sequence)
-  rank_grows(text, sequence.size, text.size)
   ranks_are_ordered(text, sequence.size, beginning(text, length(sequence)).size)
 }
 
@@ -130,7 +112,6 @@ pub proof fn beginnings_nest(text: Str, shorter: Int, longer: Int) {
   claim b.starts_with(a) and beginning(b, shorter) == a and (shorter < longer) == (a.size < b.size)
 
   ranks_are_ordered(text, a.size, b.size)
-  beginning_is_unique(b, a)
 }
 
 // Two texts that begin with the same one or two code points begin with the same bytes.

@@ -39,9 +39,7 @@ pub proof fn decoded_window_shows(window: Window, text: Str, origin: Int, limit:
     }
   } by {
     utf8.char_is_whole(text, at)
-    prove text.bytes[origin..][at - origin] == text[at]
     decoding_is_right(text[at], text.get(at + 1) else 0xff, text.get(at + 2) else 0xff)
-    prove utf8.code(text, at) == utf8_point(text, at)
   }
 }
 
@@ -62,11 +60,7 @@ proof fn word_has_bits(bitmap: [u8], at: Int) {
   require 0 <= at, at + 8 <= bitmap.size <= 1 << 48
 
   spec word = bitmap.load_le64(at)
-  claim every k in 0..64 { has_bit(word, k) == is_set(bitmap, 8 * at + k) } by {
-    loaded_word_has_bytes(bitmap, at)
-    prove has_bit(word, k) == has_bit(byte_of(word, k / 8), k % 8) by bits
-    unfold is_set(bitmap, 8 * at + k)
-  }
+  claim every k in 0..64 { has_bit(word, k) == is_set(bitmap, 8 * at + k) }
 }
 
 proof fn word_is_stored(before: [u8], bitmap: [u8], at: Int, word: u64) {
@@ -86,7 +80,6 @@ proof fn word_is_loaded(bitmap: [u8], offset: Int) {
   claim not has_bit(starts, 0) by bits
   claim every k in 1..=look_size { has_bit(starts, k) == is_set(bitmap, offset + k) } by {
     word_has_bits(bitmap, offset / 8)
-    prove has_bit(starts, k) == has_bit(word, k + offset % 8) by bits
   }
 }
 
