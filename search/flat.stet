@@ -4,7 +4,7 @@
 
 part proofs/flat
 
-import ./slots { home, home_of, is_between, is_capacity, next, passes, spread, way_to }
+import ./probing { home, home_of, is_between, is_capacity, next, passes, spread, way_to }
 
 pub type Id = u32
 
@@ -20,6 +20,7 @@ pub type FlatTable {
   tags: List<u64> = [],
   ids: List<Id> = [],
   pub readonly size: Size = 0,
+  // Where each id is.
   slot_of: ProofOnly<SpecMap<Id, Size>> = proof_only(SpecMap<Id, Size>()),
 }
   claim is_capacity(@tags.size) and @filters.size == @tags.size and @ids.size == @tags.size

@@ -14,8 +14,10 @@ import ./lengths {
 }
 import ./model { Rules, beyond, changed, glyphs_of, longest, rule_at, size_of }
 import ./pairs { Pair, Pairs, first_two }
-import ./reader { Reader, Run, Span, max_exact_length, tag_of_char }
-import ./reader { char_is_run, run_is_sequence, short_tags_are_exact, tag_of_sequence }
+import ./reader {
+  Reader, Run, Span, char_is_run, max_exact_length, run_is_sequence, short_tags_are_exact,
+  tag_of_char, tag_of_sequence,
+}
 import ./rules { Direction, Glyph, Glyphs, Match, Scope }
 import ./screen { Screen }
 import ./utf8
@@ -51,6 +53,7 @@ pub type Index {
   pub readonly screen: Screen = Screen.new(),
   // The rules in force. proofs/invariants.stet says how the other fields agree with them.
   pub readonly rules: ProofOnly<Rules> = proof_only(SpecMap<(Text, Scope), Glyph>()),
+  // Which entry each sequence has.
   ids: ProofOnly<Ids> = proof_only(SpecMap<Text, Id>()),
 }
 

@@ -90,6 +90,7 @@ pub spec fn are_within(rules: Rules, length: Int) -> Bool {
   }
 }
 
+// How many bytes a match covers, or 0 if there's none.
 pub spec fn size_of(found: Match?) -> Size {
   if found is some(rule) { rule.size } else { 0 }
 }

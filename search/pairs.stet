@@ -7,7 +7,7 @@
 part proofs/pairs
 
 import ./rules { Glyph, Glyphs, Scope }
-import ./slots as probing {
+import ./probing {
   home, home_of, is_between, is_capacity, next, passes, scaling_keeps_capacity, way_to,
 }
 import ./tally { Tally }
