@@ -37,6 +37,8 @@ pub type GlyphTable { index: Index, pub readonly rule_count: Size }
   claim @rule_count == @index.rules.size()
 
 pub fn GlyphTable.new() -> GlyphTable {
+  claim never panics
+  claim terminates
   claim result.rule_count == 0 and every sequence: Text { not result.has_rule(sequence, :vertical) }
 
   GlyphTable { index: Index.new(), rule_count: 0 }
