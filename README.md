@@ -86,24 +86,48 @@ package.counts tells the compiler which branches are common. After a large chang
 `stet build bench/books/main.stet -o tmp/books --profile --for-package -- tmp/books 20`.
 
 ## How sure it is
-**Proved,** for calls that return:
-- Among the rules for one sequence, vertical text gets the vertical one if there is one, and horizontal
-  text never does. Finding those rules, and the screen's copy of that choice, are only tested.
-- A withdrawal returns what `get` would have, and leaves the table as it was if there's no such rule.
-- Two sequences of the same length, up to three characters, never have the same key. Longer ones are
-  compared in full. Reading their characters from the text is only tested.
+**Proved,** for every table that calls can build, and every text:
+- `add` fails just when the sequence is empty or has another glyph in that scope, and says which. A
+  refused or repeated rule changes nothing. Otherwise the rule is then in force.
+- `withdraw` returns the rule's glyph and takes it out of force, or changes nothing if there's none.
+- Neither changes any other rule. `get` and `rule_count` say just which rules are in force.
+- `longest_match` returns the longest rule that applies. In vertical text, a vertical rule beats a
+  general one of that length, and horizontal text never gets a vertical rule.
+- A withdrawal hides no other rule. Whichever won at the start of a text still does, unless it was
+  the one withdrawn.
+- `shape`'s pieces cover the text from start to end, in order, with no gap or overlap, and none is
+  empty or splits a character.
+- Each piece is the rule that `longest_match` gives where it starts, or else one character with the
+  font's glyph. That includes the characters that the screen settles, and the vector code.
+- Two tables with the same rules in force give the same pieces, in whatever order the rules came and went.
+- If no rule in force has more than n characters, `probe_count` is at most 1 + ⌈log₂ n⌉.
+- Every call ends, and none but `add` can panic, as long as memory lasts and the same is true of the font.
 
-**Checked on every call:** the indexes into the tables that the compiler couldn't prove. Only a bug in
-the package could fail these checks, and it would panic.
+The claims are in tategaki.stet, and search/model.stet defines their terms. They rest on the types'
+invariants, of which the main ones are in search/proofs/invariants.stet. `stet doc FILE --code` prints a
+file without its proofs. From a clean checkout, `stet prove` takes about six minutes on four cores.
 
-**Only tested,** mostly against a plain list of rules (tests/plain.tests), as rules come and go:
-- The longest rule wins, and each piece has the right glyph.
-- The pieces cover the text from start to end, in order, with no gap or overlap, and none is empty.
-- The font is asked about just the characters that no rule covers, in their order.
-- Only an empty or conflicting rule is refused, and that leaves the table as it was.
-- Withdrawing a rule hides no other, and leaves no marker behind.
-- The order in which rules came and went makes no difference.
-- A search stays within the limit on probes.
+**Where the proofs stop:**
+- What's proved of `add` is for calls that return. It may panic, as described below.
+- What's proved of the font's glyphs, and of two tables' pieces, is for a font that only works out a
+  glyph, and has no effects. The claims on `shape` are proved for the fonts and failures that the
+  package passes or that Stet tries. To rely on one for your own font, put a claim on your function
+  that calls `shape`.
+- They assume std's claims, and say nothing of the machine code, time or memory.
 
-test/large.stet also runs the benchmark's book, a text of four million characters, a rule of 100,000
-characters, 2,000 rules that each begin the next, and 100,000 rules with the same beginning.
+**Checked at run time:** that the counts and ids which `add` makes fit their types. It panics if one
+doesn't, as when a table would pass about four billion pairs, or as many other rules and markers. Some
+indexes keep their checks too, which only a bug in `add` could fail.
+
+**Only tested:**
+- `add` doesn't panic short of those limits. The tests go up to 100,000 rules.
+- The font is asked once about each character that no rule covers, in their order, and about no other.
+  If it fails, `shape` fails with the same failure.
+- `probe_count` counts every probe that the search makes.
+- The screen spares ordinary characters a search. One that spared none would meet every claim.
+- The hash tables shrink as rules are withdrawn.
+
+The tests also compare the package with a plain list of rules (tests/plain.tests), which calls neither
+the code nor the claims. test/large.stet runs the built package, with its real vector instructions, on
+the benchmark's book, a text of four million characters, a rule of 100,000 characters, 2,000 rules that
+each begin the next, and 100,000 rules with the same beginning.
