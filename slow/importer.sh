@@ -1,0 +1,24 @@
+#!/bin/sh
+# Adds the package to a new project, as README.md says to, and releases the example there.
+# That release proves the package's claims again, which takes minutes, so the gate doesn't run this.
+set -eu
+
+package=$(cd "$(dirname "$0")/.." && pwd)
+scratch=$(mktemp -d)
+trap 'rm -rf "$scratch"' EXIT
+
+# Prints README.md's block of code in this language.
+readme_block() {
+  sed -n "/^\`\`\`$1\$/,/^\`\`\`\$/p" "$package/README.md" | grep -v '^```'
+}
+
+stet new "$scratch/press" tool empty >/dev/null
+cd "$scratch/press"
+stet add "$package" house/tategaki
+
+readme_block stet >src/main.stet
+stet release
+out/press >"$scratch/printed"
+readme_block text | diff - "$scratch/printed"
+
+echo "importer: passed."
