@@ -1,6 +1,7 @@
 #!/bin/sh
-# Adds the package to a new project, as README.md says to, and releases the example there.
-# That release proves the package's claims again, which takes minutes, so the gate doesn't run this.
+# Adds the package to a new project, as README.md says to, and releases two programs there:
+# README.md's example, and caller.stet, which relies on the claims of every call.
+# A release proves the package's claims again, which takes minutes, so the gate doesn't run this.
 set -eu
 
 package=$(cd "$(dirname "$0")/.." && pwd)
@@ -20,5 +21,9 @@ readme_block stet >src/main.stet
 stet release
 out/press >"$scratch/printed"
 readme_block text | diff - "$scratch/printed"
+
+sed 's|^import tategaki|import house/tategaki|' "$package/slow/caller.stet" >src/main.stet
+stet release
+test "$(out/press)" = "[7, 7, 102] 102 1"
 
 echo "importer: passed."
