@@ -224,6 +224,7 @@ inline fn Cursor.settle_one<E>(
   }
 
   claim if succeeds { @from == old @from and old @at <= @at <= old @at + 3 }
+  claim if succeeds and result { old @at < @at }
   claim if succeeds {
     pieces == old pieces
       or (has_one_more(pieces, old pieces)

@@ -1,4 +1,4 @@
-// A user's program, which relies on the claims of every call, with a font of its own that can fail.
+// A user's program, which relies on the claims of every call, with fonts of its own.
 // The gate proves it inside the package, and importer.sh releases it from outside.
 
 import tategaki { Direction, Glyph, GlyphTable, Piece, Scope }
@@ -24,6 +24,13 @@ fn set_page(house: GlyphTable, font: Map<Char, Glyph>, text: Str) -> List<Piece>
   }
 
   house.shape(text, :vertical, char => font.get(char) else fail NotInFont { char })
+}
+
+// This font has an effect: it numbers the characters as they're met, to embed just those.
+fn set_subset(house: GlyphTable, edit used: Map<Char, Glyph>, text: Str) -> List<Piece> {
+  claim (result.last()?.end else 0) == text.size
+
+  house.shape(text, :vertical, char => used.get_or_insert(char, Glyph(used.size)))
 }
 
 // Gives a sequence a new glyph, and returns the one that it had.
@@ -52,11 +59,29 @@ fn probes(house: GlyphTable, text: Str) -> Int {
   house.probe_count(text)
 }
 
+fn code_point(char: Char) -> Glyph { u32(char) }
+
+// A reprint is set from a new table with the same rules.
+pub proof fn reprint_is_the_same(house: GlyphTable, later: GlyphTable, text: Str) {
+  require text.size <= 1 << 48
+  require every sequence: Text {
+    every scope: Scope { house.rule(sequence, scope) == later.rule(sequence, scope) }
+  }
+
+  claim if house.shape(text, :vertical, code_point) returns page
+      and later.shape(text, :vertical, code_point) returns reprint {
+    page == reprint
+  }
+
+  tategaki.same_rules_give_same_page(house, later, text, :vertical, code_point)
+}
+
 fn main() {
   var house = GlyphTable.new()
   _ = revise(edit house, "。", :vertical, 101)
   _ = revise(edit house, "。", :vertical, 102)
-  font = Map.of_pairs([('だ', Glyph(7))])
-  glyphs = set_page(house, font, "だだ。").map(piece => piece.glyph)
+  var font = Map<Char, Glyph>()
+  _ = set_subset(house, edit font, "株だ。")
+  glyphs = set_page(house, font, "だ株。").map(piece => piece.glyph)
   Console.print("{glyphs} {first_glyph(house, "。", :vertical) else 0} {probes(house, "。")}")
 }

@@ -19,11 +19,11 @@ stet add "$package" house/tategaki
 
 readme_block stet >src/main.stet
 stet release
-out/press >"$scratch/printed"
+out/main >"$scratch/printed"
 readme_block text | diff - "$scratch/printed"
 
 sed 's|^import tategaki|import house/tategaki|' "$package/slow/caller.stet" >src/main.stet
 stet release
-test "$(out/press)" = "[7, 7, 102] 102 1"
+test "$(out/main)" = "[1, 0, 102] 102 1"
 
 echo "importer: passed."

@@ -103,6 +103,7 @@ proof fn update_is_right(
   best: Match?,
   direction: Direction,
 ) {
+  require sequence.size <= 1 << 48, text.size <= 1 << 48
   require sequence.size > 0, text.size > 0
 
   spec now = changed(rules, sequence, scope, glyph)
@@ -194,6 +195,7 @@ proof fn own_or_shorter(
   shorter: Str,
   direction: Direction,
 ) {
+  require sequence.size <= 1 << 48
   require sequence.size > 0,
     sequence.starts_with(shorter),
     shorter.char_count() == utf8.length(sequence) - 1
@@ -222,6 +224,7 @@ proof fn own_rules_stand(
   glyph: Glyph?,
   direction: Direction,
 ) {
+  require sequence.size <= 1 << 48
   require sequence.size > 0
 
   spec now = changed(rules, sequence, scope, glyph)
@@ -309,6 +312,7 @@ proof fn heirs_sort_together(sequence: Str, earlier: Str, heir: Str) {
 }
 
 proof fn pair_keeps_rules(index: Index, before: Index, sequence: Str, scope: Scope, glyph: Glyph?) {
+  require sequence.size <= 1 << 48
   require before.is_searchable(), utf8.length(sequence) == 2
   require index.pairs.follows(before.pairs, first_two(sequence), scope, glyph)
 
@@ -352,6 +356,7 @@ proof fn single_is_screened(
 
 // An entry with no steps is the only one that begins with its character.
 proof fn longer_rule_shows(index: Index, sequence: Str) {
+  require sequence.size <= 1 << 48
   require index.is_searchable(),
     utf8.length(sequence) > 1,
     glyphs_of(index.rules, sequence) != Glyphs {}

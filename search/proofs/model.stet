@@ -1,4 +1,8 @@
 // Lemmas about which rule is the longest.
+//
+// A proof's text may be of any size, and a program's has at most 1 << 48 bytes. A lemma that needs
+// that limit has to require it, here and in the other files. Stet infers it inside the package, but
+// not in a program that imports it, which then can't be released. slow/importer.sh checks that.
 
 part of model
 
@@ -29,6 +33,7 @@ pub proof fn rule_is_sequence(rules: Rules, text: Str, size: Size, direction: Di
 }
 
 pub proof fn longest_is_in_force(rules: Rules, text: Str, direction: Direction) {
+  require text.size <= 1 << 48
   claim if longest(rules, text, text.size, direction) is some(found) {
     text.is_boundary(found.size)
       and rules.get((text[..found.size], found.scope)) == found.glyph
@@ -51,6 +56,8 @@ pub proof fn rule_is_winner(rules: Rules, text: [u8], size: Size, direction: Dir
 }
 
 pub proof fn change_leaves_others(rules: Rules, sequence: Str, scope: Scope, glyph: Glyph?) {
+  require sequence.size <= 1 << 48
+
   spec now = changed(rules, sequence, scope, glyph)
   claim glyphs_of(now, sequence) == glyphs_of(rules, sequence).with_glyph(scope, glyph)
   claim every other: Text {
@@ -67,6 +74,8 @@ pub proof fn change_is_local(
   text: Str,
   direction: Direction,
 ) {
+  require sequence.size <= 1 << 48
+
   spec now = changed(rules, sequence, scope, glyph)
   claim every size: Size {
     (size == sequence.size and text.starts_with(sequence))
@@ -81,6 +90,8 @@ pub proof fn withdrawal_hides_none(
   text: Str,
   direction: Direction,
 ) {
+  require sequence.size <= 1 << 48, text.size <= 1 << 48
+
   spec before = longest(rules, text, text.size, direction)
   claim longest(changed(rules, sequence, scope, none), text, text.size, direction) == before
     or (before is some(lost)

@@ -36,6 +36,7 @@ pub spec fn Index.probe_limit(self, text: Str) -> Int {
 
 // Each length on the way to an entry has one too, which has the next step.
 proof fn way_is_marked(index: Index, text: Str, reached: Size, length: Size) {
+  require text.size <= 1 << 48
   require index.is_linked(), entry_for(index.ids, text, length) is not none
   require 1 <= reached < length, is_on_way(reached, length)
   decreases length
@@ -51,6 +52,7 @@ proof fn way_is_marked(index: Index, text: Str, reached: Size, length: Size) {
 }
 
 proof fn parent_is_beginning(text: Str, length: Size) {
+  require text.size <= 1 << 48
   require 1 <= length <= utf8.length(text)
   claim parent_of(utf8.beginning(text, length)) == utf8.beginning(text, parent_length(length))
 
@@ -58,6 +60,7 @@ proof fn parent_is_beginning(text: Str, length: Size) {
 }
 
 proof fn parent_is_marked(index: Index, text: Str, length: Size) {
+  require text.size <= 1 << 48
   require index.is_linked(), entry_for(index.ids, text, length) is not none, length > 1
   claim entry_for(index.ids, text, parent_length(length)) is some(id)
     and id < index.entries.size
@@ -106,6 +109,7 @@ proof fn steps_are_short(index: Index, id: Id) {
 }
 
 proof fn search_starts(index: Index, text: Str, direction: Direction) {
+  require text.size <= 1 << 48
   require index.is_searchable(), text.size > 0
 
   spec best = longest_in(index.rules, text, 1, direction)
@@ -137,6 +141,7 @@ proof fn search_starts(index: Index, text: Str, direction: Direction) {
 }
 
 proof fn search_misses(index: Index, text: Str, reached: Size, steps: Size) {
+  require text.size <= 1 << 48
   require index.is_linked(), can_reach(index.ids, text, reached, steps), steps > 0
 
   spec step = top_step(steps)
@@ -164,6 +169,7 @@ proof fn search_hits(
   id: Id,
   direction: Direction,
 ) {
+  require text.size <= 1 << 48
   require index.is_searchable(), can_reach(index.ids, text, reached, steps), steps > 0
 
   spec step = top_step(steps)
@@ -191,6 +197,7 @@ proof fn search_hits(
 
 // Once there are no steps left, the only longer rule that could match is a pair's.
 proof fn search_ends(index: Index, text: Str, reached: Size, direction: Direction) {
+  require text.size <= 1 << 48
   require index.is_searchable(),
     can_reach(index.ids, text, reached, 0),
     reached <= utf8.length(text)

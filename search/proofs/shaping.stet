@@ -124,6 +124,7 @@ pub spec fn are_alike(a: Piece, b: Piece) -> Bool {
 }
 
 proof fn piece_ends_whole(rules: Rules, text: Str, at: Size, direction: Direction) {
+  require text.size <= 1 << 48
   require at < text.size, text.is_boundary(at)
 
   spec rest = text[at..]
