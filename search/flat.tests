@@ -27,6 +27,10 @@ test "it grows to thousands of keys, and gives the memory back" {
     expect flat.get(tag, _ => true) == if n % 2 == 1 { some(Id(n)) } else { none }
   }
 
-  for n in 1..tags.size by 2 { flat.remove(tags[n], Id(n)) }
+  for n in 1..tags.size by 2 {
+    expect flat.tags.size <= 8 * flat.size
+    flat.remove(tags[n], Id(n))
+  }
+
   expect flat.size == 0 and flat.tags.is_empty()
 }
