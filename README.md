@@ -4,7 +4,8 @@ give punctuation its vertical shapes and join some sequences of characters into 
 longest rule that applies wins, and a vertical rule beats a general one of the same length. Rules can
 be added and withdrawn between pages.
 
-Add it to your project with `stet add PATH house/tategaki`, where PATH is this folder.
+Add it to your project with `stet add PATH house/tategaki`, where PATH is this folder. Your first
+`stet prove` or `stet release` takes a few minutes, since it proves the package's claims again.
 
 ```stet
 import house/tategaki { GlyphTable }
@@ -75,12 +76,17 @@ length in a Map:
 | 2,000 | 8 | 2.9 | 20 ns | 110 ns | 0.7 µs |
 | 100,000 | 32 | 5.2 | 120 ns | 700 ns | 4 µs |
 
-bench/unusual.stet times tiny texts, other scripts and crowded rules. Two things are worth knowing:
+bench/unusual.stet times tiny texts, other scripts and crowded rules. These are worth knowing:
 - Every table has a screen of 184 KB, which takes about 7 µs to make. Keep a table, and don't make one
   for each text.
 - The screen has room for 2,046 characters that come first or second in a rule, and a withdrawal frees
   none. Any more are searched, as are those above U+FFFE, and so is the character before each. That
   gives the same pieces, more slowly.
+- A probe that hits compares the text with a rule's beginning. So a text that nearly matches a very
+  long rule at every character is slow: a million あ take 0.1 s if a rule has 100 あ and then い, and
+  45 s if it has 100,000.
+- Unless it's a pair, a withdrawn rule's entry is kept for later rules, and that memory is only freed
+  once no rules but pairs are left.
 
 package.counts tells the compiler which branches are common. After a large change, write it again with
 `stet build bench/books/main.stet -o tmp/books --profile --for-package -- tmp/books 20`.
@@ -110,10 +116,12 @@ file without its proofs. From a clean checkout, `stet prove` takes about six min
 **Where the proofs stop:**
 - What's proved of `add` is for calls that return. It may panic, as described below.
 - What's proved of the font's glyphs, and of two tables' pieces, is for a font that only works out a
-  glyph, and has no effects. The claims on `shape` are proved for the fonts and failures that the
-  package passes or that Stet tries. To rely on one for your own font, put a claim on your function
-  that calls `shape`.
-- They assume std's claims, and say nothing of the machine code, time or memory.
+  glyph, and has no effects.
+- The claims on `shape` are proved for the fonts in this repository, of which one can fail and one has
+  an effect. To rely on a claim for your own font, put one on your function that calls `shape`, as
+  slow/caller.stet does. In a claim, write `rule` for `get`, and `winner` for `longest_match`.
+- They assume std's claims, and that the comparison in `Index.probe` returns for any entry that the
+  hash table offers it. They say nothing of the machine code, time or memory.
 
 **Checked at run time:** that the counts and ids which `add` makes fit their types. It panics if one
 doesn't, as when a table would pass about four billion pairs, or as many other rules and markers. Some
@@ -131,3 +139,6 @@ The tests also compare the package with a plain list of rules (tests/plain.tests
 the code nor the claims. test/large.stet runs the built package, with its real vector instructions, on
 the benchmark's book, a text of four million characters, a rule of 100,000 characters, 2,000 rules that
 each begin the next, and 100,000 rules with the same beginning.
+
+slow/importer.sh adds the package to a new project, and releases the example above and slow/caller.stet
+there. Run it after any change to a claim or a proof, since one can pass here and fail for an importer.

@@ -24,7 +24,7 @@ fn long_text() {
   check(pieces.sum(piece => Int(piece.glyph)) == 1_500_000, "the long text's glyphs")
 }
 
-// A long rule mustn't slow down text that only begins like it.
+// A long rule mustn't slow down text that shares only its first few characters.
 fn long_rule() {
   sequence = "の" + "あ".repeat(100_000)
   var house = GlyphTable.new()
