@@ -372,10 +372,6 @@ fn Index.set_glyph(edit self, sequence: Str, path: [Id], scope: Scope, glyph: Gl
     model.change_leaves_others(@rules, sequence, scope, glyph)
   }
 
-  prove every other, entry in old @entries {
-    @entries[other].glyphs == if other == id { own } else { entry.glyphs }
-  }
-
   @rules = proof_only(changed(@rules, sequence, scope, glyph))
 }
 
@@ -405,9 +401,6 @@ inline fn Index.follow_pair(
 
   spec bests = Bests.of(@pairs.stored(pair), sequence.size)
   if @initial(pair.first) is some(ancestor) {
-    prove entry_for(@ids, sequence, 1) == ancestor
-      and ancestor < @entries.size
-      and @entries[ancestor].length == 1
     @update_heirs(ancestor, sequence, 2, Bests.of(@pairs.glyphs(pair), sequence.size))
   } else {
     proof heirs_need_initial(self, sequence)
@@ -463,8 +456,6 @@ fn Index.update_heirs(edit self, ancestor: Id, sequence: Str, length: Size, best
     // No heir sorts before the sequence, so none is missed by starting there.
     prove every entry in old @entries {
       if entry.sequence.starts_with(sequence) { not entry.sequence < sequence }
-    } by {
-      heirs_sort_together(sequence, sequence, entry.sequence)
     }
 
     while @entries[ancestor].children.get(place) is some(id) {

@@ -57,6 +57,8 @@ simd fn shape_by_windows<E>(
   var reader = Reader.new(text), window = Window.new(), pieces = List<Piece>(), at: Size = 0
   while at < text.size {
     invariant are_pieces(pieces, index.rules, text, direction, at)
+
+    // Any piece so far that has no rule has the font's glyph.
     invariant every piece in pieces { follows_font(piece, text, font) }
 
     origin = at
@@ -182,6 +184,7 @@ inline fn settle<E>(
 
     // The compiler wouldn't unroll this. Three characters take at most nine bytes.
     while cursor.at - cursor.from <= look_size - 9 {
+      // The pieces so far are right, and end at the cursor.
       invariant start <= cursor.at and cursor.is_in(scene) and scene.has_pieces(pieces, cursor.at)
       invariant if every piece in old pieces { follows_font(piece, scene.text, font) } {
         every piece in pieces { follows_font(piece, scene.text, font) }

@@ -304,6 +304,7 @@ proof fn heirs_sort_together(sequence: Str, earlier: Str, heir: Str) {
 
   size = min(sequence.size, earlier.size)
   if earlier.bytes[..size] != sequence.bytes[..size] {
+    // The byte that puts it before the sequence puts it before the heir too.
     less_before(earlier, sequence, size)
     less_before(earlier, heir, size)
   } else {

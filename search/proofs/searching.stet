@@ -214,7 +214,6 @@ proof fn search_ends(index: Index, text: Str, reached: Size, direction: Directio
 
   size = utf8.beginning(text, reached).size
   utf8.first_chars_end(text)
-  prove reached >= 1
   prove every longer: Size {
     if longer > size and rule_at(index.rules, text, longer, direction) is not none {
       reached == 1 and longer == pair_size
@@ -222,8 +221,6 @@ proof fn search_ends(index: Index, text: Str, reached: Size, direction: Directio
   } by {
     rule_is_marked(index, text, longer, direction)
     utf8.ranks_are_ordered(text, size, longer)
-    prove utf8.rank(text, longer) == 2 and reached == 1
-    utf8.ranks_are_ordered(text, pair_size, longer)
   }
 
   if reached == 1 and utf8.length(text) > 1 {
@@ -255,8 +252,6 @@ proof fn rule_is_marked(index: Index, text: Str, size: Size, direction: Directio
     and length <= utf8.length(text)
     and utf8.beginning(text, length).size == size
   claim length == 2 or entry_for(index.ids, text, length) is not none
-
-  model.rule_is_sequence(index.rules, text, size, direction)
 }
 
 // An entry has the longest rule so far, unless that was already known at its parent.
