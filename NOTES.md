@@ -1,35 +1,42 @@
 # Notes
 
 ## Open questions
-SPEC.md is silent on these. Each has the answer that the package gives today.
-
-- **Which of two overlapping rules wins?** The one that starts first. Text is read from its start,
-  and the longest rule at each point is taken. With rules for AB and BCD, ABCD comes out as AB, C, D.
-  If SPEC.md's "always wins" means the longest anywhere in the text, it should be A, BCD.
-- **Is there horizontal text?** Yes, as in running heads and captions. The caller gives the direction.
-  Vertical rules apply only to vertical text, and general rules apply to both.
-- **What glyph does a character get if no rule covers it?** The one that the caller's font gives it.
-- **What if two rules give one sequence different glyphs in the same scope?** The second is refused.
-  To change a rule, withdraw it first.
-- **Is a character a code point, or all that a reader sees as one?** A code point. A variation selector
-  or a combining mark is a piece of its own, unless a rule includes it. Nothing is normalized.
-  So a rule for 株式会社 also takes the 社 of 株式会社 + U+FE00, which asks for that kanji's old shape,
-  and the selector is left to the font. The alternative is that no rule may end just before a mark.
-- **How long may a rule be?** Any length, though one of thousands of characters can make a repetitive
-  text slow (README.md has times). The alternative is to refuse rules above a limit.
-- **What if a table is full, at about four billion rules?** `add` panics. It could refuse the rule.
+- **May a caller's own claims have to change?** Programs from before conditions should still be
+  released. But two things that a program could claim of *any* table are false of one with conditions:
+  that a piece is the `winner` of the text from its start on, and that two tables with the same glyphs
+  give the same page. A function that claims either of a table that it's passed now has to say that
+  the table has no conditions. The alternative is a second type of table for rules with conditions,
+  which no function that takes a GlyphTable would accept.
 
 ## Rules that must always hold
-1. The longest rule that applies always wins.
-2. In vertical text, a vertical rule beats a general one of the same length. In horizontal text, a
-   vertical rule is never used.
-3. Every character of my text is in exactly one piece, and the pieces are in the text's order.
-4. Withdrawing a rule never hides another that shares its beginning, and the withdrawn rule is never
-   used again.
-5. A page depends only on the rules that are in force, and not on the order in which they came and went.
-6. A piece takes few probes: at most one for its first character, and then a binary search of the lengths.
+1. No piece ever uses a rule whose conditions its neighbours don't meet.
+2. The longest rule that applies always wins. A barred rule never hides another.
+3. In vertical text, a vertical rule beats a general one of the same length, if both apply. In
+   horizontal text, a vertical rule is never used.
+4. Every character of my text is in exactly one piece, and the pieces are in the text's order.
+5. Withdrawing a rule never hides another that shares its beginning, and the withdrawn rule is never
+   used again. Its conditions go with it.
+6. A page depends only on the rules that are in force, with their conditions, and not on the order in
+   which they came and went.
+7. A piece takes few probes: at most one for its first character, and then a binary search of the
+   lengths. Each rule that's barred there may cost one more such search.
 
 ## Other rules
-- A rule for the empty sequence is refused.
-- Adding a rule that's already in force does nothing, and one withdrawal removes it.
+- Of two rules that overlap, the first to start wins. With rules for AB and BCD, ABCD gives AB, C, D.
+- The caller gives the text's direction. General rules apply to both directions.
+- A character that no rule covers gets the glyph that the caller's font gives it.
+- A character is a code point, and nothing is normalized. A variation selector or a combining mark is
+  a piece of its own unless a rule includes it, and only bars a rule whose condition says so.
+- A rule may be of any length. `add` may panic if the table is full, at about four billion rules.
+- A neighbour is the input's character just before or after a sequence, whatever piece it's in. At
+  the text's start or end there's none, which meets "not these" and doesn't meet "only these".
+- Two conditions are the same if they're of the same kind and hold the same characters. "Not these"
+  with no characters is no condition.
+- A condition reads back as sorted ranges, with those that overlap or touch joined. U+D7FF touches
+  U+E000, since there's no character between them.
+- Adding a rule that's in force, with the same glyph and conditions, does nothing, and one withdrawal
+  removes it. Any other second rule for that sequence and scope is a conflict.
+- A refusal is for the first of these that's found: an empty sequence, a backwards range on either
+  side, an empty "only these" on either side, a conflict.
 - A refused rule changes nothing, and nor does withdrawing a rule that isn't in force.
+- No rule wins at a position that's inside a character, negative, or at or past the text's end.
