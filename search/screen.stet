@@ -2,7 +2,7 @@
 // a summary of the first two characters of the longer ones.
 //
 // It may send a character to the search for nothing, but it never settles one at which a longer
-// rule could match.
+// rule could match, or one that it's been told to watch.
 
 import ./rules { Direction, Glyph, Glyphs, Match, Scope }
 import ./utf8 { is_code }
@@ -28,6 +28,7 @@ const searched: Class = 1
 
 // A longer rule may begin with two characters only if the first's `leads` shares a bit with the
 // second's `follows`. Every class has these two bits, so that `searched` always shares one.
+// A character that's watched has `every_follow` in its `leads`, so it always shares one too.
 const every_lead: u32 = 1
 const every_follow: u32 = 2
 
@@ -94,6 +95,22 @@ pub spec fn Screen.is_linked(self, first: u32, second: u32, direction: Direction
       and @lookups.value[Int(direction)].needs_search(leader, follower))
 }
 
+// Whether the screen sends this character to the search, whatever comes after it.
+pub spec fn Screen.is_watched(self, code: u32) -> Bool {
+  opaque
+  class = @class_of(code)
+  class == searched
+    or (class != unmentioned
+      and every lookup in @lookups.value { (lookup.leads[class] & every_follow) != 0 })
+}
+
+// Whether it watches all the characters that it did `before`, apart from one.
+pub spec fn Screen.keeps_watching(self, before: Screen, changed: u32?) -> Bool {
+  every code: u32 {
+    if code != changed and before.is_watched(code) { @is_watched(code) }
+  }
+}
+
 // Whether the screen knows all that it did `before`, apart from about one character's own rules.
 pub spec fn Screen.keeps_singles(self, before: Screen, changed: u32?) -> Bool {
   every code: u32 {
@@ -129,6 +146,7 @@ pub proof fn settled_is_known(
   require not lookup.needs_search(screen.class_of(code), screen.class_of(next))
 
   claim code < unknown and next < unknown and not screen.is_linked(code, next, direction)
+  claim not screen.is_watched(code)
   claim if screen.knows(code, own) {
     lookup.has_winner(screen.class_of(code), own.winner(1, direction))
   }
@@ -157,6 +175,7 @@ pub inline fn Screen.lookup(self, direction: Direction) -> read Lookup {
 pub fn Screen.set_single(edit self, code: u32, own: Glyphs) {
   proved require is_code(code)
   claim @knows(code, own) and @keeps_singles(old self, code) and @keeps_links(old self, none)
+  claim @keeps_watching(old self, none)
 
   class = @class_for(unit_of(code))
   for direction in Direction.all {
@@ -175,6 +194,7 @@ pub inline fn Screen.link(edit self, first: u32, second: u32, scope: Scope) {
   }
 
   claim @keeps_singles(old self, none) and @keeps_links(old self, none)
+  claim @keeps_watching(old self, none)
 
   if first < unknown and second < unknown { @link_units(Unit(first), Unit(second), scope) }
 }
@@ -185,6 +205,7 @@ fn Screen.link_units(edit self, first: Unit, second: Unit, scope: Scope) {
   }
 
   claim @keeps_singles(old self, none) and @keeps_links(old self, none)
+  claim @keeps_watching(old self, none)
 
   leader = @class_for(first)
   follower = @class_for(second)
@@ -216,10 +237,29 @@ inline fn Lookup.link(edit self, leader: Class, follower: Class) {
 pub fn Screen.unlink(edit self, first: u32) {
   proved require is_code(first)
   claim @keeps_singles(old self, none) and @keeps_links(old self, first)
+  claim @keeps_watching(old self, none)
 
   class = @classes.value[unit_of(first)]
   if class == searched { return }
-  for edit lookup in @lookups.value { lookup.leads[class] = every_lead }
+  for edit lookup in @lookups.value { lookup.leads[class] &= every_lead | every_follow }
+}
+
+// Records whether a character's own rules have conditions, which only the search can test.
+pub fn Screen.set_watched(edit self, code: u32, is_watched: Bool) {
+  proved require is_code(code)
+  claim if is_watched { @is_watched(code) }
+  claim @keeps_singles(old self, none) and @keeps_links(old self, none)
+  claim @keeps_watching(old self, code)
+
+  class = @class_for(unit_of(code))
+  if class == searched { return }
+  for edit lookup in @lookups.value {
+    if is_watched {
+      lookup.leads[class] |= every_follow
+    } else {
+      lookup.leads[class] &= ~every_follow
+    }
+  }
 }
 
 fn Screen.class_for(edit self, unit: Unit) -> Class {
@@ -229,6 +269,7 @@ fn Screen.class_for(edit self, unit: Unit) -> Class {
   }
 
   claim @keeps_singles(old self, none) and @keeps_links(old self, none)
+  claim @keeps_watching(old self, none)
 
   if @classes.value[unit] == unmentioned {
     if Class.of(@used_classes) is some(class) {

@@ -28,3 +28,22 @@ test "once the classes run out, new characters are searched" {
   expect not screen.searches(Char(class_count - 3), 'の')
   expect screen.searches(Char(class_count - 2), 'の')
 }
+
+test "a watched character is searched whatever follows it, until it's no longer watched" {
+  var screen = Screen.new()
+  screen.link('ー', 'ー', :general)
+  screen.set_watched('ー', true)
+  screen.unlink('ー')
+  direction = each(Direction.all)
+  expect screen.searches('ー', 'の', direction) and not screen.searches('の', 'ー', direction)
+
+  screen.link('ー', 'ー', :general)
+  screen.set_watched('ー', false)
+  expect screen.searches('ー', 'ー', direction) and not screen.searches('ー', 'の', direction)
+}
+
+test "a character that has no class of its own is still searched once it isn't watched" {
+  var screen = Screen.new()
+  screen.set_watched('𠮷', false)
+  expect screen.searches('𠮷', 'の')
+}
