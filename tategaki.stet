@@ -175,6 +175,17 @@ pub fn GlyphTable.longest_match(self, text: Str, direction: Direction) -> Match?
   @index.search(text, direction).best
 }
 
+// Returns the rule that wins at byte `at` of `text`. It's none if no rule applies there, or if no
+// character starts there.
+pub fn GlyphTable.match_at(self, text: Str, at: Int, direction: Direction) -> Match? {
+  claim result == @winner_at(text, at, direction)
+  claim never panics
+  claim terminates
+
+  if not text.is_boundary(at) { return none }
+  @index.search(text[at..], direction).best
+}
+
 // Returns how many lengths `longest_match` probes to find the rule that wins at the start of
 // `text`. `shape` settles most characters with no probe at all.
 pub fn GlyphTable.probe_count(self, text: Str) -> Int {
@@ -229,6 +240,13 @@ pub spec fn GlyphTable.winner(self, text: Str, direction: Direction) -> Match? {
   require text.size <= 1 << 48
 
   model.longest(@index.rules, text, text.size, direction)
+}
+
+// The rule that wins at a byte of a text, as `match_at` returns it.
+pub spec fn GlyphTable.winner_at(self, text: Str, at: Int, direction: Direction) -> Match? {
+  require text.size <= 1 << 48
+
+  if text.is_boundary(at) { @winner(text[at..], direction) } else { none }
 }
 
 // Whether every rule but the one for this sequence and scope is as it was `before`.

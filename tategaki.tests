@@ -62,6 +62,14 @@ test "a rule whose characters all have four bytes can be found and withdrawn" {
   expect house.withdraw("𠮷\u{e0100}", :general) == 1
 }
 
+test "a rule wins at a position only where a character starts" {
+  var house = GlyphTable.new()
+  house.add("ー", :general, 1)
+  expect house.match_at("カーー", each(3, 6), :vertical)
+    == Match { size: 3, glyph: 1, scope: :general }
+  expect house.match_at("カーー", each(-1, 0, 4, 5, 9, 10, Int.max_value()), :vertical) is none
+}
+
 // The claim on `probe_count` is only a limit, which a count that was too low would meet.
 test "each length that's probed is counted" {
   var house = GlyphTable.new()
