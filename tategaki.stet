@@ -5,8 +5,10 @@
 
 pub module
 
-import ./search/markers { Index }
-import ./search/model { divides, follows_font }
+import ./search/conditions
+import ./search/markers
+import ./search/model { are_met, are_same, divides, follows_font }
+import ./search/rulebook { Rulebook }
 import ./search/rules
 import ./search/shaping
 
@@ -18,6 +20,16 @@ pub type Match = rules.Match
 // One glyph, which stands for `text[start..end]`. `rule` is the scope of the rule that chose it, or
 // none if it's the font's own glyph for one character.
 pub type Piece = rules.Piece
+
+// The characters from `first` to `last`, including both, as in `CharRange('0', '9')`.
+pub type CharRange = conditions.CharRange
+
+// `:only(ranges)` or `:except(ranges)`. Where a text starts or ends there's no neighbour, so
+// `except` is met and `only` isn't.
+pub type Condition = conditions.Condition
+
+// What a rule asks of the characters just `before` and `after` its sequence. Either may be none.
+pub type Conditions = conditions.Conditions
 
 // Why a rule wasn't added. A conflict holds the glyph that the sequence already has in that scope.
 pub type Refusal = empty_sequence | conflict(Glyph)
@@ -31,66 +43,143 @@ Refusal is Shown {
   }
 }
 
-pub type GlyphTable { index: Index, pub readonly rule_count: Size }
-  claim @index.is_valid()
+// Why a rule with conditions wasn't added. If several of these hold, it's the first. Refusal has
+// no more cases than `add` needs, since callers match on all of them.
+pub type ConditionalRefusal = empty_sequence | backwards_range | empty_only | conflict(Glyph)
+
+ConditionalRefusal is Shown {
+  fn text(self) -> Text {
+    match self {
+      :empty_sequence => "{Refusal.empty_sequence}"
+      :backwards_range => "a range's first character can't come after its last"
+      :empty_only => "an `only` condition needs at least one character"
+      :conflict(glyph) => "{Refusal.conflict(glyph)}"
+    }
+  }
+}
+
+pub type GlyphTable { book: Rulebook, pub readonly rule_count: Size }
+  claim @book.is_valid()
   // `rule_count` is the number of rules in force.
-  claim @rule_count == @index.rules.size()
+  claim @rule_count == @book.index.rules.size()
 
 pub fn GlyphTable.new() -> GlyphTable {
   claim never panics
   claim terminates
-  claim result.rule_count == 0 and every sequence: Text { not result.has_rule(sequence, :vertical) }
+  claim result.rule_count == 0 and result.is_unconditional()
+  claim every sequence: Text {
+    every scope: Scope { result.rule(sequence, scope) is none }
+  }
 
-  GlyphTable { index: Index.new(), rule_count: 0 }
+  GlyphTable { book: Rulebook.new(), rule_count: 0 }
 }
 
-// Adds a rule that sets `sequence` as `glyph`. It does nothing if that very rule is in force.
+// Adds a rule that sets `sequence` as `glyph`, whatever its neighbours. It does nothing if that
+// very rule is in force.
 pub fn GlyphTable.add(edit self, sequence: Str, scope: Scope, glyph: Glyph) fails Refusal {
   claim terminates
-  claim fails == (sequence.is_empty() or ((old self).rule(sequence, scope) else glyph) != glyph)
+  claim fails
+    == (sequence.is_empty()
+      or ((old self).rule(sequence, scope) else glyph) != glyph
+      or (old self).rule_conditions(sequence, scope) != Conditions {})
   claim if fails :empty_sequence { sequence.is_empty() }
   claim if fails :conflict(existing) { (old self).rule(sequence, scope) == existing }
   claim if fails or (old self).rule(sequence, scope) is not none { identical(self, old self) }
-  claim if succeeds { @rule(sequence, scope) == glyph }
+  claim if succeeds {
+    @rule(sequence, scope) == glyph and @rule_conditions(sequence, scope) == Conditions {}
+  }
+
   claim @keeps_other_rules(old self, sequence, scope)
   claim @rule_count == old @rule_count + Int(succeeds and (old self).rule(sequence, scope) is none)
 
   if sequence.is_empty() { fail :empty_sequence }
-  if @index.add(sequence, scope, glyph) is some(existing) {
-    if existing != glyph { fail :conflict(existing) }
+  if @book.add(sequence, scope, glyph, Conditions {}) is some(existing) {
+    if existing != glyph or not @book.conditions_for(sequence, scope).is_empty() {
+      fail :conflict(existing)
+    }
+
     return
   }
 
   @rule_count += 1
 }
 
-// Withdraws a rule and returns its glyph, or returns none if the rule wasn't in force.
+// Adds a rule that applies only where the neighbours of `sequence` meet both conditions. Their
+// ranges may overlap, touch or come in any order. It does nothing if that very rule is in force.
+pub fn GlyphTable.add_when(
+  edit self,
+  sequence: Str,
+  scope: Scope,
+  glyph: Glyph,
+  conditions: Conditions,
+) fails ConditionalRefusal {
+  spec in_force = (old self).rule(sequence, scope)
+  claim terminates
+  claim if sequence.is_empty() {
+    fails :empty_sequence
+  } else if model.runs_backwards(conditions.before) or model.runs_backwards(conditions.after) {
+    fails :backwards_range
+  } else if conditions.before is some(:only([])) or conditions.after is some(:only([])) {
+    fails :empty_only
+  } else if in_force is some(existing)
+      and not (existing == glyph
+        and are_same((old self).rule_conditions(sequence, scope), conditions)) {
+    fails :conflict(reported) and reported == existing
+  } else {
+    succeeds
+  }
+
+  claim if fails or in_force is not none { identical(self, old self) }
+  claim if succeeds {
+    @rule(sequence, scope) == glyph and are_same(@rule_conditions(sequence, scope), conditions)
+  }
+
+  claim @keeps_other_rules(old self, sequence, scope)
+  claim @rule_count == old @rule_count + Int(succeeds and in_force is none)
+
+  if sequence.is_empty() { fail :empty_sequence }
+  if conditions.has_backwards_range() { fail :backwards_range }
+  if conditions.has_empty_only() { fail :empty_only }
+
+  tidy = conditions.tidied()
+  if @book.add(sequence, scope, glyph, tidy) is some(existing) {
+    if existing != glyph or @book.conditions_for(sequence, scope) != tidy {
+      fail :conflict(existing)
+    }
+
+    return
+  }
+
+  @rule_count += 1
+}
+
+// Withdraws a rule, along with its conditions, and returns its glyph. It returns none if the rule
+// wasn't in force.
 pub fn GlyphTable.withdraw(edit self, sequence: Str, scope: Scope) -> Glyph? {
   claim never panics
   claim terminates
   claim result == (old self).rule(sequence, scope)
   claim if result is none { identical(self, old self) }
-  claim @rule(sequence, scope) is none
+  claim @rule(sequence, scope) is none and @rule_conditions(sequence, scope) == Conditions {}
   claim @keeps_other_rules(old self, sequence, scope)
   claim @rule_count == old @rule_count - Int(result is not none)
 
-  // It hides no other rule: whichever won at the start of a text still does, unless it was this
-  // one.
+  // It hides no other rule: whichever won at a place in a text still does, unless it was this one.
   claim every text: Text {
-    every direction: Direction {
-      before = (old self).winner(text, direction)
-      @winner(text, direction) == before
-        or (before is some(lost)
-          and lost.size == sequence.size
-          and text.starts_with(sequence)
-          and lost.scope == scope)
+    every at: Int {
+      every direction: Direction {
+        before = (old self).winner_at(text, at, direction)
+        @winner_at(text, at, direction) == before
+          or (before is some(lost)
+            and lost.size == sequence.size
+            and text.bytes[at..].starts_with(sequence)
+            and lost.scope == scope)
+      }
     }
-  } by {
-    model.withdrawal_hides_none(old @index.rules, sequence, scope, text, direction)
   }
 
   glyph = try @get(sequence, scope)
-  @index.remove(sequence, scope)
+  @book.remove(sequence, scope)
   @rule_count -= 1
   glyph
 }
@@ -101,7 +190,22 @@ pub fn GlyphTable.get(self, sequence: Str, scope: Scope) -> Glyph? {
   claim never panics
   claim terminates
 
-  @index.glyphs(sequence).get(scope)
+  @book.index.glyphs(sequence).get(scope)
+}
+
+// Returns the conditions of that rule, if it's in force. Their ranges are sorted, and any that
+// overlapped or touched are joined.
+pub fn GlyphTable.conditions(self, sequence: Str, scope: Scope) -> Conditions? {
+  claim (result is none) == (@rule(sequence, scope) is none)
+  claim if result is some(found) {
+    found == @rule_conditions(sequence, scope) and model.are_tidy(found)
+  }
+
+  claim never panics
+  claim terminates
+
+  if @get(sequence, scope) is none { return none }
+  @book.conditions_for(sequence, scope)
 }
 
 // Splits `text` into pieces, by taking the rule that wins at its start and going on from the end of
@@ -121,7 +225,7 @@ pub fn GlyphTable.shape<E>(
   // A piece is the rule that wins where it starts. If none applies, it's one character.
   claim if succeeds {
     every piece in result {
-      match @winner(text[piece.start..], direction) {
+      match @winner_at(text, piece.start, direction) {
         some(found) => piece.end - piece.start == found.size
           and piece.glyph == found.glyph
           and piece.rule == found.scope
@@ -129,7 +233,7 @@ pub fn GlyphTable.shape<E>(
       }
     }
   } by {
-    shaping.uncovered_are_chars(result, @index.rules, text, direction)
+    shaping.uncovered_are_chars(result, @book.in_force(), text, direction)
   }
 
   // A piece that has no rule has the font's glyph for its character.
@@ -137,19 +241,20 @@ pub fn GlyphTable.shape<E>(
     every piece in result { follows_font(piece, text, font) }
   }
 
-  // No page uses a rule that was withdrawn or refused, or sets a vertical shape on its side.
+  // No page uses a rule that was withdrawn or refused, or whose conditions its neighbours don't
+  // meet, or sets a vertical shape on its side.
   claim if succeeds {
     every piece in result {
       if piece.rule is some(scope) {
         @rule(text[piece.start..piece.end], scope) == piece.glyph
-          and (scope is :general or direction is :vertical)
+          and @applies(text, piece.start, piece.end, scope, direction)
       }
     }
   } by {
-    shaping.rules_are_in_force(result, @index.rules, text, direction)
+    shaping.rules_are_in_force(result, @book.in_force(), text, direction)
   }
 
-  shaping.shape(@index, text, direction, font)
+  shaping.shape(@book, text, direction, font)
 }
 
 // Returns the rule that wins at the start of `text`, or none if no rule applies there.
@@ -157,53 +262,44 @@ pub fn GlyphTable.longest_match(self, text: Str, direction: Direction) -> Match?
   claim result == @winner(text, direction)
   claim never panics
   claim terminates
+  claim @is_best(result, text, 0, direction)
 
-  // The rule is in force, and no longer one applies.
-  claim if result is some(found) { @rule(text[..found.size], found.scope) == found.glyph }
-  claim every size in (result?.size else 0) + 1..text.size + 1 {
-    if text.is_boundary(size) { not @has_rule(text[..size], direction) }
-  }
-
-  // Vertical text gets the vertical rule of that length if there is one. Horizontal text never
-  // does.
-  claim if result is some(found) {
-    (found.scope is :vertical)
-      == (direction is :vertical and @rule(text[..found.size], :vertical) is not none)
-  }
-
-  proof model.longest_is_in_force(@index.rules, text, direction)
-  @index.search(text, direction).best
+  @match_at(text, 0, direction)
 }
 
-// Returns the rule that wins at byte `at` of `text`. It's none if no rule applies there, or if no
-// character starts there.
+// Returns the rule that wins at byte `at` of `text`, with both of its neighbours counted. It's none
+// if no rule applies there, or if no character starts there.
 pub fn GlyphTable.match_at(self, text: Str, at: Int, direction: Direction) -> Match? {
   claim result == @winner_at(text, at, direction)
   claim never panics
   claim terminates
+  claim if text.is_boundary(at) and at < text.size {
+    @is_best(result, text, at, direction)
+  } else {
+    result is none
+  }
 
-  if not text.is_boundary(at) { return none }
-  @index.search(text[at..], direction).best
+  @book.search(text, at, direction).best
 }
 
 // Returns how many lengths `longest_match` probes to find the rule that wins at the start of
-// `text`. `shape` settles most characters with no probe at all.
+// `text`, if that's vertical. `shape` settles most characters with no probe at all.
 pub fn GlyphTable.probe_count(self, text: Str) -> Int {
   claim never panics
   claim terminates
 
-  // If no rule has more than n characters, that's at most 1 + ⌈log₂ n⌉.
+  // If no rule has more than n characters and none has conditions, that's at most 1 + ⌈log₂ n⌉.
   claim every n: Size {
-    if n >= 1 and model.are_within(@index.rules, n) { result <= 1 + (n - 1).bit_width() }
-  } by {
-    markers.probes_are_few(@index, text, n)
+    if n >= 1 and model.are_within(@book.index.rules, n) and @is_unconditional() {
+      result <= 1 + (n - 1).bit_width()
+    }
   }
 
-  // A search takes the same path in either direction.
-  @index.search(text, :vertical).probes
+  @book.search(text, 0, :vertical).probes
 }
 
-// A page depends only on the rules in force, and not on the order in which they came and went.
+// A page depends only on the rules in force, with their conditions, and not on the order in which
+// they came and went.
 pub proof fn same_rules_give_same_page(
   a: GlyphTable,
   b: GlyphTable,
@@ -212,7 +308,10 @@ pub proof fn same_rules_give_same_page(
   font: fn(Char) -> Glyph,
 ) {
   require every sequence: Text {
-    every scope: Scope { a.rule(sequence, scope) == b.rule(sequence, scope) }
+    every scope: Scope {
+      a.rule(sequence, scope) == b.rule(sequence, scope)
+        and a.rule_conditions(sequence, scope) == b.rule_conditions(sequence, scope)
+    }
   }
 
   claim if a.shape(text, direction, font) returns first
@@ -221,9 +320,9 @@ pub proof fn same_rules_give_same_page(
   } by {
     shaping.pieces_are_unique(
       a.shape(text, direction, font),
-      a.index.rules,
+      a.book.in_force(),
       b.shape(text, direction, font),
-      b.index.rules,
+      b.book.in_force(),
       text,
       direction,
     )
@@ -232,21 +331,60 @@ pub proof fn same_rules_give_same_page(
 
 // The glyph of a rule that's in force, as `get` returns it.
 pub spec fn GlyphTable.rule(self, sequence: Str, scope: Scope) -> Glyph? {
-  @index.rules.get((sequence, scope))
+  @book.index.rules.get((sequence, scope))
+}
+
+// A rule's conditions, as `conditions` returns them. They're empty if it isn't in force.
+pub spec fn GlyphTable.rule_conditions(self, sequence: Str, scope: Scope) -> Conditions {
+  model.conditions_of(@book.conditions, sequence, scope)
+}
+
+// Whether no rule in force has conditions.
+pub spec fn GlyphTable.is_unconditional(self) -> Bool {
+  every sequence: Text {
+    every scope: Scope { @rule_conditions(sequence, scope) == Conditions {} }
+  }
 }
 
 // The rule that wins at the start of a text, as `longest_match` returns it.
 pub spec fn GlyphTable.winner(self, text: Str, direction: Direction) -> Match? {
-  require text.size <= 1 << 48
-
-  model.longest(@index.rules, text, text.size, direction)
+  @winner_at(text, 0, direction)
 }
 
 // The rule that wins at a byte of a text, as `match_at` returns it.
 pub spec fn GlyphTable.winner_at(self, text: Str, at: Int, direction: Direction) -> Match? {
-  require text.size <= 1 << 48
+  @book.in_force().winner(text, at, direction)
+}
 
-  if text.is_boundary(at) { @winner(text[at..], direction) } else { none }
+// Whether `text[start..end]` has a rule in this scope that suits the direction and its neighbours.
+pub spec fn GlyphTable.applies(
+  self,
+  text: Str,
+  start: Int,
+  end: Int,
+  scope: Scope,
+  direction: Direction,
+) -> Bool {
+  start < end
+    and text.is_boundary(start)
+    and text.is_boundary(end)
+    and @rule(text[start..end], scope) is not none
+    and (scope is :general or direction is :vertical)
+    and are_met(@rule_conditions(text[start..end], scope), text, start, end)
+}
+
+// Whether `best` applies at byte `at` and no longer rule does, and it's the vertical rule of its
+// length if that applies.
+spec fn GlyphTable.is_best(self, best: Match?, text: Str, at: Int, direction: Direction) -> Bool {
+  end = at + model.size_of(best)
+  (if best is some(found) {
+    @applies(text, at, end, found.scope, direction)
+      and @rule(text[at..end], found.scope) == found.glyph
+      and (found.scope is :vertical) == @applies(text, at, end, :vertical, direction)
+  })
+    and every further in end + 1..=text.size {
+      every scope: Scope { not @applies(text, at, further, scope, direction) }
+    }
 }
 
 // Whether every rule but the one for this sequence and scope is as it was `before`.
@@ -259,12 +397,8 @@ spec fn GlyphTable.keeps_other_rules(
   every other: Text {
     every other_scope: Scope {
       (other == sequence and other_scope == scope)
-        or @rule(other, other_scope) == before.rule(other, other_scope)
+        or (@rule(other, other_scope) == before.rule(other, other_scope)
+          and @rule_conditions(other, other_scope) == before.rule_conditions(other, other_scope))
     }
   }
-}
-
-spec fn GlyphTable.has_rule(self, sequence: Str, direction: Direction) -> Bool {
-  @rule(sequence, :general) is not none
-    or (direction is :vertical and @rule(sequence, :vertical) is not none)
 }

@@ -87,6 +87,11 @@ pub fn Index.remove(edit self, sequence: Str, scope: Scope) {
   }
 }
 
+// Records whether the screen has to leave a character to the search, whatever comes after it.
+pub fn Index.set_watched(edit self, code: u32, is_watched: Bool) {
+  @screen.set_watched(code, is_watched)
+}
+
 fn Index.remove_from_entry(edit self, sequence: Str, scope: Scope) {
   proved require @is_searchable(), are_needed(@entries, none), utf8.length(sequence) is not 0 | 2
   spec now = changed(old @rules, sequence, scope, none)

@@ -3,11 +3,17 @@
 
 part proofs/model
 
+import ./conditions { CharRange, Condition, Conditions }
 import ./rules { Direction, Glyph, Glyphs, Match, Piece, Scope }
 import ./utf8
 
 // The glyph of each rule that's in force, by its sequence and scope.
 pub type Rules = SpecMap<(Text, Scope), Glyph>
+
+// The conditions of the rules in force. A rule that's left out has none.
+pub type RuleConditions = SpecMap<(Text, Scope), Conditions>
+
+pub spec data InForce { rules: Rules, conditions: RuleConditions }
 
 // The rules for one sequence.
 pub spec fn glyphs_of(rules: Rules, sequence: [u8]) -> Glyphs {
@@ -19,7 +25,13 @@ pub spec fn glyphs_of(rules: Rules, sequence: [u8]) -> Glyphs {
   Glyphs { general: rules.get((sequence, :general)), vertical: rules.get((sequence, :vertical)) }
 }
 
-// The rule that wins among those for exactly the first `size` bytes of `text`.
+pub spec fn conditions_of(all: RuleConditions, sequence: [u8], scope: Scope) -> Conditions {
+  if not is_utf8(sequence) { return Conditions {} }
+  all.get((sequence, scope)) else Conditions {}
+}
+
+// The rule that would win among those for exactly the first `size` bytes of `text`, if none had
+// conditions.
 pub spec fn rule_at(rules: Rules, text: [u8], size: Size, direction: Direction) -> Match? {
   opaque
 
@@ -34,7 +46,7 @@ pub spec fn rule_at(rules: Rules, text: [u8], size: Size, direction: Direction) 
   Match { size, glyph: try own.general, scope: :general }
 }
 
-// The longest rule that applies within the first `size` bytes of `text`.
+// The longest rule within the first `size` bytes of `text`, whatever its conditions.
 pub spec fn longest(rules: Rules, text: [u8], size: Size, direction: Direction) -> Match? {
   opaque
 
@@ -51,6 +63,129 @@ pub spec fn longest(rules: Rules, text: [u8], size: Size, direction: Direction) 
   rule_at(rules, text, size, direction) else longest(rules, text, Size(size - 1), direction)
 }
 
+// Whether one of the ranges holds this code point.
+pub spec fn holds(ranges: [CharRange], code: Int) -> Bool {
+  any range in ranges { Int(range.first) <= code <= Int(range.last) }
+}
+
+// A condition's ranges. No condition is the same as an `except` that has none.
+pub spec fn ranges_of(condition: Condition?) -> [CharRange] {
+  if condition is some(:only(ranges) | :except(ranges)) { ranges } else { [] }
+}
+
+pub spec fn runs_backwards(condition: Condition?) -> Bool {
+  any range in ranges_of(condition) { range.first > range.last }
+}
+
+// Whether the ranges run forwards and are in order, with some character between any two of them.
+pub spec fn are_apart(ranges: [CharRange]) -> Bool {
+  every n, range in ranges {
+    range.first <= range.last and every earlier in ranges[..n] {
+      Int(earlier.last) + 1 < Int(range.first)
+        and not (earlier.last == '\u{d7ff}' and range.first == '\u{e000}')
+    }
+  }
+}
+
+// Whether a condition is written as it's read back.
+pub spec fn is_tidy(condition: Condition?) -> Bool {
+  are_apart(ranges_of(condition)) and (condition is none or ranges_of(condition).size > 0)
+}
+
+pub spec fn are_tidy(conditions: Conditions) -> Bool {
+  is_tidy(conditions.before) and is_tidy(conditions.after)
+}
+
+// Whether two conditions are of the same kind, and hold the same characters.
+pub spec fn is_same(a: Condition?, b: Condition?) -> Bool {
+  (a is some(:only(_))) == (b is some(:only(_))) and every char: Char {
+    holds(ranges_of(a), Int(char)) == holds(ranges_of(b), Int(char))
+  }
+}
+
+pub spec fn are_same(a: Conditions, b: Conditions) -> Bool {
+  is_same(a.before, b.before) and is_same(a.after, b.after)
+}
+
+// Whether a neighbour's code point meets a condition. It's none at a text's start or end.
+pub spec fn is_met(condition: Condition?, neighbour: u32?) -> Bool {
+  (condition is some(:only(_))) == (neighbour is some(code) and holds(ranges_of(condition), code))
+}
+
+// Whether the characters on either side of `text[start..end]` meet these conditions.
+pub spec fn are_met(conditions: Conditions, text: [u8], start: Int, end: Int) -> Bool {
+  opaque
+
+  claim if conditions == Conditions {} { result }
+
+  before = if start > 0 { some(utf8.code(text, utf8.before(text, start))) } else { none }
+  after = if end < text.size { some(utf8.code(text, end)) } else { none }
+  is_met(conditions.before, before) and is_met(conditions.after, after)
+}
+
+// The rules for the `size` bytes from byte `at`, without those that their neighbours bar.
+pub spec fn InForce.unbarred(self, text: [u8], at: Size, size: Size) -> Glyphs {
+  if size == 0 or at + size > text.size { return Glyphs {} }
+  sequence = text[at..at + size]
+  own = glyphs_of(@rules, sequence)
+  general = are_met(conditions_of(@conditions, sequence, :general), text, at, at + size)
+  vertical = are_met(conditions_of(@conditions, sequence, :vertical), text, at, at + size)
+  Glyphs {
+    general: if general { own.general } else { none },
+    vertical: if vertical { own.vertical } else { none },
+  }
+}
+
+// The rule that wins among those that apply to exactly the `size` bytes from byte `at`.
+pub spec fn InForce.applying(
+  self,
+  text: [u8],
+  at: Size,
+  size: Size,
+  direction: Direction,
+) -> Match? {
+  opaque
+
+  claim if result is some(found) { found.size == size and at + size <= text.size }
+
+  own = @unbarred(text, at, size)
+  if direction is :vertical and own.vertical is some(glyph) {
+    return Match { size, glyph, scope: :vertical }
+  }
+
+  glyph = try own.general
+  Match { size, glyph, scope: :general }
+}
+
+// The longest rule that applies at byte `at`, among those of up to `size` bytes.
+pub spec fn InForce.winner_within(
+  self,
+  text: [u8],
+  at: Size,
+  size: Size,
+  direction: Direction,
+) -> Match? {
+  opaque
+
+  decreases size
+  claim if result is some(found) {
+    found.size <= size and @applying(text, at, found.size, direction) == found
+  }
+
+  claim every longer in size_of(result) + 1..=size {
+    @applying(text, at, Size(longer), direction) is none
+  }
+
+  if size == 0 { return none }
+  @applying(text, at, size, direction) else @winner_within(text, at, Size(size - 1), direction)
+}
+
+// The rule that wins at byte `at`.
+pub spec fn InForce.winner(self, text: Str, at: Int, direction: Direction) -> Match? {
+  if text.size > 1 << 48 or not text.is_boundary(at) { return none }
+  @winner_within(text, Size(at), Size(text.size - at), direction)
+}
+
 // Whether the pieces cover `text[..end]` in order, with no gap or overlap, and each has at least
 // one whole character.
 pub spec fn divides(pieces: [Piece], text: Str, end: Int) -> Bool {
@@ -62,11 +197,11 @@ pub spec fn divides(pieces: [Piece], text: Str, end: Int) -> Bool {
 }
 
 // Whether a piece is the longest rule that applies where it starts, or one character if none does.
-pub spec fn is_right(piece: Piece, rules: Rules, text: Str, direction: Direction) -> Bool {
+pub spec fn is_right(piece: Piece, in_force: InForce, text: Str, direction: Direction) -> Bool {
   opaque
   piece.start < text.size <= 1 << 48
     and text.is_boundary(piece.start)
-    and match longest(rules, text[piece.start..], Size(text.size - piece.start), direction) {
+    and match in_force.winner(text, piece.start, direction) {
       some(found) => piece.end == piece.start + found.size
         and piece.glyph == found.glyph
         and piece.rule == found.scope
@@ -106,5 +241,16 @@ pub spec fn changed(rules: Rules, sequence: Str, scope: Scope, glyph: Glyph?) ->
     rules.with_entry((sequence, scope), added)
   } else {
     rules.without((sequence, scope))
+  }
+}
+
+// Whether these have the same rules, with the same conditions.
+pub spec fn InForce.is_same_as(self, other: InForce) -> Bool {
+  every sequence: Text {
+    every scope: Scope {
+      @rules.get((sequence, scope)) == other.rules.get((sequence, scope))
+        and conditions_of(@conditions, sequence, scope)
+          == conditions_of(other.conditions, sequence, scope)
+    }
   }
 }

@@ -4,10 +4,11 @@
 part proofs/shaping
 
 import masks
-import ./markers { Index, is_screened }
-import ./model { Rules, divides, follows_font, is_right, longest }
+import ./markers { is_screened }
+import ./model { InForce, divides, follows_font, is_right }
 import ./pairs { first_two }
 import ./reader { Reader }
+import ./rulebook { Rulebook }
 import ./rules { Direction, Glyph, Glyphs, Match, Piece, Scope }
 import ./screen { Class, Lookup, Screen, Unit, settled_is_known, unknown }
 import ./utf8
@@ -17,38 +18,44 @@ import ./window { Window, decoded_window_shows, look_size, prefetch }
 const max_tiny_size = 6
 
 pub inline fn shape<E>(
-  index: Index,
+  book: Rulebook,
   text: Str,
   direction: Direction,
   font: fn(Char) -> Glyph fails E,
 ) -> List<Piece> fails E {
-  proved require index.is_valid()
-  claim if succeeds { are_pieces(result, index.rules, text, direction, text.size) }
+  proved require book.is_valid()
+  claim if succeeds {
+    are_pieces(result, book.in_force(), text, direction, text.size)
+  }
+
   claim if succeeds {
     every piece in result { follows_font(piece, text, font) }
   }
 
-  if text.size > max_tiny_size { return shape_by_windows(index, text, direction, font) }
+  if text.size > max_tiny_size { return shape_by_windows(book, text, direction, font) }
 
   var reader = Reader.new(text), pieces = List<Piece>(), at: Size = 0
   while at < text.size {
     // The text before `at` has the right pieces.
-    invariant are_pieces(pieces, index.rules, text, direction, at)
+    invariant are_pieces(pieces, book.in_force(), text, direction, at)
 
-    at = add_searched(index, edit reader, at, direction, edit pieces, font)
+    at = add_searched(book, edit reader, at, direction, edit pieces, font)
   }
 
   pieces
 }
 
 simd fn shape_by_windows<E>(
-  index: Index,
+  book: Rulebook,
   text: Str,
   direction: Direction,
   font: fn(Char) -> Glyph fails E,
 ) -> List<Piece> fails E {
-  proved require index.is_valid()
-  claim if succeeds { are_pieces(result, index.rules, text, direction, text.size) }
+  proved require book.is_valid()
+  claim if succeeds {
+    are_pieces(result, book.in_force(), text, direction, text.size)
+  }
+
   claim if succeeds {
     every piece in result { follows_font(piece, text, font) }
   }
@@ -56,7 +63,7 @@ simd fn shape_by_windows<E>(
   prefetch(text)
   var reader = Reader.new(text), window = Window.new(), pieces = List<Piece>(), at: Size = 0
   while at < text.size {
-    invariant are_pieces(pieces, index.rules, text, direction, at)
+    invariant are_pieces(pieces, book.in_force(), text, direction, at)
 
     // Any piece so far that has no rule has the font's glyph.
     invariant every piece in pieces { follows_font(piece, text, font) }
@@ -69,8 +76,8 @@ simd fn shape_by_windows<E>(
 
     proof decoded_window_shows(window, text, origin, limit)
     spec scene = Scene {
-      rules: index.rules,
-      screen: index.screen,
+      in_force: book.in_force(),
+      screen: book.index.screen,
       direction,
       text,
       window,
@@ -80,10 +87,19 @@ simd fn shape_by_windows<E>(
 
     while at < limit {
       invariant reader.text == text and reader.position() <= at and text.is_boundary(at)
-      invariant are_pieces(pieces, index.rules, text, direction, at)
+      invariant are_pieces(pieces, book.in_force(), text, direction, at)
 
-      at = settle(index.screen, direction, window, origin, at, edit pieces, font, proof_only(scene))
-      at = add_searched(index, edit reader, at, direction, edit pieces, font)
+      at = settle(
+        book.index.screen,
+        direction,
+        window,
+        origin,
+        at,
+        edit pieces,
+        font,
+        proof_only(scene),
+      )
+      at = add_searched(book, edit reader, at, direction, edit pieces, font)
     }
   }
 
@@ -94,7 +110,7 @@ inline fn count_starts(bytes: [u8]) -> Size { bytes.count(byte => (byte & 0xc0) 
 
 // Adds the piece that starts at byte `at`, and returns where it ends.
 inline fn add_searched<E>(
-  index: Index,
+  book: Rulebook,
   edit reader: Reader,
   at: Size,
   direction: Direction,
@@ -102,21 +118,21 @@ inline fn add_searched<E>(
   font: fn(Char) -> Glyph fails E,
 ) -> Size fails E {
   spec text = (old reader).text
-  proved require index.is_valid(), text.is_boundary(at), reader.position() <= at < text.size
-  proved require are_pieces(pieces, index.rules, text, direction, at)
+  proved require book.is_valid(), text.is_boundary(at), reader.position() <= at < text.size
+  proved require are_pieces(pieces, book.in_force(), text, direction, at)
   claim reader.text == text and reader.position() <= at
   claim if succeeds {
     at < result
       and text.is_boundary(result)
-      and are_pieces(pieces, index.rules, text, direction, result)
+      and are_pieces(pieces, book.in_force(), text, direction, result)
   }
 
   claim if succeeds {
     has_one_more(pieces, old pieces) and follows_font(pieces[pieces.size - 1], text, font)
   }
 
-  proof piece_ends_whole(index.rules, text, at, direction)
-  piece = if search(index, edit reader, at, direction) is some(found) {
+  proof piece_ends_whole(book.in_force(), text, at, direction)
+  piece = if search(book, edit reader, at, direction) is some(found) {
     Piece { start: at, end: at + found.size, glyph: found.glyph, rule: found.scope }
   } else {
     (code, end) = utf8.code_at(reader.text, at)
@@ -128,13 +144,12 @@ inline fn add_searched<E>(
 }
 
 // `search_at` is inlined, and in the caller it would take the registers that `settle` needs.
-fn search(index: Index, edit reader: Reader, at: Size, direction: Direction) -> Match? {
-  proved require index.is_valid(), reader.text.is_boundary(at), reader.position() <= at
-  spec rest = (old reader).text[at..]
-  claim result == longest(index.rules, rest, rest.size, direction)
+fn search(book: Rulebook, edit reader: Reader, at: Size, direction: Direction) -> Match? {
+  proved require book.is_valid(), reader.text.is_boundary(at), reader.position() <= at
+  claim result == book.in_force().winner(reader.text, at, direction)
   claim reader.text == old reader.text and reader.position() <= at
 
-  index.search_at(edit reader, at, direction).best
+  book.search_at(edit reader, at, direction).best
 }
 
 // The next character to settle, and the part of the window that's being looked at.

@@ -1,8 +1,16 @@
+import ./conditions { CharRange, Conditions }
+
 // A `settle` that left every character to the search would meet every claim, but be much slower.
 test "ordinary characters and rules for one character are settled without a search" {
-  var index = Index.new()
-  _ = index.add("。", :vertical, 1)
-  _ = index.add("株式", :general, 2)
+  var book = Rulebook.new()
+  _ = book.add("。", :vertical, 1, Conditions {})
+  _ = book.add("株式", :general, 2, Conditions {})
+
+  // Conditions cost no search, except at a character whose own rule still has some.
+  after_digits = Conditions { before: :only([CharRange('0', '9')]) }
+  _ = book.add("株主", :general, 3, after_digits)
+  _ = book.add("。", :general, 4, after_digits)
+  book.remove("。", :general)
 
   ordinary = "その株を売った。".repeat(each(1, 20))
   text = ordinary + "株式だ。"
@@ -11,8 +19,8 @@ test "ordinary characters and rules for one character are settled without a sear
   window_size = window.fill(text.bytes)
   scene: ProofOnly<Scene> = proof_only(
     Scene {
-      screen: index.screen,
-      rules: index.rules,
+      screen: book.index.screen,
+      in_force: book.in_force(),
       window,
       text,
       direction,
@@ -21,6 +29,6 @@ test "ordinary characters and rules for one character are settled without a sear
     }
   )
 
-  end = settle(index.screen, direction, window, 0, 0, edit pieces, _ => 0, scene)
+  end = settle(book.index.screen, direction, window, 0, 0, edit pieces, _ => 0, scene)
   expect end == ordinary.size and pieces.size == ordinary.char_count()
 }

@@ -32,23 +32,6 @@ pub proof fn rule_is_sequence(rules: Rules, text: Str, size: Size, direction: Di
   claim text.is_boundary(size) and glyphs_of(rules, text[..size]) != Glyphs {}
 }
 
-pub proof fn longest_is_in_force(rules: Rules, text: Str, direction: Direction) {
-  require text.size <= 1 << 48
-  claim if longest(rules, text, text.size, direction) is some(found) {
-    text.is_boundary(found.size)
-      and rules.get((text[..found.size], found.scope)) == found.glyph
-      and (found.scope is :vertical)
-        == (direction is :vertical and rules.has((text[..found.size], :vertical)))
-  }
-
-  claim every size in size_of(longest(rules, text, text.size, direction)) + 1..=text.size {
-    if text.is_boundary(size) {
-      not rules.has((text[..size], :general))
-        and (direction is :horizontal or not rules.has((text[..size], :vertical)))
-    }
-  }
-}
-
 pub proof fn rule_is_winner(rules: Rules, text: [u8], size: Size, direction: Direction) {
   require 1 <= size <= text.size
   claim rule_at(rules, text, size, direction)
@@ -83,44 +66,13 @@ pub proof fn change_is_local(
   }
 }
 
-pub proof fn withdrawal_hides_none(
-  rules: Rules,
-  sequence: Str,
-  scope: Scope,
+pub proof fn same_rules_give_same_winner(
+  a: InForce,
+  b: InForce,
   text: Str,
+  at: Int,
   direction: Direction,
 ) {
-  require sequence.size <= 1 << 48, text.size <= 1 << 48
-
-  spec before = longest(rules, text, text.size, direction)
-  claim longest(changed(rules, sequence, scope, none), text, text.size, direction) == before
-    or (before is some(lost)
-      and lost.size == sequence.size
-      and text.starts_with(sequence)
-      and lost.scope == scope)
-
-  change_is_local(rules, sequence, scope, none, text, direction)
-  change_leaves_others(rules, sequence, scope, none)
-  if sequence.size > 0 and text.starts_with(sequence) {
-    rule_is_winner(rules, text, sequence.size, direction)
-  }
-}
-
-pub proof fn same_rules_give_same_longest(
-  a: Rules,
-  b: Rules,
-  text: Str,
-  size: Size,
-  direction: Direction,
-) {
-  require every sequence: Text {
-    every scope: Scope { a.get((sequence, scope)) == b.get((sequence, scope)) }
-  }
-
-  decreases size
-  claim longest(a, text, size, direction) == longest(b, text, size, direction)
-
-  if size > 0 {
-    same_rules_give_same_longest(a, b, text, Size(size - 1), direction)
-  }
+  require a.is_same_as(b)
+  claim a.winner(text, at, direction) == b.winner(text, at, direction)
 }

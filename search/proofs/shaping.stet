@@ -5,12 +5,13 @@ part of shaping
 // Whether these are the right pieces for `text[..end]`.
 pub spec fn are_pieces(
   pieces: [Piece],
-  rules: Rules,
+  in_force: InForce,
   text: Str,
   direction: Direction,
   end: Int,
 ) -> Bool {
-  divides(pieces, text, end) and every piece in pieces { is_right(piece, rules, text, direction) }
+  divides(pieces, text, end)
+    and every piece in pieces { is_right(piece, in_force, text, direction) }
 }
 
 spec fn has_one_more(pieces: [Piece], before: [Piece]) -> Bool {
@@ -19,7 +20,7 @@ spec fn has_one_more(pieces: [Piece], before: [Piece]) -> Bool {
 
 // What stays the same while the characters in one window are settled.
 spec data Scene {
-  rules: Rules,
+  in_force: InForce,
   screen: Screen,
   direction: Direction,
   text: Text,
@@ -29,11 +30,13 @@ spec data Scene {
 }
 
 spec fn Scene.is_valid(self) -> Bool {
-  @text.size <= 1 << 48 and is_screened(@screen, @rules) and @window.shows(@text, @origin, @limit)
+  @text.size <= 1 << 48
+    and is_screened(@screen, @in_force.rules)
+    and @window.shows(@text, @origin, @limit)
 }
 
 spec fn Scene.has_pieces(self, pieces: [Piece], end: Int) -> Bool {
-  are_pieces(pieces, @rules, @text, @direction, end)
+  are_pieces(pieces, @in_force, @text, @direction, end)
 }
 
 // Whether the cursor is at a character in the window, and has its unit and class.
@@ -57,8 +60,13 @@ spec fn Cursor.looks_at(self, scene: Scene, units: [Unit]) -> Bool {
     }
 }
 
-pub proof fn uncovered_are_chars(pieces: [Piece], rules: Rules, text: Str, direction: Direction) {
-  require are_pieces(pieces, rules, text, direction, text.size)
+pub proof fn uncovered_are_chars(
+  pieces: [Piece],
+  in_force: InForce,
+  text: Str,
+  direction: Direction,
+) {
+  require are_pieces(pieces, in_force, text, direction, text.size)
   claim every piece in pieces {
     text.is_boundary(piece.start)
       and text.is_boundary(piece.end)
@@ -69,15 +77,23 @@ pub proof fn uncovered_are_chars(pieces: [Piece], rules: Rules, text: Str, direc
   }
 }
 
-pub proof fn rules_are_in_force(pieces: [Piece], rules: Rules, text: Str, direction: Direction) {
-  require are_pieces(pieces, rules, text, direction, text.size)
+pub proof fn rules_are_in_force(
+  pieces: [Piece],
+  in_force: InForce,
+  text: Str,
+  direction: Direction,
+) {
+  require are_pieces(pieces, in_force, text, direction, text.size)
   claim every piece in pieces {
     text.is_boundary(piece.start)
       and text.is_boundary(piece.end)
       and piece.start < piece.end
       and if piece.rule is some(scope) {
-        rules.get((text[piece.start..piece.end], scope)) == piece.glyph
+        sequence = text[piece.start..piece.end]
+        conditions = model.conditions_of(in_force.conditions, sequence, scope)
+        in_force.rules.get((sequence, scope)) == piece.glyph
           and (scope is :general or direction is :vertical)
+          and model.are_met(conditions, text, piece.start, piece.end)
       }
   }
 }
@@ -85,31 +101,21 @@ pub proof fn rules_are_in_force(pieces: [Piece], rules: Rules, text: Str, direct
 // The rules in force decide all of a text's pieces, apart from the glyphs that the font gives.
 pub proof fn pieces_are_unique(
   a: [Piece],
-  a_rules: Rules,
+  a_rules: InForce,
   b: [Piece],
-  b_rules: Rules,
+  b_rules: InForce,
   text: Str,
   direction: Direction,
 ) {
   require are_pieces(a, a_rules, text, direction, text.size),
     are_pieces(b, b_rules, text, direction, text.size)
-  require every sequence: Text {
-    every scope: Scope {
-      a_rules.get((sequence, scope)) == b_rules.get((sequence, scope))
-    }
-  }
+  require a_rules.is_same_as(b_rules)
 
   claim a.size == b.size
   claim every n in 0..min(a.size, b.size) { are_alike(a[n], b[n]) }
 
   prove every piece in b { is_right(piece, a_rules, text, direction) } by {
-    model.same_rules_give_same_longest(
-      a_rules,
-      b_rules,
-      text[piece.start..],
-      Size(text.size - piece.start),
-      direction,
-    )
+    model.same_rules_give_same_winner(a_rules, b_rules, text, piece.start, direction)
   }
 
   prove every n in 0..min(a.size, b.size) { are_alike(a[n], b[n]) }
@@ -123,20 +129,14 @@ pub spec fn are_alike(a: Piece, b: Piece) -> Bool {
     and (a.rule is none or a.glyph == b.glyph)
 }
 
-proof fn piece_ends_whole(rules: Rules, text: Str, at: Size, direction: Direction) {
+proof fn piece_ends_whole(in_force: InForce, text: Str, at: Size, direction: Direction) {
   require text.size <= 1 << 48
   require at < text.size, text.is_boundary(at)
 
-  spec rest = text[at..]
   claim text.is_boundary(utf8.after(text, at))
-  claim if longest(rules, rest, rest.size, direction) is some(found) {
-    text.is_boundary(at + found.size)
-  }
+  claim if in_force.winner(text, at, direction) is some(found) { text.is_boundary(at + found.size) }
 
   utf8.char_is_whole(text, at)
-  if longest(rules, text[at..], text[at..].size, direction) is some(found) {
-    model.rule_is_sequence(rules, text[at..], found.size, direction)
-  }
 }
 
 // If the screen settles a character, the first of `starts` is where it ends, inside the window.
@@ -182,14 +182,14 @@ proof fn settled_is_right(scene: Scene, piece: Piece) {
   require piece.rule == lookup.rules[class],
     piece.rule is none or piece.glyph == lookup.glyphs[class]
 
-  claim is_right(piece, scene.rules, text, scene.direction)
+  claim is_right(piece, scene.in_force, text, scene.direction)
 
   rest = text[piece.start..]
   size = Size(piece.end - piece.start)
   utf8.part_agrees(text, piece.start, rest)
   utf8.first_chars_end(rest)
   utf8.beginning_agrees(rest, rest[..size])
-  own = model.glyphs_of(scene.rules, rest[..size])
+  own = model.glyphs_of(scene.in_force.rules, rest[..size])
   settled_is_known(
     scene.screen,
     utf8.code(text, piece.start),
@@ -198,11 +198,13 @@ proof fn settled_is_right(scene: Scene, piece: Piece) {
     own,
   )
   prove utf8.length(rest[..size]) == 1 and scene.screen.knows(utf8.code(rest, 0), own)
-  model.rule_is_winner(scene.rules, rest, size, scene.direction)
+  model.rule_is_winner(scene.in_force.rules, rest, size, scene.direction)
   prove every other: Size {
-    if model.rule_at(scene.rules, rest, other, scene.direction) is not none { other == size }
+    if model.rule_at(scene.in_force.rules, rest, other, scene.direction) is not none {
+      other == size
+    }
   } by {
-    model.rule_is_sequence(scene.rules, rest, other, scene.direction)
+    model.rule_is_sequence(scene.in_force.rules, rest, other, scene.direction)
     utf8.beginning_agrees(rest, rest[..other])
     utf8.first_chars_end(rest[..other])
   }

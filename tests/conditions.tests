@@ -1,0 +1,153 @@
+// Rules that depend on their neighbours.
+
+import tategaki { CharRange, ConditionalRefusal, Conditions, Direction, GlyphTable, Match, Refusal }
+
+const digits: List<CharRange> = [CharRange('0', '9')]
+const katakana: List<CharRange> = [CharRange('\u{30a1}', '\u{30fc}')]
+
+// Writes each piece as its characters, with `=glyph` if a rule chose it.
+fn page(house: GlyphTable, text: Str, direction: Direction = :vertical) -> Text {
+  house
+    .shape(text, direction, char => u32(char))
+    .map(piece => {
+      text[piece.start..piece.end] + if piece.rule is none { "" } else { "={piece.glyph}" }
+    })
+    .join(" ")
+}
+
+test "only a number of exactly two digits is joined" {
+  var house = GlyphTable.new()
+  alone = Conditions { before: :except(digits), after: :except(digits) }
+  for n in 0..100 {
+    house.add_when(n.zero_pad(2), :vertical, u32(100 + n), alone)
+  }
+
+  text = "2027年12月123頁"
+  expect page(house, text) == "2 0 2 7 年 12=112 月 1 2 3 頁"
+  joined = house.shape(text, :vertical, _ => 0)[5]
+  expect joined.start == 7 and joined.end == 9
+  expect page(house, "12") == "12=112"
+}
+
+test "a neighbour counts even if it's inside another rule's piece" {
+  var house = GlyphTable.new()
+  house.add_when("トン", :vertical, 201, Conditions {
+    before: :only(digits),
+    after: :except(katakana),
+  })
+
+  house.add("12", :vertical, 112)
+
+  text = "ワシントンで12トン"
+  expect page(house, text) == "ワ シ ン ト ン で 12=112 トン=201"
+  unit = house.shape(text, :vertical, _ => 0)[7]
+  expect unit.start == 20 and unit.end == 26
+  expect page(house, "トン") == "ト ン"
+  expect page(house, "3トンネル") == "3 ト ン ネ ル"
+}
+
+test "a barred rule gives way to the general one, then to shorter ones, then to the font" {
+  var house = GlyphTable.new()
+  house.add_when("キロメートル", :vertical, 301, Conditions { before: :only(digits) })
+  house.add_when("キロメートル", :general, 302, Conditions { after: :except(katakana) })
+  house.add("キロ", :general, 303)
+  expect page(house, "5キロメートル") == "5 キロメートル=301"
+  expect page(house, "5キロメートル", :horizontal) == "5 キロメートル=302"
+  expect page(house, "数キロメートル") == "数 キロメートル=302"
+  expect page(house, "数キロメートルレース") == "数 キロ=303 メ ー ト ル レ ー ス"
+
+  expect house.withdraw("キロメートル", :general) == 302
+  expect page(house, "数キロメートル") == "数 キロ=303 メ ー ト ル"
+  expect page(house, "5キロメートル") == "5 キロメートル=301"
+}
+
+test "a selector bars only a rule that says so" {
+  var house = GlyphTable.new()
+  selectors: List<CharRange> = [
+    CharRange('\u{fe00}', '\u{fe0f}'),
+    CharRange('\u{e0100}', '\u{e01ef}'),
+  ]
+  house.add_when("株式会社", :vertical, 401, Conditions { after: :except(selectors) })
+  house.add("株式", :general, 402)
+  house.add("社\u{fe00}", :general, 403)
+  house.add("。", :vertical, 404)
+  expect page(house, "株式会社。") == "株式会社=401 。=404"
+  expect page(house, "株式会社\u{fe00}") == "株式=402 会 社\u{fe00}=403"
+  expect page(house, "株式会社\u{e0100}") == "株式=402 会 社 \u{e0100}"
+  expect page(house, "。\u{fe00}") == "。=404 \u{fe00}"
+}
+
+test "a rule for one character may have conditions" {
+  var house = GlyphTable.new()
+  house.add("ー", :general, 501)
+  house.add_when("ー", :vertical, 502, Conditions {
+    before: :only(katakana + [CharRange('𠮷', '𠮷')]),
+  })
+
+  text = "ーカーーあー𠮷ー"
+  expect page(house, text) == "ー=501 カ ー=502 ー=502 あ ー=501 𠮷 ー=502"
+  expect house.match_at(text, 6, :vertical) == Match { size: 3, glyph: 502, scope: :vertical }
+  expect house.match_at(text, 0, :vertical) == Match { size: 3, glyph: 501, scope: :general }
+  expect house.longest_match(text, :vertical) == house.match_at(text, 0, :vertical)
+  expect house.match_at(text, each(3, 7, 25, 26), :vertical) is none
+}
+
+test "conditions are the same however their ranges were written, and go with their rule" {
+  var house = GlyphTable.new()
+  scattered: List<CharRange> = [CharRange('5', '9'), CharRange('0', '4'), CharRange('3', '6')]
+  house.add_when("12", :vertical, 112, Conditions { before: :except(scattered) })
+  expect house.conditions("12", :vertical) == Conditions { before: :except(digits) }
+  expect house.get("12", :vertical) == 112 and house.conditions("12", :general) is none
+
+  house.add_when("12", :vertical, 112, Conditions { before: :except(digits), after: :except([]) })
+  expect house.rule_count == 1
+  expect house.add("12", :vertical, 112) fails :conflict(112)
+  other =
+    each(Conditions {}, Conditions { before: :only(digits) }, Conditions { after: :except(digits) })
+  expect house.add_when("12", :vertical, 112, other) fails :conflict(112)
+  expect house.add_when("12", :vertical, 113, Conditions {
+    before: :except(digits),
+  }) fails :conflict(112)
+
+  expect house.withdraw("12", :vertical) == 112 and house.conditions("12", :vertical) is none
+  house.add("12", :vertical, 112)
+  expect page(house, "123") == "12=112 3" and page(house, "012") == "0 12=112"
+  expect house.conditions("12", :vertical) == Conditions {}
+}
+
+test "refusals come in order, and change nothing" {
+  var house = GlyphTable.new()
+  house.add("12", :vertical, 112)
+  backwards = Conditions { before: :only([]), after: :except([CharRange('9', '0')]) }
+  empty = Conditions { before: :only([]), after: :except(digits) }
+  expect house.add_when("12", :vertical, 999, backwards) fails :backwards_range
+  expect house.add_when("12", :vertical, 999, empty) fails :empty_only
+  expect house.add_when("", :vertical, 999, each(backwards, empty)) fails :empty_sequence
+  expect house.add_when("12", :vertical, 112, Conditions {
+    after: :except(digits),
+  }) fails :conflict(112)
+
+  expect house.rule_count == 1 and page(house, "123") == "12=112 3"
+}
+
+test "neighbours are seen however far they are from the text's start" {
+  var house = GlyphTable.new()
+  marks: List<CharRange> = [CharRange('！', '！'), CharRange('？', '？')]
+  house.add_when("！？", :vertical, 801, Conditions {
+    before: :except(marks),
+    after: :except(marks),
+  })
+
+  for n in 0..=5000 {
+    pieces = house.shape("あ".repeat(n) + "！？あ！！？あ！？？", :vertical, _ => 0)
+    expect pieces.size == n + 9 and pieces[n].glyph == 801 and pieces[n].end == 3 * n + 6
+    expect pieces.count(piece => piece.rule is not none) == 1
+  }
+}
+
+expect "{ConditionalRefusal.backwards_range}"
+  == "a range's first character can't come after its last"
+
+expect "{ConditionalRefusal.empty_only}" == "an `only` condition needs at least one character"
+expect "{ConditionalRefusal.conflict(7)}" == "{Refusal.conflict(7)}"
+expect "{ConditionalRefusal.empty_sequence}" == "{Refusal.empty_sequence}"
