@@ -287,15 +287,18 @@ pub fn GlyphTable.match_at(self, text: Str, at: Int, direction: Direction) -> Ma
 pub fn GlyphTable.probe_count(self, text: Str) -> Int {
   claim never panics
   claim terminates
+  claim @are_few(result, text, 0, :vertical)
 
-  // If no rule has more than n characters and none has conditions, that's at most 1 + ⌈log₂ n⌉.
-  claim every n: Size {
-    if n >= 1 and model.are_within(@book.index.rules, n) and @is_unconditional() {
-      result <= 1 + (n - 1).bit_width()
-    }
-  }
+  @probe_count_at(text, 0, :vertical)
+}
 
-  @book.search(text, 0, :vertical).probes
+// Returns how many lengths `match_at` probes, including in the searches that barred rules cause.
+pub fn GlyphTable.probe_count_at(self, text: Str, at: Int, direction: Direction) -> Int {
+  claim never panics
+  claim terminates
+  claim @are_few(result, text, at, direction)
+
+  @book.search(text, at, direction).probes
 }
 
 // A page depends only on the rules in force, with their conditions, and not on the order in which
@@ -385,6 +388,17 @@ spec fn GlyphTable.is_best(self, best: Match?, text: Str, at: Int, direction: Di
     and every further in end + 1..=text.size {
       every scope: Scope { not @applies(text, at, further, scope, direction) }
     }
+}
+
+// If no rule has more than n characters, a search takes at most 1 + ⌈log₂ n⌉ probes. There's one
+// search at byte `at`, and at most one more for each rule that's barred there.
+spec fn GlyphTable.are_few(self, probes: Int, text: Str, at: Int, direction: Direction) -> Bool {
+  barred = @book.in_force().barred_count(text, at, text.size - at, direction)
+  (if @is_unconditional() { barred == 0 }) and every n: Size {
+    if n >= 1 and model.are_within(@book.index.rules, n) {
+      probes <= (1 + barred) * (1 + (n - 1).bit_width())
+    }
+  }
 }
 
 // Whether every rule but the one for this sequence and scope is as it was `before`.

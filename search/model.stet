@@ -186,6 +186,27 @@ pub spec fn InForce.winner(self, text: Str, at: Int, direction: Direction) -> Ma
   @winner_within(text, Size(at), Size(text.size - at), direction)
 }
 
+// How many rules of up to `size` bytes would apply at byte `at`, but for their conditions.
+pub spec fn InForce.barred_count(
+  self,
+  text: [u8],
+  at: Int,
+  size: Int,
+  direction: Direction,
+) -> Int {
+  opaque
+
+  decreases size
+  claim result >= 0
+
+  if size <= 0 or at < 0 or at + size > text.size or text.size > 1 << 48 { return 0 }
+  own = glyphs_of(@rules, text[at..at + size])
+  left = @unbarred(text, Size(at), Size(size))
+  Int(left.general != own.general)
+    + Int(direction is :vertical and left.vertical != own.vertical)
+    + @barred_count(text, at, size - 1, direction)
+}
+
 // Whether the pieces cover `text[..end]` in order, with no gap or overlap, and each has at least
 // one whole character.
 pub spec fn divides(pieces: [Piece], text: Str, end: Int) -> Bool {

@@ -145,6 +145,26 @@ test "neighbours are seen however far they are from the text's start" {
   }
 }
 
+// The claim on `probe_count_at` is only a limit, which a count that was too low would meet.
+test "the probes of each search past a barred rule are counted" {
+  var house = GlyphTable.new()
+  house.add_when("キロメートル", :vertical, 1, Conditions { before: :only(digits) })
+  house.add_when("キロ", :general, 2, Conditions { before: :only(digits) })
+
+  // The way to キロメートル is through lengths 1, 5 and 6.
+  expect house.probe_count_at("5キロメートル", 1, :vertical) == 3
+
+  // Then キロメート is probed at lengths 1 and 5, and キ at length 1.
+  expect house.probe_count_at("数キロメートル", 3, :vertical) == 3 + 2 + 1
+  expect house.probe_count("キロメートル") == 3 + 2 + 1
+  expect house.probe_count_at("数キロメートル", 3, :horizontal) == 3 + 1
+  expect house.probe_count_at("数キロメートル", each(-1, 4, 21, 22), :vertical) == 0
+
+  // The general rule for the same sequence needs no search of its own.
+  house.add("キロメートル", :general, 3)
+  expect house.probe_count("キロメートル") == 3
+}
+
 expect "{ConditionalRefusal.backwards_range}"
   == "a range's first character can't come after its last"
 
