@@ -1,9 +1,18 @@
 // Makes up a publisher's house rules and a book of Japanese prose, the same on every run.
 
 import random { Rng }
-import tategaki { Glyph, Scope }
+import tategaki { CharRange, Conditions, Glyph, GlyphTable, Scope }
 
-pub data Rule { sequence: Text, scope: Scope, glyph: Glyph }
+pub data Rule { sequence: Text, scope: Scope, glyph: Glyph, conditions: Conditions? = none }
+
+pub fn Rule.add_to(self, edit house: GlyphTable) {
+  if @conditions is some(conditions) {
+    house.add_when(@sequence, @scope, @glyph, conditions)
+  } else {
+    house.add(@sequence, @scope, @glyph)
+  }
+}
+
 pub data Page { running_head: Text, paragraphs: List<Text> }
 
 // The rules that go and come after ten pages.
@@ -198,4 +207,21 @@ pub fn make_book(page_count: Size = 500) -> Book {
   }
 
   Book { rules, pages: List.filled_by(page_count, _ => writer.page()), revisions }
+}
+
+// Joins two digits only if they stand alone, and a unit only if it's a whole word after a number.
+pub fn Book.add_conditions(edit self) {
+  for edit rule in @rules { rule.add_conditions() }
+  for edit revision in @revisions {
+    for edit rule in revision.added { rule.add_conditions() }
+  }
+}
+
+fn Rule.add_conditions(edit self) {
+  digits: List<CharRange> = [CharRange('0', '9')]
+  if @sequence.bytes.all(byte => byte.is_digit()) {
+    @conditions = Conditions { before: :except(digits), after: :except(digits) }
+  } else if units.words().any(unit => @sequence.contains(unit)) {
+    @conditions = Conditions { before: :only(digits), after: :except([CharRange('ァ', 'ー')]) }
+  }
 }

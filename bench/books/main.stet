@@ -1,5 +1,6 @@
 // Times a publisher's list of books, each set page by page from a new table of house rules. The
-// argument is the number of books. The checksum goes to standard output, and the times to the log.
+// first argument is the number of books. If `conditions` follows it, the digit and unit rules have
+// conditions. The checksum goes to standard output, and the times to the log.
 
 import tategaki { Direction, Glyph, GlyphTable }
 import ./library { Book, pages_per_revision }
@@ -20,14 +21,14 @@ fn Press.set_text(edit self, house: GlyphTable, text: Str, direction: Direction)
 fn Press.set_book(edit self, book: Book) {
   started = Clock.monotonic()
   var house = GlyphTable.new()
-  for rule in book.rules { house.add(rule.sequence, rule.scope, rule.glyph) }
+  for rule in book.rules { rule.add_to(edit house) }
 
   built = Clock.monotonic()
   for number, page in book.pages {
     if number > 0 and number % pages_per_revision == 0 {
       revision = book.revisions[number / pages_per_revision - 1]
       for rule in revision.withdrawn { _ = house.withdraw(rule.sequence, rule.scope) }
-      for rule in revision.added { house.add(rule.sequence, rule.scope, rule.glyph) }
+      for rule in revision.added { rule.add_to(edit house) }
     }
 
     @set_text(house, page.running_head, :horizontal)
@@ -44,7 +45,9 @@ fn nanoseconds_each(time: Duration, count: Int) -> F64 {
 
 fn main() {
   book_count = Env.args().first()?.to_int() else 500
-  book = library.make_book()
+  var book = library.make_book()
+  if Env.args().get(1) is some(word) and word == "conditions" { book.add_conditions() }
+
   var press = Press {}
   for _ in 0..book_count { press.set_book(book) }
 
