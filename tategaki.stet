@@ -93,7 +93,7 @@ pub fn GlyphTable.add(edit self, sequence: Str, scope: Scope, glyph: Glyph) fail
   claim @rule_count == old @rule_count + Int(succeeds and (old self).rule(sequence, scope) is none)
 
   if sequence.is_empty() { fail :empty_sequence }
-  if @book.add(sequence, scope, glyph, Conditions {}) is some(existing) {
+  if @book.add(sequence, scope, glyph) is some(existing) {
     if existing != glyph or not @book.conditions_for(sequence, scope).is_empty() {
       fail :conflict(existing)
     }
@@ -142,7 +142,7 @@ pub fn GlyphTable.add_when(
   if conditions.has_empty_only() { fail :empty_only }
 
   tidy = conditions.tidied()
-  if @book.add(sequence, scope, glyph, tidy) is some(existing) {
+  if @book.add(sequence, scope, glyph) is some(existing) {
     if existing != glyph or @book.conditions_for(sequence, scope) != tidy {
       fail :conflict(existing)
     }
@@ -150,6 +150,7 @@ pub fn GlyphTable.add_when(
     return
   }
 
+  if not tidy.is_empty() { @book.restrict(sequence, scope, tidy) }
   @rule_count += 1
 }
 

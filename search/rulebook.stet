@@ -35,22 +35,13 @@ pub spec fn Rulebook.in_force(self) -> InForce {
 
 pub fn Rulebook.new() -> Rulebook { Rulebook {} }
 
-// Stores a rule and returns none, unless the sequence has one in that scope. Then it returns that
-// glyph, and changes nothing. The conditions have to be tidy.
-pub inline fn Rulebook.add(
-  edit self,
-  sequence: Str,
-  scope: Scope,
-  glyph: Glyph,
-  conditions: Conditions,
-) -> Glyph? {
+// Stores a rule with no conditions and returns none, unless the sequence has one in that scope.
+// Then it returns that glyph, and changes nothing.
+pub inline fn Rulebook.add(edit self, sequence: Str, scope: Scope, glyph: Glyph) -> Glyph? {
   require not sequence.is_empty()
 
   if @index.add(sequence, scope, glyph) is some(existing) { return existing }
-  if not (conditions.is_empty() and @conditional.is_empty()) {
-    @follow_change(sequence, scope, conditions)
-  }
-
+  if @conditional.has(sequence) { @set_conditions(sequence, scope, Conditions {}) }
   none
 }
 
@@ -59,28 +50,34 @@ pub fn Rulebook.remove(edit self, sequence: Str, scope: Scope) {
   require not sequence.is_empty()
 
   @index.remove(sequence, scope)
-  if not @conditional.is_empty() { @follow_change(sequence, scope, Conditions {}) }
+  if @conditional.has(sequence) { @set_conditions(sequence, scope, Conditions {}) }
 }
 
-// Follows a change that the index has made to one rule, which now has these conditions.
-fn Rulebook.follow_change(edit self, sequence: Str, scope: Scope, conditions: Conditions) {
+// Gives tidy conditions to a rule that's stored.
+pub fn Rulebook.restrict(edit self, sequence: Str, scope: Scope, take conditions: Conditions) {
   require not sequence.is_empty()
 
-  var own = @conditional.swap_remove(sequence) else Conditional {}
+  if not @conditional.has(sequence) { @conditional[sequence] = Conditional {} }
+  @set_conditions(sequence, scope, conditions)
+}
+
+// Changes one rule's conditions, and brings the copy of the sequence's glyphs up to date.
+fn Rulebook.set_conditions(edit self, sequence: Str, scope: Scope, take conditions: Conditions) {
+  require not sequence.is_empty()
+
+  @conditions = proof_only(@conditions.with_entry((sequence, scope), conditions))
+  edit own = @conditional[sequence]
+  own.glyphs = @index.glyphs(sequence)
   match scope {
     :general => own.general = conditions
     :vertical => own.vertical = conditions
   }
 
   has_conditions = not (own.general.is_empty() and own.vertical.is_empty())
-  if has_conditions {
-    own.glyphs = @index.glyphs(sequence)
-    @conditional[sequence] = own
-  }
+  if not has_conditions { @conditional.swap_remove(sequence) }
 
   (first, end) = utf8.code_at(sequence, 0)
   if end == sequence.size { @index.set_watched(first, has_conditions) }
-  @conditions = proof_only(@conditions.with_entry((sequence, scope), conditions))
 }
 
 // Returns a rule's conditions, which are empty if it has none or isn't in force.
@@ -99,9 +96,9 @@ pub inline fn Rulebook.search_at(
   at: Size,
   direction: Direction,
 ) -> Search {
-  search = @index.search_at(edit reader, at, direction)
-  if @conditional.is_empty() or search.best is none { return search }
-  @pass_barred(search, reader.text, at, direction)
+  // This is tested first, so that the plain search has no more to keep in registers.
+  if @conditional.is_empty() { return @index.search_at(edit reader, at, direction) }
+  @search_past_barred(edit reader, at, direction)
 }
 
 // Finds the rule that wins at byte `at` of `text`, or none if no character starts there.
@@ -112,8 +109,14 @@ pub fn Rulebook.search(self, text: Str, at: Int, direction: Direction) -> Search
   @search_at(edit reader, at, direction)
 }
 
-// Goes on from the index's `first` search at byte `at`, until it has a rule that isn't barred.
-fn Rulebook.pass_barred(self, first: Search, text: Str, at: Size, direction: Direction) -> Search {
+fn Rulebook.search_past_barred(
+  self,
+  edit reader: Reader,
+  at: Size,
+  direction: Direction,
+) -> Search {
+  text = reader.text
+  first = @index.search_at(edit reader, at, direction)
   var best = first.best, probes = first.probes
   while best is some(found) {
     sequence = text[at..at + found.size]

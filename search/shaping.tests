@@ -3,13 +3,15 @@ import ./conditions { CharRange, Conditions }
 // A `settle` that left every character to the search would meet every claim, but be much slower.
 test "ordinary characters and rules for one character are settled without a search" {
   var book = Rulebook.new()
-  _ = book.add("。", :vertical, 1, Conditions {})
-  _ = book.add("株式", :general, 2, Conditions {})
+  _ = book.add("。", :vertical, 1)
+  _ = book.add("株式", :general, 2)
 
   // Conditions cost no search, except at a character whose own rule still has some.
   after_digits = Conditions { before: :only([CharRange('0', '9')]) }
-  _ = book.add("株主", :general, 3, after_digits)
-  _ = book.add("。", :general, 4, after_digits)
+  _ = book.add("株主", :general, 3)
+  book.restrict("株主", :general, after_digits)
+  _ = book.add("。", :general, 4)
+  book.restrict("。", :general, after_digits)
   book.remove("。", :general)
 
   ordinary = "その株を売った。".repeat(each(1, 20))
