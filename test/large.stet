@@ -1,7 +1,7 @@
 // Runs the built package on inputs that are too large for the other tests, and on the shapes of
 // rules that make a change touch the most markers.
 
-import tategaki { Direction, Glyph, GlyphTable, Piece }
+import tategaki { CharRange, Conditions, Direction, Glyph, GlyphTable, Piece }
 import /bench/books/library
 
 data Wrong { what: Text }
@@ -62,11 +62,49 @@ fn rules_with_one_beginning() {
   check(markers.all(marker => glyphs(house, marker + "号") == [1]), "the longer rules")
 }
 
-// Only a built program runs the vector instructions, and `longest_match` doesn't use them.
-fn whole_book() {
-  book = library.make_book()
+// Each rule begins the next, and all but the first are barred unless a digit comes before them.
+fn barred_rules() {
+  after_digit = Conditions { before: :only([CharRange('0', '9')]) }
   var house = GlyphTable.new()
-  for rule in book.rules { house.add(rule.sequence, rule.scope, rule.glyph) }
+  house.add("―", :general, 1)
+  for length in 2..=2000 {
+    house.add_when("―".repeat(length), :general, u32(length), after_digit)
+  }
+
+  dashes = "―".repeat(2000)
+  check(glyphs(house, "5" + dashes) == [0, 2000], "the rule that isn't barred")
+  check(glyphs(house, dashes[..3 * 500]) == List.filled(500, u32(1)), "the barred rules' pieces")
+  check(house.longest_match(dashes, :vertical)?.glyph == 1, "the rule behind the barred ones")
+  check(2000 <= house.probe_count(dashes) <= 2000 * 12, "the probes for the barred rules")
+}
+
+// A range for every other character, from the last to the first, and a text with every character.
+fn many_ranges() {
+  chars = List.filled_by(0x11_0000, code => Char.of(u32(code))).filter_map(char => char)
+  ranges = chars.filter(char => Int(char) % 2 == 0).map(char => CharRange(char, char))
+  var house = GlyphTable.new(), text = ""
+  house.add_when("ー", :vertical, 1, Conditions { before: :only(ranges.reversed()) })
+  check(house.conditions("ー", :vertical) == Conditions { before: :only(ranges) }, "the ranges")
+
+  for char in chars { text.add("{char}ー。") }
+  set = glyphs(house, text)
+  for n, char in chars {
+    check(set[3 * n + 1] == 1 - Int(char) % 2, "the piece after character {n}")
+  }
+
+  every_char = Conditions { after: :only(chars.map(char => CharRange(char, char))) }
+  house.add_when("。", :vertical, 2, every_char)
+  joined = Conditions { after: :only([CharRange('\u{0}', '\u{10ffff}')]) }
+  check(house.conditions("。", :vertical) == joined, "the joined ranges")
+}
+
+// Only a built program runs the vector instructions, and `match_at` doesn't use them.
+fn whole_book(has_conditions: Bool) {
+  var book = library.make_book()
+  if has_conditions { book.add_conditions() }
+
+  var house = GlyphTable.new()
+  for rule in book.rules { rule.add_to(edit house) }
 
   for text in book.pages.flat_map(page => [page.running_head] + page.paragraphs) {
     for direction in Direction.all {
@@ -79,7 +117,7 @@ fn whole_book() {
 fn match_by_match(house: GlyphTable, text: Str, direction: Direction) -> List<Piece> {
   var pieces = List<Piece>(), start: Size = 0
   while text.bytes.decode_char(start) is some((char, size)) {
-    piece = if house.longest_match(text[start..], direction) is some(found) {
+    piece = if house.match_at(text, start, direction) is some(found) {
       Piece { start, end: start + found.size, glyph: found.glyph, rule: found.scope }
     } else {
       Piece { start, end: start + size, glyph: u32(char), rule: none }
@@ -93,9 +131,12 @@ fn match_by_match(house: GlyphTable, text: Str, direction: Direction) -> List<Pi
 }
 
 fn main() {
-  whole_book()
+  whole_book(has_conditions: false)
+  whole_book(has_conditions: true)
   long_text()
   long_rule()
   nested_rules()
   rules_with_one_beginning()
+  barred_rules()
+  many_ranges()
 }
