@@ -5,8 +5,10 @@
 
 pub module
 
-import ./search/conditions
-import ./search/markers
+part search/proofs/tategaki
+
+import ./search/conditions { tidy_form_is_unique }
+import ./search/markers { Search }
 import ./search/model { are_met, are_same, divides, follows_font }
 import ./search/rulebook { Rulebook }
 import ./search/rules
@@ -143,10 +145,9 @@ pub fn GlyphTable.add_when(
 
   tidy = conditions.tidied()
   if @book.add(sequence, scope, glyph) is some(existing) {
-    if existing != glyph or @book.conditions_for(sequence, scope) != tidy {
-      fail :conflict(existing)
-    }
-
+    stored = @book.conditions_for(sequence, scope)
+    proof if are_same(stored, conditions) { tidy_form_is_unique(stored, tidy) }
+    if existing != glyph or stored != tidy { fail :conflict(existing) }
     return
   }
 
@@ -177,6 +178,16 @@ pub fn GlyphTable.withdraw(edit self, sequence: Str, scope: Scope) -> Glyph? {
             and lost.scope == scope)
       }
     }
+  } by {
+    model.withdrawal_hides_none(
+      (old self).book.in_force(),
+      @book.in_force(),
+      sequence,
+      scope,
+      text,
+      at,
+      direction,
+    )
   }
 
   glyph = try @get(sequence, scope)
@@ -280,6 +291,7 @@ pub fn GlyphTable.match_at(self, text: Str, at: Int, direction: Direction) -> Ma
     result is none
   }
 
+  proof if text.is_boundary(at) { winner_is_best(self, text, at, direction) }
   @book.search(text, at, direction).best
 }
 
@@ -299,7 +311,9 @@ pub fn GlyphTable.probe_count_at(self, text: Str, at: Int, direction: Direction)
   claim terminates
   claim @are_few(result, text, at, direction)
 
-  @book.search(text, at, direction).probes
+  search = @book.search(text, at, direction)
+  proof few_probes_were_made(self, search, text, at, direction)
+  search.probes
 }
 
 // A page depends only on the rules in force, with their conditions, and not on the order in which
@@ -344,11 +358,7 @@ pub spec fn GlyphTable.rule_conditions(self, sequence: Str, scope: Scope) -> Con
 }
 
 // Whether no rule in force has conditions.
-pub spec fn GlyphTable.is_unconditional(self) -> Bool {
-  every sequence: Text {
-    every scope: Scope { @rule_conditions(sequence, scope) == Conditions {} }
-  }
-}
+pub spec fn GlyphTable.is_unconditional(self) -> Bool { @book.in_force().is_unconditional() }
 
 // The rule that wins at the start of a text, as `longest_match` returns it.
 pub spec fn GlyphTable.winner(self, text: Str, direction: Direction) -> Match? {

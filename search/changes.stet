@@ -8,6 +8,7 @@ pub inline fn Index.add(edit self, sequence: Str, scope: Scope, glyph: Glyph) ->
   require not sequence.is_empty()
   proved require @is_valid()
   claim @is_valid() and result == (old @rules).get((sequence, scope))
+  claim @screen.keeps_watching(old @screen, none)
   claim if result is none {
     identical(@rules, changed(old @rules, sequence, scope, glyph))
   } else {
@@ -30,6 +31,7 @@ fn Index.add_to_entry(edit self, sequence: Str, scope: Scope, glyph: Glyph) -> G
   require not sequence.is_empty()
   proved require @is_valid(), utf8.length(sequence) != 2
   claim @is_valid() and result == (old @rules).get((sequence, scope))
+  claim @screen.keeps_watching(old @screen, none)
   claim if result is none {
     identical(@rules, changed(old @rules, sequence, scope, glyph))
   } else {
@@ -64,6 +66,7 @@ pub fn Index.remove(edit self, sequence: Str, scope: Scope) {
   require not sequence.is_empty()
   proved require @is_valid(), @rules.has((sequence, scope))
   claim @is_valid() and identical(@rules, changed(old @rules, sequence, scope, none))
+  claim @screen.keeps_watching(old @screen, none)
 
   proof {
     utf8.first_chars_end(sequence)
@@ -89,6 +92,10 @@ pub fn Index.remove(edit self, sequence: Str, scope: Scope) {
 
 // Records whether the screen has to leave a character to the search, whatever comes after it.
 pub fn Index.set_watched(edit self, code: u32, is_watched: Bool) {
+  proved require @is_valid(), utf8.is_code(code)
+  claim @is_valid() and identical(@rules, old @rules)
+  claim @screen.keeps_watching(old @screen, code) and if is_watched { @screen.is_watched(code) }
+
   @screen.set_watched(code, is_watched)
 }
 

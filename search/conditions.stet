@@ -1,5 +1,10 @@
 // What a rule may ask of the characters on either side of its sequence.
 
+part proofs/conditions
+
+import ./model { are_apart, are_same, are_tidy, holds, is_met, is_same, is_tidy, ranges_of }
+import ./utf8
+
 // The characters from `first` to `last`, including both.
 pub data CharRange { first: Char, last: Char }
 
@@ -18,6 +23,8 @@ pub fn Conditions.has_backwards_range(self) -> Bool {
 }
 
 fn runs_backwards(condition: Condition?) -> Bool {
+  claim result == model.runs_backwards(condition)
+
   condition is some(:only(ranges) | :except(ranges))
     and ranges.any(range => range.first > range.last)
 }
@@ -28,12 +35,16 @@ pub fn Conditions.has_empty_only(self) -> Bool {
 
 // Returns the one way of writing these conditions that's stored, so that `==` can compare them.
 pub fn Conditions.tidied(self) -> Conditions {
-  require not @has_backwards_range()
+  proved require not @has_backwards_range(), not @has_empty_only()
+  claim are_tidy(result) and are_same(result, self)
 
   Conditions { before: tidy(@before), after: tidy(@after) }
 }
 
 fn tidy(condition: Condition?) -> Condition? {
+  proved require not model.runs_backwards(condition), condition is not some(:only([]))
+  claim is_tidy(result) and is_same(result, condition)
+
   match try condition {
     :only(ranges) => :only(joined(ranges))
     :except([]) => none
@@ -43,8 +54,20 @@ fn tidy(condition: Condition?) -> Condition? {
 
 // Sorts the ranges, and joins those that overlap or touch.
 fn joined(ranges: [CharRange]) -> List<CharRange> {
+  proved require every range in ranges { range.first <= range.last }
+  claim are_apart(result) and result.is_empty() == ranges.is_empty()
+  claim every char: Char { holds(result, Int(char)) == holds(ranges, Int(char)) }
+
+  sorted = ranges.sorted_by(range => Int(range.first))
   var apart = List<CharRange>()
-  for range in ranges.sorted_by(range => Int(range.first)) {
+  for n, range in sorted {
+    invariant are_apart(apart) and apart.is_empty() == (n == 0)
+    invariant every kept in apart {
+      every later in sorted[n..] { kept.first <= later.first }
+    }
+
+    invariant every char: Char { holds(apart, Int(char)) == holds(sorted[..n], Int(char)) }
+
     if edit apart.last() is some(previous) and Int(range.first) <= code_after(previous.last) {
       previous.last = max(previous.last, range.last)
     } else {
@@ -62,11 +85,22 @@ fn code_after(char: Char) -> Int {
 
 // Returns whether the neighbours of `text[start..end]` meet these conditions, which are tidy.
 pub fn Conditions.are_met(self, text: Str, start: Size, end: Size) -> Bool {
+  proved require are_tidy(self), text.is_boundary(start), text.is_boundary(end)
+  claim result == model.are_met(self, text, start, end)
+
+  proof {
+    if start > 0 { utf8.char_before(text, start) }
+    if end < text.size { utf8.char_is_whole(text, end) }
+  }
+
   var preceding = text[..start], following = text[end..]
   allows(@before, preceding.next_back()) and allows(@after, following.next_char())
 }
 
 fn allows(condition: Condition?, neighbour: Char?) -> Bool {
+  proved require is_tidy(condition)
+  claim result == is_met(condition, neighbour.map(char => u32(char)))
+
   match condition else return true {
     :only(ranges) => neighbour is some(char) and has(ranges, char)
     :except(ranges) => not (neighbour is some(char) and has(ranges, char))
@@ -74,6 +108,9 @@ fn allows(condition: Condition?, neighbour: Char?) -> Bool {
 }
 
 fn has(ranges: [CharRange], char: Char) -> Bool {
+  proved require are_apart(ranges)
+  claim result == holds(ranges, Int(char))
+
   ranges.get(ranges.partition_point(range => range.last < char)) is some(range)
     and range.first <= char
 }

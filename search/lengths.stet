@@ -61,7 +61,7 @@ pub spec fn top_step(steps: Size) -> Size {
 pub spec fn width(steps: Size) -> Int {
   opaque
 
-  claim result >= 0
+  claim 0 <= result <= 57
 
   steps.bit_width()
 }

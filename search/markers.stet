@@ -70,7 +70,7 @@ pub inline fn Index.search_at(self, edit reader: Reader, at: Size, direction: Di
   proved require @is_searchable(), reader.text.is_boundary(at), reader.position() <= at
   spec rest = (old reader).text[at..]
   claim result.best == longest(@rules, rest, rest.size, direction)
-  claim result.probes <= @probe_limit(rest)
+  claim 0 <= result.probes <= @probe_limit(rest)
   claim reader.text == old reader.text and reader.position() <= at
 
   text = reader.text
@@ -144,7 +144,7 @@ pub inline fn Index.search_at(self, edit reader: Reader, at: Size, direction: Di
 pub fn Index.search(self, text: Str, direction: Direction) -> Search {
   proved require @is_searchable()
   claim result.best == longest(@rules, text, text.size, direction)
-  claim result.probes <= @probe_limit(text)
+  claim 0 <= result.probes <= @probe_limit(text)
 
   var reader = Reader.new(text)
   @search_at(edit reader, 0, direction)

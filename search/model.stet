@@ -275,3 +275,26 @@ pub spec fn InForce.is_same_as(self, other: InForce) -> Bool {
     }
   }
 }
+
+// Whether no rule has conditions.
+pub spec fn InForce.is_unconditional(self) -> Bool {
+  every sequence: Text {
+    every scope: Scope { conditions_of(@conditions, sequence, scope) == Conditions {} }
+  }
+}
+
+// Whether every rule but the one for this sequence and scope has the conditions that it had
+// `before`.
+pub spec fn keeps_other_conditions(
+  now: RuleConditions,
+  before: RuleConditions,
+  sequence: Str,
+  scope: Scope,
+) -> Bool {
+  every other: Text {
+    every other_scope: Scope {
+      (other == sequence and other_scope == scope)
+        or conditions_of(now, other, other_scope) == conditions_of(before, other, other_scope)
+    }
+  }
+}

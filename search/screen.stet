@@ -44,6 +44,11 @@ pub inline fn Lookup.needs_search(self, class: Class, next: Class) -> Bool {
   (@leads[class] & @follows[next]) != 0
 }
 
+// Whether two classes would need a search even if the first weren't watched.
+spec fn Lookup.has_link(self, class: Class, next: Class) -> Bool {
+  (@leads[class] & @follows[next] & ~every_follow) != 0
+}
+
 pub type Screen {
   pub readonly classes: Box<[Class; 1 << 16]>,
   lookups: Box<[Lookup; 2]>,
@@ -92,7 +97,7 @@ pub spec fn Screen.is_linked(self, first: u32, second: u32, direction: Direction
     or follower == searched
     or (leader != unmentioned
       and follower != unmentioned
-      and @lookups.value[Int(direction)].needs_search(leader, follower))
+      and @lookups.value[Int(direction)].has_link(leader, follower))
 }
 
 // Whether the screen sends this character to the search, whatever comes after it.
@@ -216,15 +221,19 @@ fn Screen.link_units(edit self, first: Unit, second: Unit, scope: Scope) {
 }
 
 inline fn Lookup.link(edit self, leader: Class, follower: Class) {
-  claim @needs_search(leader, follower) and @rules == old @rules and @glyphs == old @glyphs
+  claim @has_link(leader, follower) and @rules == old @rules and @glyphs == old @glyphs
   claim every used: Size {
     if (old self).is_valid(used) { @is_valid(used) }
   }
 
   claim every class: Class {
     every next: Class {
-      if (old self).needs_search(class, next) { @needs_search(class, next) }
+      if (old self).has_link(class, next) { @has_link(class, next) }
     }
+  }
+
+  claim every class: Class {
+    (@leads[class] & every_follow) == (old @leads[class] & every_follow)
   }
 
   bit = u32(4) << (follower % 30)
@@ -253,13 +262,26 @@ pub fn Screen.set_watched(edit self, code: u32, is_watched: Bool) {
 
   class = @class_for(unit_of(code))
   if class == searched { return }
-  for edit lookup in @lookups.value {
-    if is_watched {
-      lookup.leads[class] |= every_follow
-    } else {
-      lookup.leads[class] &= ~every_follow
-    }
+  @lookups.value[Int(Direction.vertical)].set_watched(class, is_watched)
+  @lookups.value[Int(Direction.horizontal)].set_watched(class, is_watched)
+}
+
+fn Lookup.set_watched(edit self, watched: Class, is_watched: Bool) {
+  claim @rules == old @rules and @glyphs == old @glyphs
+  claim every used: Size {
+    if (old self).is_valid(used) and watched != searched { @is_valid(used) }
   }
+
+  claim every class: Class {
+    every next: Class { @has_link(class, next) == (old self).has_link(class, next) }
+  }
+
+  claim every class: Class {
+    ((@leads[class] & every_follow) != 0)
+      == if class == watched { is_watched } else { (old @leads[class] & every_follow) != 0 }
+  }
+
+  if is_watched { @leads[watched] |= every_follow } else { @leads[watched] &= ~every_follow }
 }
 
 fn Screen.class_for(edit self, unit: Unit) -> Class {

@@ -8,7 +8,7 @@ import ./markers { is_screened }
 import ./model { InForce, divides, follows_font, is_right }
 import ./pairs { first_two }
 import ./reader { Reader }
-import ./rulebook { Rulebook }
+import ./rulebook { Rulebook, is_watching }
 import ./rules { Direction, Glyph, Glyphs, Match, Piece, Scope }
 import ./screen { Class, Lookup, Screen, Unit, settled_is_known, unknown }
 import ./utf8

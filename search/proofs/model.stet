@@ -70,9 +70,152 @@ pub proof fn same_rules_give_same_winner(
   a: InForce,
   b: InForce,
   text: Str,
-  at: Int,
+  at: Size,
+  size: Size,
   direction: Direction,
 ) {
   require a.is_same_as(b)
-  claim a.winner(text, at, direction) == b.winner(text, at, direction)
+  decreases size
+  claim a.winner_within(text, at, size, direction) == b.winner_within(text, at, size, direction)
+
+  prove a.unbarred(text, at, size) == b.unbarred(text, at, size)
+
+  if size > 0 {
+    same_rules_give_same_winner(a, b, text, at, Size(size - 1), direction)
+  }
+}
+
+pub proof fn withdrawal_hides_none(
+  before: InForce,
+  now: InForce,
+  sequence: Str,
+  scope: Scope,
+  text: Str,
+  at: Int,
+  direction: Direction,
+) {
+  require sequence.size <= 1 << 48, text.size <= 1 << 48
+  require identical(now.rules, changed(before.rules, sequence, scope, none))
+  require keeps_other_conditions(now.conditions, before.conditions, sequence, scope)
+
+  spec winner = before.winner(text, at, direction)
+  claim now.winner(text, at, direction) == winner
+    or (winner is some(lost)
+      and lost.size == sequence.size
+      and text.bytes[at..].starts_with(sequence)
+      and lost.scope == scope)
+
+  change_leaves_others(before.rules, sequence, scope, none)
+  if text.is_boundary(at) {
+    prove every size: Size {
+      left = before.unbarred(text, Size(at), size)
+      now.unbarred(text, Size(at), size)
+        == if size == sequence.size and text.bytes[at..].starts_with(sequence) {
+          left.with_glyph(scope, none)
+        } else {
+          left
+        }
+    }
+
+    prove every size: Size {
+      had = before.applying(text, Size(at), size, direction)
+      now.applying(text, Size(at), size, direction) == had
+        or (had?.scope == scope
+          and size == sequence.size
+          and text.bytes[at..].starts_with(sequence))
+    }
+  }
+}
+
+// No rule that's longer than the longest of all applies, or is barred.
+pub proof fn longest_bounds_winner(
+  in_force: InForce,
+  text: Str,
+  at: Size,
+  size: Size,
+  direction: Direction,
+) {
+  require text.size <= 1 << 48, at + size <= text.size
+  decreases size
+
+  spec most = size_of(longest(in_force.rules, text.bytes[at..], size, direction))
+  claim in_force.winner_within(text, at, size, direction)
+    == in_force.winner_within(text, at, most, direction)
+  claim in_force.barred_count(text, at, size, direction)
+    == in_force.barred_count(text, at, most, direction)
+
+  if size > 0 {
+    prove text.bytes[at..][..size] == text.bytes[at..at + size]
+    longest_bounds_winner(in_force, text, at, Size(size - 1), direction)
+  }
+}
+
+// A sequence that has a rule gives the winner among those that long, unless each of its rules is
+// barred.
+pub proof fn rule_applies_unless_barred(
+  in_force: InForce,
+  text: Str,
+  at: Size,
+  size: Size,
+  direction: Direction,
+) {
+  require text.size <= 1 << 48, text.is_boundary(at)
+
+  spec found = rule_at(in_force.rules, text[at..], size, direction)
+
+  require found is not none
+
+  spec left = in_force.unbarred(text, at, size)
+  spec winner = in_force.winner_within(text, at, size, direction)
+  claim text.is_boundary(at + size)
+  claim found == glyphs_of(in_force.rules, text.bytes[at..at + size]).winner(size, direction)
+  claim if left.winner(size, direction) is some(applying) {
+    winner == applying
+  } else {
+    winner == in_force.winner_within(text, at, Size(size - 1), direction)
+      and in_force.barred_count(text, at, size, direction)
+        > in_force.barred_count(text, at, size - 1, direction)
+  }
+
+  rule_is_sequence(in_force.rules, text[at..], size, direction)
+  prove text.bytes[at..][..size] == text.bytes[at..at + size]
+}
+
+// The rules of under `size` bytes are all within the whole characters before that byte.
+pub proof fn beginning_has_shorter_rules(
+  rules: Rules,
+  text: Str,
+  size: Size,
+  beginning: Str,
+  direction: Direction,
+) {
+  require text.size <= 1 << 48, text.starts_with(beginning), beginning.size < size <= text.size
+  require every inside in beginning.size + 1..size { not text.is_boundary(inside) }
+  claim longest(rules, beginning, beginning.size, direction)
+    == longest(rules, text, Size(size - 1), direction)
+
+  longest_is_local(rules, text, beginning, beginning.size, direction)
+  if longest(rules, text, Size(size - 1), direction) is some(found) {
+    rule_is_sequence(rules, text, found.size, direction)
+  }
+}
+
+// Without conditions, the longest rule wins and none is barred.
+pub proof fn longest_wins(
+  in_force: InForce,
+  text: Str,
+  at: Size,
+  size: Size,
+  direction: Direction,
+) {
+  require text.size <= 1 << 48, at + size <= text.size, in_force.is_unconditional()
+  decreases size
+  claim in_force.winner_within(text, at, size, direction)
+    == longest(in_force.rules, text.bytes[at..], size, direction)
+  claim in_force.barred_count(text, at, size, direction) == 0
+
+  if size > 0 {
+    prove text.bytes[at..][..size] == text.bytes[at..at + size]
+    longest_wins(in_force, text, at, Size(size - 1), direction)
+  }
 }

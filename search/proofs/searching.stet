@@ -25,6 +25,9 @@ spec fn can_reach(ids: Ids, text: Str, reached: Size, steps: Size) -> Bool {
 
 // The most probes that a search of this text takes.
 pub spec fn Index.probe_limit(self, text: Str) -> Int {
+  claim 0 <= result <= 64
+
+  if text.size == 0 { return 0 }
   steps = if entry_for(@ids, text, 1) is some(id) and id < @entries.size {
     @entries[id].steps
   } else {
@@ -32,6 +35,18 @@ pub spec fn Index.probe_limit(self, text: Str) -> Int {
   }
 
   1 + max(width(steps), Int(@pairs.has_first(utf8.code(text, 0))))
+}
+
+// The limit depends only on a text's first character.
+pub proof fn beginning_takes_no_more(index: Index, text: Str, beginning: Str) {
+  require text.size <= 1 << 48, text.starts_with(beginning)
+  claim index.probe_limit(beginning) <= index.probe_limit(text)
+
+  if beginning.size > 0 {
+    utf8.first_chars_end(beginning)
+    utf8.beginning_agrees(text, beginning)
+    utf8.beginning_is_unique(text, utf8.beginning(beginning, 1))
+  }
 }
 
 // Each length on the way to an entry has one too, which has the next step.

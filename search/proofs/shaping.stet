@@ -32,6 +32,7 @@ spec data Scene {
 spec fn Scene.is_valid(self) -> Bool {
   @text.size <= 1 << 48
     and is_screened(@screen, @in_force.rules)
+    and is_watching(@screen, @in_force.conditions)
     and @window.shows(@text, @origin, @limit)
 }
 
@@ -115,7 +116,14 @@ pub proof fn pieces_are_unique(
   claim every n in 0..min(a.size, b.size) { are_alike(a[n], b[n]) }
 
   prove every piece in b { is_right(piece, a_rules, text, direction) } by {
-    model.same_rules_give_same_winner(a_rules, b_rules, text, piece.start, direction)
+    model.same_rules_give_same_winner(
+      a_rules,
+      b_rules,
+      text,
+      piece.start,
+      Size(text.size - piece.start),
+      direction,
+    )
   }
 
   prove every n in 0..min(a.size, b.size) { are_alike(a[n], b[n]) }
@@ -208,4 +216,13 @@ proof fn settled_is_right(scene: Scene, piece: Piece) {
     utf8.beginning_agrees(rest, rest[..other])
     utf8.first_chars_end(rest[..other])
   }
+
+  // So the only rule that could match is the character's own, which has no conditions.
+  model.longest_bounds_winner(scene.in_force, text, piece.start, rest.size, scene.direction)
+  prove rest[..size] == text.bytes[piece.start..piece.end]
+  prove every scope: Scope {
+    model.conditions_of(scene.in_force.conditions, rest[..size], scope).is_empty()
+  }
+
+  prove scene.in_force.unbarred(text, piece.start, size) == own
 }
