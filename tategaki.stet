@@ -362,11 +362,18 @@ pub spec fn GlyphTable.is_unconditional(self) -> Bool { @book.in_force().is_unco
 
 // The rule that wins at the start of a text, as `longest_match` returns it.
 pub spec fn GlyphTable.winner(self, text: Str, direction: Direction) -> Match? {
-  @winner_at(text, 0, direction)
+  @book.in_force().winner(text, 0, direction)
 }
 
 // The rule that wins at a byte of a text, as `match_at` returns it.
 pub spec fn GlyphTable.winner_at(self, text: Str, at: Int, direction: Direction) -> Match? {
+  // Without conditions, the text before that byte doesn't matter.
+  claim if @is_unconditional() and text.size <= 1 << 48 and text.is_boundary(at) {
+    result == @winner(text[at..], direction)
+  } by {
+    model.start_is_ignored(@book.in_force(), text, Size(at), direction)
+  }
+
   @book.in_force().winner(text, at, direction)
 }
 

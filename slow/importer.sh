@@ -24,6 +24,8 @@ readme_block text | diff - "$scratch/printed"
 
 sed 's|^import tategaki|import house/tategaki|' "$package/slow/caller.stet" >src/main.stet
 stet release
-test "$(out/main)" = "[1, 0, 102] 102 1"
+test "$(out/main)" = "[1, 0, 102] 102 1
+201 0
+withdraw the other rule"
 
 echo "importer: passed."

@@ -219,3 +219,13 @@ pub proof fn longest_wins(
     longest_wins(in_force, text, at, Size(size - 1), direction)
   }
 }
+
+pub proof fn start_is_ignored(in_force: InForce, text: Str, at: Size, direction: Direction) {
+  require text.size <= 1 << 48, text.is_boundary(at), in_force.is_unconditional()
+
+  spec rest = text[at..]
+  claim in_force.winner(text, at, direction) == in_force.winner(rest, 0, direction)
+
+  longest_wins(in_force, text, at, rest.size, direction)
+  longest_wins(in_force, rest, 0, rest.size, direction)
+}
