@@ -64,6 +64,7 @@ pub type GlyphTable { book: Rulebook, pub readonly rule_count: Size }
   claim @book.is_valid()
   // `rule_count` is the number of rules in force.
   claim @rule_count == @book.index.rules.size()
+  claim if @rule_count == 0 { @book.in_force().is_unconditional() }
 
 pub fn GlyphTable.new() -> GlyphTable {
   claim never panics
@@ -276,6 +277,11 @@ pub fn GlyphTable.longest_match(self, text: Str, direction: Direction) -> Match?
   claim terminates
   claim @is_best(result, text, 0, direction)
 
+  // Without conditions, no longer rule is even in force.
+  claim every size in (result?.size else 0) + 1..text.size + 1 {
+    if @is_unconditional() and text.is_boundary(size) { not @has_rule(text[..size], direction) }
+  }
+
   @match_at(text, 0, direction)
 }
 
@@ -301,6 +307,13 @@ pub fn GlyphTable.probe_count(self, text: Str) -> Int {
   claim never panics
   claim terminates
   claim @are_few(result, text, 0, :vertical)
+
+  // Without conditions, there's only one search.
+  claim every n: Size {
+    if @is_unconditional() and n >= 1 and model.are_within(@book.index.rules, n) {
+      result <= 1 + (n - 1).bit_width()
+    }
+  }
 
   @probe_count_at(text, 0, :vertical)
 }
@@ -433,4 +446,9 @@ spec fn GlyphTable.keeps_other_rules(
           and @rule_conditions(other, other_scope) == before.rule_conditions(other, other_scope))
     }
   }
+}
+
+spec fn GlyphTable.has_rule(self, sequence: Str, direction: Direction) -> Bool {
+  @rule(sequence, :general) is not none
+    or (direction is :vertical and @rule(sequence, :vertical) is not none)
 }
