@@ -2,11 +2,12 @@
 
 ## Open questions
 - **May a caller's own claims have to change?** Programs from before conditions should still be
-  released. But two things that a program could claim of *any* table are false of one with conditions:
-  that a piece is the `winner` of the text from its start on, and that two tables with the same glyphs
-  give the same page. A function that claims either of a table that it's passed now has to say that
-  the table has no conditions. The alternative is a second type of table for rules with conditions,
-  which no function that takes a GlyphTable would accept.
+  released. But a program could claim things of *any* table that are false of one with conditions:
+  that a piece is the `winner` of the text from its start on, that two tables with the same glyphs give
+  the same page, or that any rule in force matches its sequence and can be added again by `add`. Such a
+  claim isn't proved, and so stops a release, until it says `is_unconditional()` of the table or takes
+  conditions into account. slow/caller.stet had two. The alternative is a second type of table for
+  rules with conditions, which no function that takes a GlyphTable would accept.
 
 ## Rules that must always hold
 1. No piece ever uses a rule whose conditions its neighbours don't meet.

@@ -1,8 +1,8 @@
 # tategaki
 A Stet package that turns text into glyph numbers by a publishing house's substitution rules, which
 give punctuation its vertical shapes and join some sequences of characters into one glyph. The
-longest rule that applies wins, and a vertical rule beats a general one of the same length. Rules can
-be added and withdrawn between pages.
+longest rule that applies wins, and a vertical rule beats a general one of the same length. A rule
+may depend on its neighbours, and rules can be added and withdrawn between pages.
 
 Add it to your project with `stet add PATH house/tategaki`, where PATH is this folder. Your first
 `stet prove` or `stet release` takes a few minutes, since it proves the package's claims again.
@@ -33,19 +33,64 @@ fn main() {
 
 | Call | What it does |
 |-|-|
-| `add(sequence, scope, glyph)` | Adds a `:general` or `:vertical` rule. It fails if the sequence is empty, or already has another glyph in that scope. |
-| `withdraw(sequence, scope)` | Removes a rule and returns its glyph, or returns none if there was no such rule. |
+| `add(sequence, scope, glyph)` | Adds a `:general` or `:vertical` rule. It fails if the sequence is empty, or already has a rule in that scope with another glyph or with conditions. |
+| `add_when(sequence, scope, glyph, conditions)` | Adds a rule that depends on its neighbours. It fails with the first of `:empty_sequence`, `:backwards_range`, `:empty_only` and `:conflict(glyph)` that holds. |
+| `withdraw(sequence, scope)` | Removes a rule with its conditions and returns its glyph, or returns none if there was no such rule. |
 | `shape(text, direction, font)` | Returns the pieces of `:vertical` or `:horizontal` text. Each has its `start` and `end`, its `glyph`, and the scope of the `rule` that chose it, if any. If `font` fails, so does this. |
-| `longest_match(text, direction)` | Returns the rule that wins at the start of the text. |
-| `probe_count(text)` | Returns how many lengths that search probes. |
-| `get(sequence, scope)`, `rule_count` | Say which rules are in force. |
+| `match_at(text, at, direction)` | Returns the rule that wins at a byte position, with both neighbours counted. |
+| `longest_match(text, direction)` | Does the same at position 0. |
+| `probe_count_at(text, at, direction)` | Returns how many lengths `match_at` probes. `probe_count(text)` is that at position 0 of vertical text. |
+| `get(sequence, scope)`, `conditions(sequence, scope)`, `rule_count` | Say which rules are in force. |
 
 Glyphs are u32s, and positions count bytes of UTF-8. Text is read from its start, so of two rules that
-overlap, the one that starts first wins. A rule never matches across two calls of `shape`, so pass a
-whole run of text. NOTES.md has the other choices that SPEC.md left open.
+overlap, the one that starts first wins. A rule never matches across two calls of `shape`, or sees a
+neighbour in another, so pass a whole run of text. NOTES.md has the other choices that SPEC.md left open.
 
 demo/main.stet sets two pages and a running head. Build it with `stet build demo/main.stet -o tmp/demo`,
 and run `tmp/demo`.
+
+## Rules that depend on their neighbours
+A rule may have a condition on the character just `before` its sequence, on the one just `after` it,
+or on both. `:only(ranges)` asks for one of those characters, and `:except(ranges)` for none of them.
+At the text's start or end there's no neighbour, which meets `:except` and doesn't meet `:only`.
+
+```stet
+import house/tategaki { CharRange, Conditions, GlyphTable }
+
+const digits: List<CharRange> = [CharRange('0', '9')]
+const katakana: List<CharRange> = [CharRange('ァ', 'ー')]
+
+fn main() {
+  var rules = GlyphTable.new()
+
+  // Two digits share a glyph only if they're the whole number.
+  alone = Conditions { before: :except(digits), after: :except(digits) }
+  for n in 0..100 { rules.add_when(n.zero_pad(2), :vertical, u32(100 + n), alone) }
+
+  // A unit follows a number, and isn't the beginning of a longer word.
+  unit = Conditions { before: :only(digits), after: :except(katakana) }
+  rules.add_when("トン", :vertical, 201, unit)
+
+  for text in ["2027年12月123頁", "ワシントンで12トン", "3トンネル"] {
+    var line = List<Text>()
+    for piece in rules.shape(text, :vertical, char => u32(char)) {
+      source = text[piece.start..piece.end]
+      line.push(if piece.rule is none { "{source}" } else { "{source}={piece.glyph}" })
+    }
+
+    Console.print(line.join(" "))
+  }
+}
+```
+```text
+2 0 2 7 年 12=112 月 1 2 3 頁
+ワ シ ン ト ン で 12=112 トン=201
+3 ト ン ネ ル
+```
+
+A rule whose conditions aren't met is *barred* there, as if it weren't in force. The general rule for
+the same sequence gets its turn, then shorter rules, and then the font. Ranges include both of their
+ends, and may overlap, touch or come in any order. `conditions` gives them back sorted and joined.
 
 ## How it works
 There's one flat hash table for each length in characters. A search probes length 1, and then does a
@@ -59,13 +104,18 @@ compact table of its own. search/markers.stet is the place to start reading.
 text with vector instructions, and settles the rest by a screen, which has the rules for single
 characters and knows which two characters may begin a longer rule (search/shaping.stet).
 
+Conditions are kept beside those tables, and tested once a search has found a rule. If all of that
+sequence's rules are barred, there's another search, for a shorter one (search/rulebook.stet). The
+screen leaves a character to the search while one of its own rules has conditions.
+
 ## How fast it is
 The benchmarks are built like the demo. These times are for one core of a shared machine with AVX-512,
 and vary by half from run to run.
 
 bench/books/main.stet sets 500 books, or 180 million characters, each from a new table of 15,000 rules.
 It takes 1.4 s: 6 ns to shape and read a character, and 40 ns to add a rule. The process peaks at
-3.3 MB, of which the table adds about 0.6 MB.
+4.3 MB, of which the table adds about 0.6 MB. With the arguments `500 conditions`, its digit and unit
+rules have the conditions above. Shaping then takes about an eighth longer, or under 1 ns more a character.
 
 bench/main.stet shapes two million characters by random rules, and compares the table with trying each
 length in a Map:
@@ -85,60 +135,75 @@ bench/unusual.stet times tiny texts, other scripts and crowded rules. These are 
 - A probe that hits compares the text with a rule's beginning. So a text that nearly matches a very
   long rule at every character is slow: a million あ take 0.1 s if a rule has 100 あ and then い, and
   45 s if it has 100,000.
+- Each barred rule costs a search, so many that begin one another are slow. With barred rules for
+  runs of 1 to 16 ―, a million ― take 1 s. With rules for runs of 1 to 2,000, ten thousand take a minute.
 - Unless it's a pair, a withdrawn rule's entry is kept for later rules, and that memory is only freed
   once no rules but pairs are left.
 
 package.counts tells the compiler which branches are common. After a large change, write it again with
-`stet build bench/books/main.stet -o tmp/books --profile --for-package -- tmp/books 20`.
+`stet build bench/books/main.stet -o tmp/books --profile --for-package -- sh -c 'tmp/books 20 && tmp/books 20 conditions'`.
 
 ## How sure it is
 **Proved,** for every table that calls can build, and every text:
-- `add` fails just when the sequence is empty or has another glyph in that scope, and says which. A
-  refused or repeated rule changes nothing. Otherwise the rule is then in force.
-- `withdraw` returns the rule's glyph and takes it out of force, or changes nothing if there's none.
-- Neither changes any other rule. `get` and `rule_count` say just which rules are in force.
-- `longest_match` returns the longest rule that applies. In vertical text, a vertical rule beats a
-  general one of that length, and horizontal text never gets a vertical rule.
-- A withdrawal hides no other rule. Whichever won at the start of a text still does, unless it was
-  the one withdrawn.
+- `add` and `add_when` fail just when the sequence is empty, a range runs backwards, an `:only` is
+  empty, or that scope has a rule with another glyph or other conditions, and say which came first.
+  Conditions are the same if they're of the same kind and hold the same characters. A refused or
+  repeated rule changes nothing. Otherwise the rule is then in force, with those conditions.
+- `withdraw` returns the rule's glyph and takes it out of force with its conditions, or changes nothing
+  if there's none.
+- None of them changes any other rule. `get` and `rule_count` say just which rules are in force, and
+  `conditions` gives each one's, as sorted ranges that don't overlap or touch.
+- `match_at` and `longest_match` return the longest rule that applies, so a barred rule hides no other.
+  In vertical text, a vertical rule that applies beats a general one of that length, and horizontal
+  text never gets a vertical rule. Where no character starts, the answer is none.
+- A withdrawal hides no other rule. Whichever won at a place in a text still does, unless it was the
+  one withdrawn.
+- No piece uses a rule whose conditions its neighbours don't meet.
 - `shape`'s pieces cover the text from start to end, in order, with no gap or overlap, and none is
   empty or splits a character.
-- Each piece is the rule that `longest_match` gives where it starts, or else one character with the
+- Each piece is the rule that `match_at` gives where it starts, or else one character with the
   font's glyph. That includes the characters that the screen settles, and the vector code.
-- Two tables with the same rules in force give the same pieces, in whatever order the rules came and went.
-- If no rule in force has more than n characters, `probe_count` is at most 1 + ⌈log₂ n⌉.
-- Every call ends, and none but `add` can panic, as long as memory lasts and the same is true of the font.
+- Two tables with the same rules and conditions in force give the same pieces, in whatever order the
+  rules came and went.
+- If no rule in force has more than n characters, `probe_count` and `probe_count_at` are at most
+  1 + ⌈log₂ n⌉, and as much again for each rule that's barred at that place.
+- Every call ends, and none but `add` and `add_when` can panic, as long as memory lasts and the same is
+  true of the font.
 
 The claims are in tategaki.stet, and search/model.stet defines their terms. They rest on the types'
-invariants, of which the main ones are in search/proofs/invariants.stet. `stet doc FILE --code` prints a
-file without its proofs. From a clean checkout, `stet prove` takes about six minutes on four cores.
+invariants, of which the main ones are in search/proofs/invariants.stet and rulebook.stet beside it.
+`stet doc FILE --code` prints a file without its proofs. From a clean checkout, `stet prove` takes about six minutes on four cores.
 
 **Where the proofs stop:**
-- What's proved of `add` is for calls that return. It may panic, as described below.
+- What's proved of `add` and `add_when` is for calls that return. They may panic, as described below.
 - What's proved of the font's glyphs, and of two tables' pieces, is for a font that only works out a
   glyph, and has no effects.
 - The claims on `shape` are proved for the fonts in this repository, of which one can fail and one has
   an effect. To rely on a claim for your own font, put one on your function that calls `shape`, as
-  slow/caller.stet does. In a claim, write `rule` for `get`, and `winner` for `longest_match`.
+  slow/caller.stet does. In a claim, write `rule` for `get`, `rule_conditions` for `conditions`,
+  `winner_at` for `match_at`, and `winner` for `longest_match`. A claim that ignores neighbours may
+  need `is_unconditional()`, which says that no rule in the table has conditions.
 - They assume std's claims, and that the comparison in `Index.probe` returns for any entry that the
   hash table offers it. They say nothing of the machine code, time or memory.
 
-**Checked at run time:** that the counts and ids which `add` makes fit their types. It panics if one
+**Checked at run time:** that the counts and ids which adding a rule makes fit their types. It panics if one
 doesn't, as when a table would pass about four billion pairs, or as many other rules and markers. Some
 indexes keep their checks too, which only a bug in `add` could fail.
 
 **Only tested:**
-- `add` doesn't panic short of those limits. The tests go up to 100,000 rules.
+- `add` and `add_when` don't panic short of those limits. The tests go up to 100,000 rules, and a
+  range for every character.
 - The font is asked once about each character that no rule covers, in their order, and about no other.
   If it fails, `shape` fails with the same failure.
-- `probe_count` counts every probe that the search makes.
+- `probe_count` and `probe_count_at` count every probe that the searches make. Looking up a rule's
+  conditions isn't a probe.
 - The screen spares ordinary characters a search. One that spared none would meet every claim.
 - The hash tables shrink as rules are withdrawn.
 
 The tests also compare the package with a plain list of rules (tests/plain.tests), which calls neither
 the code nor the claims. test/large.stet runs the built package, with its real vector instructions, on
-the benchmark's book, a text of four million characters, a rule of 100,000 characters, 2,000 rules that
-each begin the next, and 100,000 rules with the same beginning.
+the benchmark's book and 2,000 rules that each begin the next, both with and without conditions, a text
+of four million characters, a rule of 100,000 characters, and 100,000 rules with the same beginning.
 
-slow/importer.sh adds the package to a new project, and releases the example above and slow/caller.stet
+slow/importer.sh adds the package to a new project, and releases the examples above and slow/caller.stet
 there. Run it after any change to a claim or a proof, since one can pass here and fail for an importer.

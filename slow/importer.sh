@@ -1,6 +1,6 @@
 #!/bin/sh
-# Adds the package to a new project, as README.md says to, and releases two programs there:
-# README.md's example, and caller.stet, which relies on the claims of every call.
+# Adds the package to a new project, as README.md says to, and releases three programs there:
+# README.md's two examples, and caller.stet, which relies on the claims of every call.
 # A release proves the package's claims again, which takes minutes, so the gate doesn't run this.
 set -eu
 
@@ -8,19 +8,24 @@ package=$(cd "$(dirname "$0")/.." && pwd)
 scratch=$(mktemp -d)
 trap 'rm -rf "$scratch"' EXIT
 
-# Prints README.md's block of code in this language.
+# Prints README.md's block of code that has this language and this number, counting from 1.
 readme_block() {
-  sed -n "/^\`\`\`$1\$/,/^\`\`\`\$/p" "$package/README.md" | grep -v '^```'
+  awk -v fence="\`\`\`$1" -v wanted="$2" '
+    /^```/ { inside = ($0 == fence && ++seen == wanted); next }
+    inside
+  ' "$package/README.md"
 }
 
 stet new "$scratch/press" tool empty >/dev/null
 cd "$scratch/press"
 stet add "$package" house/tategaki
 
-readme_block stet >src/main.stet
-stet release
-out/main >"$scratch/printed"
-readme_block text | diff - "$scratch/printed"
+for example in 1 2; do
+  readme_block stet $example >src/main.stet
+  stet release
+  out/main >"$scratch/printed"
+  readme_block text $example | diff - "$scratch/printed"
+done
 
 sed 's|^import tategaki|import house/tategaki|' "$package/slow/caller.stet" >src/main.stet
 stet release
