@@ -61,7 +61,8 @@ fn joined(ranges: [CharRange]) -> List<CharRange> {
   sorted = ranges.sorted_by(range => Int(range.first))
   var apart = List<CharRange>()
   for n, range in sorted {
-    invariant are_apart(apart) and apart.is_empty() == (n == 0)
+    // The ranges so far are apart, and none starts after a later one, so only the last can join it.
+    invariant are_apart(apart)
     invariant every kept in apart {
       every later in sorted[n..] { kept.first <= later.first }
     }
@@ -87,11 +88,6 @@ fn code_after(char: Char) -> Int {
 internal fn Conditions.are_met(self, text: Str, start: Size, end: Size) -> Bool {
   proved require are_tidy(self), text.is_boundary(start), text.is_boundary(end)
   claim result == model.are_met(self, text, start, end)
-
-  proof {
-    if start > 0 { utf8.char_before(text, start) }
-    if end < text.size { utf8.char_is_whole(text, end) }
-  }
 
   var preceding = text[..start], following = text[end..]
   allows(@before, preceding.next_back()) and allows(@after, following.next_char())

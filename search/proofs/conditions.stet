@@ -18,18 +18,7 @@ proof fn same_chars_give_same_ranges(a: [CharRange], b: [CharRange]) {
 
   if a.size > 0 { first_range_is_within(a, b) }
   if b.size > 0 { first_range_is_within(b, a) }
-  if a.size > 0 and b.size > 0 {
-    prove a[0] == b[0]
-    prove every char: Char {
-      holds(a[1..], Int(char)) == (holds(a, Int(char)) and char > a[0].last)
-    }
-
-    prove every char: Char {
-      holds(b[1..], Int(char)) == (holds(b, Int(char)) and char > b[0].last)
-    }
-
-    same_chars_give_same_ranges(a[1..], b[1..])
-  }
+  if a.size > 0 and b.size > 0 { same_chars_give_same_ranges(a[1..], b[1..]) }
 }
 
 // If `b`'s first range ended before `a`'s, the character after it would be in `a` alone.
@@ -39,12 +28,8 @@ proof fn first_range_is_within(a: [CharRange], b: [CharRange]) {
   claim b.size > 0 and b[0].first <= a[0].first
   claim if b[0].first == a[0].first { a[0].last <= b[0].last }
 
-  prove holds(a, Int(a[0].first))
-  prove holds(b, Int(a[0].first))
-
   if b[0].first == a[0].first and b[0].last < a[0].last {
     next = Char(u32(code_after(b[0].last)))
     prove holds(a, Int(next))
-    prove not holds(b, Int(next))
   }
 }

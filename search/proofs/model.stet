@@ -105,7 +105,6 @@ pub proof fn withdrawal_hides_none(
       and text.bytes[at..].starts_with(sequence)
       and lost.scope == scope)
 
-  change_leaves_others(before.rules, sequence, scope, none)
   if text.is_boundary(at) {
     prove every size: Size {
       left = before.unbarred(text, Size(at), size)
@@ -145,7 +144,6 @@ pub proof fn longest_bounds_winner(
     == in_force.barred_count(text, at, most, direction)
 
   if size > 0 {
-    prove text.bytes[at..][..size] == text.bytes[at..at + size]
     longest_bounds_winner(in_force, text, at, Size(size - 1), direction)
   }
 }
@@ -176,9 +174,6 @@ pub proof fn rule_applies_unless_barred(
       and in_force.barred_count(text, at, size, direction)
         > in_force.barred_count(text, at, size - 1, direction)
   }
-
-  rule_is_sequence(in_force.rules, text[at..], size, direction)
-  prove text.bytes[at..][..size] == text.bytes[at..at + size]
 }
 
 // The rules of under `size` bytes are all within the whole characters before that byte.
@@ -214,10 +209,7 @@ pub proof fn longest_wins(
     == longest(in_force.rules, text.bytes[at..], size, direction)
   claim in_force.barred_count(text, at, size, direction) == 0
 
-  if size > 0 {
-    prove text.bytes[at..][..size] == text.bytes[at..at + size]
-    longest_wins(in_force, text, at, Size(size - 1), direction)
-  }
+  if size > 0 { longest_wins(in_force, text, at, Size(size - 1), direction) }
 }
 
 pub proof fn start_is_ignored(in_force: InForce, text: Str, at: Size, direction: Direction) {

@@ -42,11 +42,7 @@ pub proof fn beginning_takes_no_more(index: Index, text: Str, beginning: Str) {
   require text.size <= 1 << 48, text.starts_with(beginning)
   claim index.probe_limit(beginning) <= index.probe_limit(text)
 
-  if beginning.size > 0 {
-    utf8.first_chars_end(beginning)
-    utf8.beginning_agrees(text, beginning)
-    utf8.beginning_is_unique(text, utf8.beginning(beginning, 1))
-  }
+  if beginning.size > 0 { utf8.beginning_is_unique(text, utf8.beginning(beginning, 1)) }
 }
 
 // Each length on the way to an entry has one too, which has the next step.

@@ -219,10 +219,7 @@ proof fn settled_is_right(scene: Scene, piece: Piece) {
 
   // So the only rule that could match is the character's own, which has no conditions.
   model.longest_bounds_winner(scene.in_force, text, piece.start, rest.size, scene.direction)
-  prove rest[..size] == text.bytes[piece.start..piece.end]
   prove every scope: Scope {
     model.conditions_of(scene.in_force.conditions, rest[..size], scope).is_empty()
   }
-
-  prove scene.in_force.unbarred(text, piece.start, size) == own
 }
