@@ -86,6 +86,7 @@ fn code_after(char: Char) -> Int {
 
 // Returns whether the neighbours of `text[start..end]` meet these conditions, which are tidy.
 internal fn Conditions.are_met(self, text: Str, start: Size, end: Size) -> Bool {
+  require text.is_boundary(start), text.is_boundary(end)
   proved require are_tidy(self), text.is_boundary(start), text.is_boundary(end)
   claim result == model.are_met(self, text, start, end)
 
