@@ -1,13 +1,11 @@
 # Notes
 
 ## Open questions
-- **May a caller's own claims have to change?** Programs from before conditions should still be
-  released. But a program could claim things of *any* table that are false of one with conditions:
-  that a piece is the `winner` of the text from its start on, that two tables with the same glyphs give
-  the same page, or that any rule in force matches its sequence and can be added again by `add`. Such a
-  claim isn't proved, and so stops a release, until it says `is_unconditional()` of the table or takes
-  conditions into account. slow/caller.stet had two. The alternative is a second type of table for
-  rules with conditions, which no function that takes a GlyphTable would accept.
+- **Should a GlyphTable itself take conditions?** Today only a ConditionalTable does, so a program that
+  wants them changes its table's type. That's because programs from before conditions must still be
+  released, and one may claim things of *any* GlyphTable that conditions make false. slow/caller.stet
+  claims that a piece doesn't depend on the text before it, and that two tables with the same glyphs
+  give the same page. The alternative is a single type, and such programs have to reword those claims.
 
 ## Rules that must always hold
 1. No piece ever uses a rule whose conditions its neighbours don't meet.
@@ -21,6 +19,7 @@
    which they came and went.
 7. A piece takes few probes: at most one for its first character, and then a binary search of the
    lengths. Each rule that's barred there may cost one more such search.
+8. A program from before conditions still builds, gives the same answers and can be released, unchanged.
 
 ## Other rules
 - Of two rules that overlap, the first to start wins. With rules for AB and BCD, ABCD gives AB, C, D.

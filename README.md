@@ -34,7 +34,7 @@ fn main() {
 | Call | What it does |
 |-|-|
 | `add(sequence, scope, glyph)` | Adds a `:general` or `:vertical` rule. It fails if the sequence is empty, or already has a rule in that scope with another glyph or with conditions. |
-| `add_when(sequence, scope, glyph, conditions)` | Adds a rule that depends on its neighbours. It fails with the first of `:empty_sequence`, `:backwards_range`, `:empty_only` and `:conflict(glyph)` that holds. |
+| `add_when(sequence, scope, glyph, conditions)` | Adds a rule that depends on its neighbours, to a `ConditionalTable`. It fails with the first of `:empty_sequence`, `:backwards_range`, `:empty_only` and `:conflict(glyph)` that holds. |
 | `withdraw(sequence, scope)` | Removes a rule with its conditions and returns its glyph, or returns none if there was no such rule. |
 | `shape(text, direction, font)` | Returns the pieces of `:vertical` or `:horizontal` text. Each has its `start` and `end`, its `glyph`, and the scope of the `rule` that chose it, if any. If `font` fails, so does this. |
 | `match_at(text, at, direction)` | Returns the rule that wins at a byte position, with both neighbours counted. |
@@ -54,14 +54,19 @@ A rule may have a condition on the character just `before` its sequence, on the 
 or on both. `:only(ranges)` asks for one of those characters, and `:except(ranges)` for none of them.
 At the text's start or end there's no neighbour, which meets `:except` and doesn't meet `:only`.
 
+Such rules go in a `ConditionalTable`, which has `add_when` and every call that a `GlyphTable` has. So
+to use them in a program that you already have, change that type's name. A `GlyphTable` never has
+conditions, which keeps programs' own claims about one true. A function can take either kind as a
+`Table<any TableKind>`.
+
 ```stet
-import house/tategaki { CharRange, Conditions, GlyphTable }
+import house/tategaki { CharRange, ConditionalTable, Conditions }
 
 const digits: List<CharRange> = [CharRange('0', '9')]
 const katakana: List<CharRange> = [CharRange('ァ', 'ー')]
 
 fn main() {
-  var rules = GlyphTable.new()
+  var rules = ConditionalTable.new()
 
   // Two digits share a glyph only if they're the whole number.
   alone = Conditions { before: :except(digits), after: :except(digits) }
@@ -115,7 +120,7 @@ and vary by half from run to run.
 bench/books/main.stet sets 500 books, or 180 million characters, each from a new table of 15,000 rules.
 It takes 1.4 s: 6 ns to shape and read a character, and 40 ns to add a rule. The process peaks at
 4.3 MB, of which the table adds about 0.6 MB. With the arguments `500 conditions`, its digit and unit
-rules have the conditions above. Shaping then takes about an eighth longer, or under 1 ns more a character.
+rules have the conditions above. Shaping then takes 10 to 20% longer, or under 1 ns more a character.
 
 bench/main.stet shapes two million characters by random rules, and compares the table with trying each
 length in a Map:
@@ -159,6 +164,7 @@ package.counts tells the compiler which branches are common. After a large chang
 - A withdrawal hides no other rule. Whichever won at a place in a text still does, unless it was the
   one withdrawn.
 - No piece uses a rule whose conditions its neighbours don't meet.
+- No rule in a `GlyphTable` has conditions.
 - `shape`'s pieces cover the text from start to end, in order, with no gap or overlap, and none is
   empty or splits a character.
 - Each piece is the rule that `match_at` gives where it starts, or else one character with the
@@ -181,8 +187,8 @@ invariants, of which the main ones are in search/proofs/invariants.stet and rule
 - The claims on `shape` are proved for the fonts in this repository, of which one can fail and one has
   an effect. To rely on a claim for your own font, put one on your function that calls `shape`, as
   slow/caller.stet does. In a claim, write `rule` for `get`, `rule_conditions` for `conditions`,
-  `winner_at` for `match_at`, and `winner` for `longest_match`. A claim that ignores neighbours may
-  need `is_unconditional()`, which says that no rule in the table has conditions.
+  `winner_at` for `match_at`, and `winner` for `longest_match`. `is_unconditional()` says that no rule
+  in a `ConditionalTable` has conditions, as in slow/conditional_caller.stet.
 - They assume std's claims, and that the comparison in `Index.probe` returns for any entry that the
   hash table offers it. They say nothing of the machine code, time or memory.
 
@@ -205,5 +211,6 @@ the code nor the claims. test/large.stet runs the built package, with its real v
 the benchmark's book and 2,000 rules that each begin the next, both with and without conditions, a text
 of four million characters, a rule of 100,000 characters, and 100,000 rules with the same beginning.
 
-slow/importer.sh adds the package to a new project, and releases the examples above and slow/caller.stet
-there. Run it after any change to a claim or a proof, since one can pass here and fail for an importer.
+slow/importer.sh adds the package to a new project, and releases the examples above and the two callers
+in slow/ there. Run it after any change to a claim or a proof, since one can pass here and fail for an
+importer. slow/caller.stet was written before rules had conditions, so leave it as it is.

@@ -60,13 +60,32 @@ ConditionalRefusal is Shown {
   }
 }
 
-pub type GlyphTable { book: Rulebook, pub readonly rule_count: Size }
+// A table whose rules apply wherever their characters appear. Callers' claims rely on that of any
+// GlyphTable, as when they say that a piece doesn't depend on the text before it.
+pub type GlyphTable = Table<WithoutConditions>
+
+// A table that also has `add_when`, so its rules may depend on their neighbours.
+pub type ConditionalTable = Table<WithConditions>
+
+pub trait TableKind { const takes_conditions: Bool }
+
+// This keeps `add_when` on a GlyphTable from compiling.
+trait TakesConditions: TableKind {}
+
+pub type WithoutConditions {}
+WithoutConditions is TableKind { takes_conditions = false }
+
+pub type WithConditions {}
+WithConditions is TableKind, TakesConditions { takes_conditions = true }
+
+// Either kind of table. They differ only in what's known of them, and run the same code.
+pub type Table<Kind: TableKind> { book: Rulebook, pub readonly rule_count: Size }
   claim @book.is_valid()
   // `rule_count` is the number of rules in force.
   claim @rule_count == @book.index.rules.size()
-  claim if @rule_count == 0 { @book.in_force().is_unconditional() }
+  claim if not Kind.takes_conditions or @rule_count == 0 { @book.in_force().is_unconditional() }
 
-pub fn GlyphTable.new() -> GlyphTable {
+pub fn Table.new() -> Table<Kind> {
   claim never panics
   claim terminates
   claim result.rule_count == 0 and result.is_unconditional()
@@ -74,12 +93,12 @@ pub fn GlyphTable.new() -> GlyphTable {
     every scope: Scope { result.rule(sequence, scope) is none }
   }
 
-  GlyphTable { book: Rulebook.new(), rule_count: 0 }
+  Table { book: Rulebook.new(), rule_count: 0 }
 }
 
 // Adds a rule that sets `sequence` as `glyph`, whatever its neighbours. It does nothing if that
 // very rule is in force.
-pub fn GlyphTable.add(edit self, sequence: Str, scope: Scope, glyph: Glyph) fails Refusal {
+pub fn Table.add(edit self, sequence: Str, scope: Scope, glyph: Glyph) fails Refusal {
   claim terminates
   claim fails
     == (sequence.is_empty()
@@ -109,13 +128,15 @@ pub fn GlyphTable.add(edit self, sequence: Str, scope: Scope, glyph: Glyph) fail
 
 // Adds a rule that applies only where the neighbours of `sequence` meet both conditions. Their
 // ranges may overlap, touch or come in any order. It does nothing if that very rule is in force.
-pub fn GlyphTable.add_when(
+pub fn Table.add_when<Kind: TakesConditions>(
   edit self,
   sequence: Str,
   scope: Scope,
   glyph: Glyph,
   conditions: Conditions,
 ) fails ConditionalRefusal {
+  proved require Kind.takes_conditions
+
   spec in_force = (old self).rule(sequence, scope)
   claim terminates
   claim if sequence.is_empty() {
@@ -158,7 +179,7 @@ pub fn GlyphTable.add_when(
 
 // Withdraws a rule, along with its conditions, and returns its glyph. It returns none if the rule
 // wasn't in force.
-pub fn GlyphTable.withdraw(edit self, sequence: Str, scope: Scope) -> Glyph? {
+pub fn Table.withdraw(edit self, sequence: Str, scope: Scope) -> Glyph? {
   claim never panics
   claim terminates
   claim result == (old self).rule(sequence, scope)
@@ -193,12 +214,13 @@ pub fn GlyphTable.withdraw(edit self, sequence: Str, scope: Scope) -> Glyph? {
 
   glyph = try @get(sequence, scope)
   @book.remove(sequence, scope)
+  proof rulebook.conditions_need_rules(@book)  // This spares each importer a long search.
   @rule_count -= 1
   glyph
 }
 
 // Returns the glyph of the rule for exactly this sequence and scope, if one is in force.
-pub fn GlyphTable.get(self, sequence: Str, scope: Scope) -> Glyph? {
+pub fn Table.get(self, sequence: Str, scope: Scope) -> Glyph? {
   claim result == @rule(sequence, scope)
   claim never panics
   claim terminates
@@ -208,7 +230,7 @@ pub fn GlyphTable.get(self, sequence: Str, scope: Scope) -> Glyph? {
 
 // Returns the conditions of that rule, if it's in force. Their ranges are sorted, and any that
 // overlapped or touched are joined.
-pub fn GlyphTable.conditions(self, sequence: Str, scope: Scope) -> Conditions? {
+pub fn Table.conditions(self, sequence: Str, scope: Scope) -> Conditions? {
   claim (result is none) == (@rule(sequence, scope) is none)
   claim if result is some(found) {
     found == @rule_conditions(sequence, scope) and model.are_tidy(found)
@@ -223,7 +245,7 @@ pub fn GlyphTable.conditions(self, sequence: Str, scope: Scope) -> Conditions? {
 
 // Splits `text` into pieces, by taking the rule that wins at its start and going on from the end of
 // that. `font` gives the glyph for a character that no rule covers. If it fails, so does this.
-pub fn GlyphTable.shape<E>(
+pub fn Table.shape<Kind, E>(
   self,
   text: Str,
   direction: Direction,
@@ -271,7 +293,7 @@ pub fn GlyphTable.shape<E>(
 }
 
 // Returns the rule that wins at the start of `text`, or none if no rule applies there.
-pub fn GlyphTable.longest_match(self, text: Str, direction: Direction) -> Match? {
+pub fn Table.longest_match(self, text: Str, direction: Direction) -> Match? {
   claim result == @winner(text, direction)
   claim never panics
   claim terminates
@@ -287,7 +309,7 @@ pub fn GlyphTable.longest_match(self, text: Str, direction: Direction) -> Match?
 
 // Returns the rule that wins at byte `at` of `text`, with both of its neighbours counted. It's none
 // if no rule applies there, or if no character starts there.
-pub fn GlyphTable.match_at(self, text: Str, at: Int, direction: Direction) -> Match? {
+pub fn Table.match_at(self, text: Str, at: Int, direction: Direction) -> Match? {
   claim result == @winner_at(text, at, direction)
   claim never panics
   claim terminates
@@ -303,7 +325,7 @@ pub fn GlyphTable.match_at(self, text: Str, at: Int, direction: Direction) -> Ma
 
 // Returns how many lengths `longest_match` probes to find the rule that wins at the start of
 // `text`, if that's vertical. `shape` settles most characters with no probe at all.
-pub fn GlyphTable.probe_count(self, text: Str) -> Int {
+pub fn Table.probe_count(self, text: Str) -> Int {
   claim never panics
   claim terminates
   claim @are_few(result, text, 0, :vertical)
@@ -319,7 +341,7 @@ pub fn GlyphTable.probe_count(self, text: Str) -> Int {
 }
 
 // Returns how many lengths `match_at` probes, including in the searches that barred rules cause.
-pub fn GlyphTable.probe_count_at(self, text: Str, at: Int, direction: Direction) -> Int {
+pub fn Table.probe_count_at(self, text: Str, at: Int, direction: Direction) -> Int {
   claim never panics
   claim terminates
   claim @are_few(result, text, at, direction)
@@ -331,9 +353,9 @@ pub fn GlyphTable.probe_count_at(self, text: Str, at: Int, direction: Direction)
 
 // A page depends only on the rules in force, with their conditions, and not on the order in which
 // they came and went.
-pub proof fn same_rules_give_same_page(
-  a: GlyphTable,
-  b: GlyphTable,
+pub proof fn same_rules_give_same_page<Kind: TableKind>(
+  a: Table<Kind>,
+  b: Table<Kind>,
   text: Str,
   direction: Direction,
   font: fn(Char) -> Glyph,
@@ -361,25 +383,25 @@ pub proof fn same_rules_give_same_page(
 }
 
 // The glyph of a rule that's in force, as `get` returns it.
-pub spec fn GlyphTable.rule(self, sequence: Str, scope: Scope) -> Glyph? {
+pub spec fn Table.rule(self, sequence: Str, scope: Scope) -> Glyph? {
   @book.index.rules.get((sequence, scope))
 }
 
 // A rule's conditions, as `conditions` returns them. They're empty if it isn't in force.
-pub spec fn GlyphTable.rule_conditions(self, sequence: Str, scope: Scope) -> Conditions {
+pub spec fn Table.rule_conditions(self, sequence: Str, scope: Scope) -> Conditions {
   model.conditions_of(@book.conditions, sequence, scope)
 }
 
 // Whether no rule in force has conditions.
-pub spec fn GlyphTable.is_unconditional(self) -> Bool { @book.in_force().is_unconditional() }
+pub spec fn Table.is_unconditional(self) -> Bool { @book.in_force().is_unconditional() }
 
 // The rule that wins at the start of a text, as `longest_match` returns it.
-pub spec fn GlyphTable.winner(self, text: Str, direction: Direction) -> Match? {
+pub spec fn Table.winner(self, text: Str, direction: Direction) -> Match? {
   @book.in_force().winner(text, 0, direction)
 }
 
 // The rule that wins at a byte of a text, as `match_at` returns it.
-pub spec fn GlyphTable.winner_at(self, text: Str, at: Int, direction: Direction) -> Match? {
+pub spec fn Table.winner_at(self, text: Str, at: Int, direction: Direction) -> Match? {
   // Without conditions, the text before that byte doesn't matter.
   claim if @is_unconditional() and text.size <= 1 << 48 and text.is_boundary(at) {
     result == @winner(text[at..], direction)
@@ -391,7 +413,7 @@ pub spec fn GlyphTable.winner_at(self, text: Str, at: Int, direction: Direction)
 }
 
 // Whether `text[start..end]` has a rule in this scope that suits the direction and its neighbours.
-pub spec fn GlyphTable.applies(
+pub spec fn Table.applies(
   self,
   text: Str,
   start: Int,
@@ -409,7 +431,7 @@ pub spec fn GlyphTable.applies(
 
 // Whether `best` applies at byte `at` and no longer rule does, and it's the vertical rule of its
 // length if that applies.
-spec fn GlyphTable.is_best(self, best: Match?, text: Str, at: Int, direction: Direction) -> Bool {
+spec fn Table.is_best(self, best: Match?, text: Str, at: Int, direction: Direction) -> Bool {
   end = at + model.size_of(best)
   (if best is some(found) {
     @applies(text, at, end, found.scope, direction)
@@ -423,7 +445,7 @@ spec fn GlyphTable.is_best(self, best: Match?, text: Str, at: Int, direction: Di
 
 // If no rule has more than n characters, a search takes at most 1 + ⌈log₂ n⌉ probes. There's one
 // search at byte `at`, and at most one more for each rule that's barred there.
-spec fn GlyphTable.are_few(self, probes: Int, text: Str, at: Int, direction: Direction) -> Bool {
+spec fn Table.are_few(self, probes: Int, text: Str, at: Int, direction: Direction) -> Bool {
   barred = @book.in_force().barred_count(text, at, text.size - at, direction)
   (if @is_unconditional() { barred == 0 }) and every n: Size {
     if n >= 1 and model.are_within(@book.index.rules, n) {
@@ -433,12 +455,7 @@ spec fn GlyphTable.are_few(self, probes: Int, text: Str, at: Int, direction: Dir
 }
 
 // Whether every rule but the one for this sequence and scope is as it was `before`.
-spec fn GlyphTable.keeps_other_rules(
-  self,
-  before: GlyphTable,
-  sequence: Str,
-  scope: Scope,
-) -> Bool {
+spec fn Table.keeps_other_rules(self, before: Table<Kind>, sequence: Str, scope: Scope) -> Bool {
   every other: Text {
     every other_scope: Scope {
       (other == sequence and other_scope == scope)
@@ -448,7 +465,7 @@ spec fn GlyphTable.keeps_other_rules(
   }
 }
 
-spec fn GlyphTable.has_rule(self, sequence: Str, direction: Direction) -> Bool {
+spec fn Table.has_rule(self, sequence: Str, direction: Direction) -> Bool {
   @rule(sequence, :general) is not none
     or (direction is :vertical and @rule(sequence, :vertical) is not none)
 }

@@ -1,7 +1,7 @@
 // A user's program, which relies on the claims of every call, with fonts of its own.
 // The gate proves it inside the package, and importer.sh releases it from outside.
 
-import tategaki { CharRange, Conditions, Direction, Glyph, GlyphTable, Piece, Refusal, Scope }
+import tategaki { Direction, Glyph, GlyphTable, Piece, Scope }
 
 data NotInFont { char: Char }
 
@@ -18,13 +18,6 @@ fn set_page(house: GlyphTable, font: Map<Char, Glyph>, text: Str) -> List<Piece>
 
   // Each piece has the glyph of the rule that wins there, if any applies.
   claim if succeeds {
-    every piece in result {
-      if house.winner_at(text, piece.start, :vertical) is some(found) { piece.glyph == found.glyph }
-    }
-  }
-
-  // If no rule has conditions, that depends only on the text from there on.
-  claim if succeeds and house.is_unconditional() {
     every piece in result {
       if house.winner(text[piece.start..], :vertical) is some(found) { piece.glyph == found.glyph }
     }
@@ -60,31 +53,6 @@ fn first_glyph(house: GlyphTable, text: Str, direction: Direction) -> Glyph? {
   house.longest_match(text, direction)?.glyph
 }
 
-// Adds a rule for a unit, which only applies after a digit.
-fn add_unit(edit house: GlyphTable, unit: Str, glyph: Glyph) -> Conditions? {
-  claim if succeeds {
-    house.rule(unit, :vertical) == glyph and result == house.rule_conditions(unit, :vertical)
-  }
-
-  house.add_when(unit, :vertical, glyph, Conditions { before: :only([CharRange('0', '9')]) })
-  house.conditions(unit, :vertical)
-}
-
-fn glyph_at(house: GlyphTable, text: Str, at: Int) -> Glyph? {
-  claim never panics
-  claim result == house.winner_at(text, at, :vertical)?.glyph
-
-  house.match_at(text, at, :vertical)?.glyph
-}
-
-// A program from before conditions matches on just these two cases.
-fn advice(refusal: Refusal) -> Str {
-  match refusal {
-    :empty_sequence => "give a sequence"
-    :conflict(_) => "withdraw the other rule"
-  }
-}
-
 fn probes(house: GlyphTable, text: Str) -> Int {
   claim never panics
 
@@ -93,14 +61,11 @@ fn probes(house: GlyphTable, text: Str) -> Int {
 
 fn code_point(char: Char) -> Glyph { u32(char) }
 
-// A reprint is set from a new table with the same rules and conditions.
+// A reprint is set from a new table with the same rules.
 pub proof fn reprint_is_the_same(house: GlyphTable, later: GlyphTable, text: Str) {
   require text.size <= 1 << 48
   require every sequence: Text {
-    every scope: Scope {
-      house.rule(sequence, scope) == later.rule(sequence, scope)
-        and house.rule_conditions(sequence, scope) == later.rule_conditions(sequence, scope)
-    }
+    every scope: Scope { house.rule(sequence, scope) == later.rule(sequence, scope) }
   }
 
   claim if house.shape(text, :vertical, code_point) returns page
@@ -119,8 +84,4 @@ fn main() {
   _ = set_subset(house, edit font, "株だ。")
   glyphs = set_page(house, font, "だ株。").map(piece => piece.glyph)
   Console.print("{glyphs} {first_glyph(house, "。", :vertical) else 0} {probes(house, "。")}")
-
-  _ = add_unit(edit house, "トン", 201)
-  Console.print("{glyph_at(house, "3トン", 1) else 0} {glyph_at(house, "シントン", 6) else 0}")
-  house.add("トン", :vertical, 201) catch refusal { Console.print(advice(refusal)) }
 }

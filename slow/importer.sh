@@ -1,6 +1,7 @@
 #!/bin/sh
-# Adds the package to a new project, as README.md says to, and releases three programs there:
-# README.md's two examples, and caller.stet, which relies on the claims of every call.
+# Adds the package to a new project, as README.md says to, and releases four programs there:
+# README.md's two examples, and the two callers here, which rely on the claims of every call.
+# caller.stet was written before rules had conditions, and has to be released unchanged.
 # A release proves the package's claims again, which takes minutes, so the gate doesn't run this.
 set -eu
 
@@ -27,10 +28,16 @@ for example in 1 2; do
   readme_block text $example | diff - "$scratch/printed"
 done
 
-sed 's|^import tategaki|import house/tategaki|' "$package/slow/caller.stet" >src/main.stet
-stet release
-test "$(out/main)" = "[1, 0, 102] 102 1
-201 0
+release_caller() {
+  sed 's|^import tategaki|import house/tategaki|' "$package/slow/$1" >src/main.stet
+  stet release
+}
+
+release_caller caller.stet
+test "$(out/main)" = "[1, 0, 102] 102 1"
+
+release_caller conditional_caller.stet
+test "$(out/main)" = "[1, 201, 2, 3, 4] 201 0
 withdraw the other rule"
 
 echo "importer: passed."

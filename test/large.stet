@@ -1,7 +1,9 @@
 // Runs the built package on inputs that are too large for the other tests, and on the shapes of
 // rules that make a change touch the most markers.
 
-import tategaki { CharRange, Conditions, Direction, Glyph, GlyphTable, Piece }
+import tategaki {
+  CharRange, ConditionalTable, Conditions, Direction, Glyph, GlyphTable, Piece, Table, TableKind,
+}
 import /bench/books/library
 
 data Wrong { what: Text }
@@ -10,7 +12,7 @@ fn check(holds: Bool, what: Str) {
   if not holds { fail Wrong { what } }
 }
 
-fn glyphs(house: GlyphTable, text: Str) -> List<Glyph> {
+fn glyphs(house: Table<any TableKind>, text: Str) -> List<Glyph> {
   house.shape(text, :vertical, _ => 0).map(piece => piece.glyph)
 }
 
@@ -65,7 +67,7 @@ fn rules_with_one_beginning() {
 // Each rule begins the next, and all but the first are barred unless a digit comes before them.
 fn barred_rules() {
   after_digit = Conditions { before: :only([CharRange('0', '9')]) }
-  var house = GlyphTable.new()
+  var house = ConditionalTable.new()
   house.add("―", :general, 1)
   for length in 2..=2000 {
     house.add_when("―".repeat(length), :general, u32(length), after_digit)
@@ -82,7 +84,7 @@ fn barred_rules() {
 fn many_ranges() {
   chars = List.filled_by(0x11_0000, code => Char.of(u32(code))).filter_map(char => char)
   ranges = chars.filter(char => Int(char) % 2 == 0).map(char => CharRange(char, char))
-  var house = GlyphTable.new(), text = ""
+  var house = ConditionalTable.new(), text = ""
   house.add_when("ー", :vertical, 1, Conditions { before: :only(ranges.reversed()) })
   check(house.conditions("ー", :vertical) == Conditions { before: :only(ranges) }, "the ranges")
 
@@ -103,7 +105,7 @@ fn whole_book(has_conditions: Bool) {
   var book = library.make_book()
   if has_conditions { book.add_conditions() }
 
-  var house = GlyphTable.new()
+  var house = ConditionalTable.new()
   for rule in book.rules { rule.add_to(edit house) }
 
   for text in book.pages.flat_map(page => [page.running_head] + page.paragraphs) {
@@ -114,7 +116,7 @@ fn whole_book(has_conditions: Bool) {
   }
 }
 
-fn match_by_match(house: GlyphTable, text: Str, direction: Direction) -> List<Piece> {
+fn match_by_match(house: ConditionalTable, text: Str, direction: Direction) -> List<Piece> {
   var pieces = List<Piece>(), start: Size = 0
   while text.bytes.decode_char(start) is some((char, size)) {
     piece = if house.match_at(text, start, direction) is some(found) {

@@ -1,12 +1,14 @@
 // Rules that depend on their neighbours.
 
-import tategaki { CharRange, ConditionalRefusal, Conditions, Direction, GlyphTable, Match, Refusal }
+import tategaki {
+  CharRange, ConditionalRefusal, Conditions, Direction, ConditionalTable, Match, Refusal,
+}
 
 const digits: List<CharRange> = [CharRange('0', '9')]
 const katakana: List<CharRange> = [CharRange('\u{30a1}', '\u{30fc}')]
 
 // Writes each piece as its characters, with `=glyph` if a rule chose it.
-fn page(house: GlyphTable, text: Str, direction: Direction = :vertical) -> Text {
+fn page(house: ConditionalTable, text: Str, direction: Direction = :vertical) -> Text {
   house
     .shape(text, direction, char => u32(char))
     .map(piece => {
@@ -16,7 +18,7 @@ fn page(house: GlyphTable, text: Str, direction: Direction = :vertical) -> Text 
 }
 
 test "only a number of exactly two digits is joined" {
-  var house = GlyphTable.new()
+  var house = ConditionalTable.new()
   alone = Conditions { before: :except(digits), after: :except(digits) }
   for n in 0..100 {
     house.add_when(n.zero_pad(2), :vertical, u32(100 + n), alone)
@@ -30,7 +32,7 @@ test "only a number of exactly two digits is joined" {
 }
 
 test "a neighbour counts even if it's inside another rule's piece" {
-  var house = GlyphTable.new()
+  var house = ConditionalTable.new()
   house.add_when("トン", :vertical, 201, Conditions {
     before: :only(digits),
     after: :except(katakana),
@@ -47,7 +49,7 @@ test "a neighbour counts even if it's inside another rule's piece" {
 }
 
 test "a barred rule gives way to the general one, then to shorter ones, then to the font" {
-  var house = GlyphTable.new()
+  var house = ConditionalTable.new()
   house.add_when("キロメートル", :vertical, 301, Conditions { before: :only(digits) })
   house.add_when("キロメートル", :general, 302, Conditions { after: :except(katakana) })
   house.add("キロ", :general, 303)
@@ -62,7 +64,7 @@ test "a barred rule gives way to the general one, then to shorter ones, then to 
 }
 
 test "a selector bars only a rule that says so" {
-  var house = GlyphTable.new()
+  var house = ConditionalTable.new()
   selectors: List<CharRange> = [
     CharRange('\u{fe00}', '\u{fe0f}'),
     CharRange('\u{e0100}', '\u{e01ef}'),
@@ -78,7 +80,7 @@ test "a selector bars only a rule that says so" {
 }
 
 test "a rule for one character may have conditions" {
-  var house = GlyphTable.new()
+  var house = ConditionalTable.new()
   house.add("ー", :general, 501)
   house.add_when("ー", :vertical, 502, Conditions {
     before: :only(katakana + [CharRange('𠮷', '𠮷')]),
@@ -93,7 +95,7 @@ test "a rule for one character may have conditions" {
 }
 
 test "conditions are the same however their ranges were written, and go with their rule" {
-  var house = GlyphTable.new()
+  var house = ConditionalTable.new()
   scattered: List<CharRange> = [CharRange('5', '9'), CharRange('0', '4'), CharRange('3', '6')]
   house.add_when("12", :vertical, 112, Conditions { before: :except(scattered) })
   expect house.conditions("12", :vertical) == Conditions { before: :except(digits) }
@@ -116,7 +118,7 @@ test "conditions are the same however their ranges were written, and go with the
 }
 
 test "refusals come in order, and change nothing" {
-  var house = GlyphTable.new()
+  var house = ConditionalTable.new()
   house.add("12", :vertical, 112)
   backwards = Conditions { before: :only([]), after: :except([CharRange('9', '0')]) }
   empty = Conditions { before: :only([]), after: :except(digits) }
@@ -131,7 +133,7 @@ test "refusals come in order, and change nothing" {
 }
 
 test "neighbours are seen however far they are from the text's start" {
-  var house = GlyphTable.new()
+  var house = ConditionalTable.new()
   marks: List<CharRange> = [CharRange('！', '！'), CharRange('？', '？')]
   house.add_when("！？", :vertical, 801, Conditions {
     before: :except(marks),
@@ -147,7 +149,7 @@ test "neighbours are seen however far they are from the text's start" {
 
 // The claim on `probe_count_at` is only a limit, which a count that was too low would meet.
 test "the probes of each search past a barred rule are counted" {
-  var house = GlyphTable.new()
+  var house = ConditionalTable.new()
   house.add_when("キロメートル", :vertical, 1, Conditions { before: :only(digits) })
   house.add_when("キロ", :general, 2, Conditions { before: :only(digits) })
 

@@ -1,7 +1,7 @@
 // Compares the package with the plain version, as rules with conditions come and go.
 
 import random { Rng }
-import tategaki { CharRange, Condition, Conditions, Direction, GlyphTable, Scope }
+import tategaki { CharRange, Condition, Conditions, Direction, ConditionalTable, Scope }
 import ./plain { PlainTable, Rule }
 
 // These have every size in UTF-8, and include the codes that the screen or the ranges treat
@@ -11,7 +11,7 @@ const alphabet = "\u{0}01éあー\u{d7ff}\u{e000}\u{ffff}𠮷\u{10ffff}"
 type History {
   rng: Rng,
   chars: List<Char>,
-  fast: GlyphTable = GlyphTable.new(),
+  fast: ConditionalTable = ConditionalTable.new(),
   plain: PlainTable = PlainTable {},
 }
 
@@ -108,7 +108,7 @@ test "it agrees with a plain list of rules that have conditions" (seed: u32) {
 
 test "conditions hold in a house that mentions more characters than the screen has room for" {
   kanji = List.filled_by(3000, n => Char(u32(0x4e00 + n)))
-  var house = GlyphTable.new(), text = "", expected = List<u32>()
+  var house = ConditionalTable.new(), text = "", expected = List<u32>()
   for n, char in kanji {
     house.add_when("{char}", :vertical, u32(n), Conditions { before: :only([CharRange('0', '9')]) })
     text.add("1{char}{char}の")

@@ -1,11 +1,11 @@
 // Makes up a publisher's house rules and a book of Japanese prose, the same on every run.
 
 import random { Rng }
-import tategaki { CharRange, Conditions, Glyph, GlyphTable, Scope }
+import tategaki { CharRange, Conditions, Glyph, ConditionalTable, Scope }
 
 pub data Rule { sequence: Text, scope: Scope, glyph: Glyph, conditions: Conditions? = none }
 
-pub fn Rule.add_to(self, edit house: GlyphTable) {
+pub fn Rule.add_to(self, edit house: ConditionalTable) {
   if @conditions is some(conditions) {
     house.add_when(@sequence, @scope, @glyph, conditions)
   } else {

@@ -2,14 +2,14 @@
 // first argument is the number of books. If `conditions` follows it, the digit and unit rules have
 // conditions. The checksum goes to standard output, and the times to the log.
 
-import tategaki { Direction, Glyph, GlyphTable }
+import tategaki { Direction, Glyph, ConditionalTable }
 import ./library { Book, pages_per_revision }
 
 fn font_glyph(char: Char) -> Glyph { u32(char) }
 
 type Press { checksum: u64 = 0, building: Duration = 0s, setting: Duration = 0s }
 
-fn Press.set_text(edit self, house: GlyphTable, text: Str, direction: Direction) {
+fn Press.set_text(edit self, house: ConditionalTable, text: Str, direction: Direction) {
   var sum: u64 = 0
   for piece in house.shape(text, direction, font_glyph) {
     sum = sum +% (u64(piece.glyph) ^ u64(piece.start)) +% u64(piece.end)
@@ -20,7 +20,7 @@ fn Press.set_text(edit self, house: GlyphTable, text: Str, direction: Direction)
 
 fn Press.set_book(edit self, book: Book) {
   started = Clock.monotonic()
-  var house = GlyphTable.new()
+  var house = ConditionalTable.new()
   for rule in book.rules { rule.add_to(edit house) }
 
   built = Clock.monotonic()

@@ -1,5 +1,5 @@
 // What an Index keeps true. These aren't claims on the type, since its helpers are called partway
-// through a change. GlyphTable claims `is_valid` of its own.
+// through a change. Table claims `is_valid` of its own.
 
 part of markers
 

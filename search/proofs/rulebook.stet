@@ -1,4 +1,4 @@
-// What a Rulebook keeps true. GlyphTable claims `is_valid` of its own.
+// What a Rulebook keeps true. Table claims `is_valid` of its own.
 
 part of rulebook
 
@@ -84,6 +84,11 @@ pub spec fn Rulebook.is_answer(
   text.is_boundary(at)
     and search.best == @in_force().winner(text, at, direction)
     and search.probes <= (1 + barred) * @index.probe_limit(text[at..])
+}
+
+pub proof fn conditions_need_rules(book: Rulebook) {
+  require book.is_valid()
+  claim if book.index.rules.size() == 0 { book.in_force().is_unconditional() }
 }
 
 proof fn none_is_barred(book: Rulebook, text: Str, at: Size, direction: Direction) {

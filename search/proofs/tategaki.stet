@@ -2,7 +2,7 @@
 
 part of tategaki
 
-proof fn winner_is_best(house: GlyphTable, text: Str, at: Int, direction: Direction) {
+proof fn winner_is_best(house: Table<any TableKind>, text: Str, at: Int, direction: Direction) {
   require text.size <= 1 << 48, text.is_boundary(at)
   claim house.is_best(house.winner_at(text, at, direction), text, at, direction)
 
@@ -19,7 +19,7 @@ proof fn winner_is_best(house: GlyphTable, text: Str, at: Int, direction: Direct
 }
 
 proof fn few_probes_were_made(
-  house: GlyphTable,
+  house: Table<any TableKind>,
   search: Search,
   text: Str,
   at: Int,
