@@ -192,6 +192,7 @@ inline fn settle<E>(
   unit = window.units[start - origin]
   var cursor = Cursor { at: start, unit, class: classes[unit] }
   loop {
+    // The pieces so far are right, and end at the cursor.
     invariant start <= cursor.at and cursor.is_in(scene) and scene.has_pieces(pieces, cursor.at)
 
     (units, starts) = window.look(cursor.at - origin)
