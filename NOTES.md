@@ -1,11 +1,15 @@
 # Notes
 
 ## Open questions
-- **Should a GlyphTable itself take conditions?** Today only a ConditionalTable does, so a program that
-  wants them changes its table's type. That's because programs from before conditions must still be
-  released, and one may claim things of *any* GlyphTable that conditions make false. slow/caller.stet
-  claims that a piece doesn't depend on the text before it, and that two tables with the same glyphs
-  give the same page. The alternative is a single type, and such programs have to reword those claims.
+- **What should a page do if its count runs out inside a rule's sequence?** Today the rule still wins,
+  and the page runs on to the end of that piece. In `あの株式会社だ。`, 4 characters from byte 0 give あ, の,
+  株式会社, and the next page starts at だ. So a page may have more characters than were asked for, but
+  never more pieces. The alternative is to cut at the count, as programs that cut out their own pages do.
+  That gives あ, の, 株式 and then 会, 社, which breaks rule 2. Or the page could end before that piece,
+  unless it's the first.
+- **Should a condition see a neighbour on another page?** Today it does, so 2027 split over two pages
+  doesn't become the pairs 20 and 27. The alternative is to treat a page's edges as the text's, as
+  programs that cut out their own pages do, which breaks rule 1.
 
 ## Rules that must always hold
 1. No piece ever uses a rule whose conditions its neighbours don't meet.
@@ -20,8 +24,13 @@
 7. A piece takes few probes: at most one for its first character, and then a binary search of the
    lengths. Each rule that's barred there may cost one more such search.
 8. A program from before conditions still builds, gives the same answers and can be released, unchanged.
+9. A page's first piece starts where I asked, and the next page starts where its last piece ends.
+10. If I ask for at least one character and any are left, a page that succeeds isn't empty, so my loop
+    always finishes.
+11. A page's time and memory don't grow with the chapter's length, or with how far into it the page starts.
 
 ## Other rules
+- There are two kinds of table, and only a ConditionalTable takes conditions.
 - Of two rules that overlap, the first to start wins. With rules for AB and BCD, ABCD gives AB, C, D.
 - The caller gives the text's direction. General rules apply to both directions.
 - A character that no rule covers gets the glyph that the caller's font gives it.
@@ -40,3 +49,6 @@
   side, an empty "only these" on either side, a conflict.
 - A refused rule changes nothing, and nor does withdrawing a rule that isn't in force.
 - No rule wins at a position that's inside a character, negative, or at or past the text's end.
+- A page has the pieces that start within its count of characters, by the rules in force at that call.
+- A page may start at any character, even one that a rule would have joined to those before it.
+- A page that's refused asks the font nothing.
