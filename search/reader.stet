@@ -1,8 +1,9 @@
 // Works out the hash table keys for runs of a text's characters.
 //
 // Most texts need few keys, so a run's characters are read when it's asked for. If that adds up to
-// more than the text, as it can with long rules, the text is decoded once. From then on, any run
-// takes one multiplication, however long it is.
+// more than the part that's being searched, as it can with long rules, the text is decoded from
+// there on, as far as the runs reach. Then each character is read once, and any run takes one
+// multiplication, however long it is.
 
 part proofs/reader
 
@@ -96,7 +97,7 @@ pub inline fn Run.tag(self) -> u64 { tag_of(@fingerprint) }
 
 pub inline fn tag_of_char(code: u32) -> u64 { tag_of(with_digit(0, code)) }
 
-// A place between two characters, with the fingerprint of all the text before it.
+// A place between two characters, with the fingerprint of the decoded text before it.
 data Boundary { at: Size, fingerprint: u64 }
 
 pub type Reader {
@@ -108,28 +109,27 @@ pub type Reader {
   // The index of the boundary where the latest run starts.
   cursor: Size = 0,
 }
-  claim if @boundaries.is_empty() {
-    @cursor == 0
-  } else {
-    @cursor < @boundaries.size and @boundaries.size == utf8.length(@text) + 1
-  }
+  claim if @boundaries.is_empty() { @cursor == 0 } else { @cursor < @boundaries.size }
   claim are_boundaries(@boundaries, @text)
 
 spec fn are_boundaries(boundaries: [Boundary], text: [u8]) -> Bool {
   every n, boundary in boundaries {
     text.is_boundary(boundary.at)
-      and utf8.rank(text, boundary.at) == n
-      and boundary.fingerprint == fingerprint_of(text, 0, boundary.at)
+      and utf8.rank(text, boundary.at) == utf8.rank(text, boundaries[0].at) + n
+      and boundary.fingerprint == fingerprint_of(text, boundaries[0].at, boundary.at)
   }
 }
 
 // A run may start at this byte or after it.
 pub spec fn Reader.position(self) -> Int { @boundaries.get(@cursor)?.at else 0 }
 
-pub inline fn Reader.new(text: Str) -> Reader {
+pub inline fn Reader.new(text: Str) -> Reader { Reader.for_part(text, text.size) }
+
+// Returns a reader for runs that start in one part of the text, which has `size` bytes.
+pub inline fn Reader.for_part(text: Str, size: Size) -> Reader {
   claim result.text == text and result.position() == 0
 
-  Reader { text, allowance: text.size + decoding_overhead }
+  Reader { text, allowance: size + decoding_overhead }
 }
 
 // Returns the run made longer to fit `span`, or none if the text ends first. No run may start
@@ -147,8 +147,9 @@ pub inline fn Reader.extend(edit self, run: Run, span: Span) -> Run? {
     return run.longer(@text, count)
   }
 
-  if @boundaries.is_empty() { @decode() }
+  if @boundaries.is_empty() { @start_decoding(run.start) }
   while @boundaries[@cursor].at < run.start {
+    @decode_ahead(1)
     proof {
       utf8.ranks_are_ordered(@text, @position(), run.start)
       utf8.ranks_are_ordered(@text, run.start, @boundaries[@cursor + 1].at)
@@ -157,29 +158,38 @@ pub inline fn Reader.extend(edit self, run: Run, span: Span) -> Run? {
     @cursor += 1
   }
 
+  @decode_ahead(span.length)
   last = try @boundaries.get(@cursor + span.length)
   proof {
     utf8.ranks_are_ordered(@text, last.at, run.start)
-    fingerprints_join(@text, run.start, last.at)
+    fingerprints_join(@text, @boundaries[0].at, run.start, last.at)
   }
 
   fingerprint = last.fingerprint -% @boundaries[@cursor].fingerprint *% span.weight
   Run { start: run.start, end: last.at, length: span.length, fingerprint }
 }
 
-fn Reader.decode(edit self) {
-  proved require @boundaries.is_empty()
-  claim @text == old @text and @position() == 0 and not @boundaries.is_empty()
+fn Reader.start_decoding(edit self, at: Size) {
+  proved require @boundaries.is_empty(), @text.is_boundary(at)
+  claim @text == old @text and @position() == at and not @boundaries.is_empty()
 
   @allowance = 0
-  @boundaries.reserve_exact(@text.char_count() + 1)
-  var run = Run.empty(0)
-  loop {
-    invariant run.is_in(@text) and run.start == 0 and run.length == @boundaries.size
+  @boundaries.push(Boundary { at, fingerprint: 0 })
+}
 
-    proof utf8.rank_grows(@text, run.end, @text.size)
-    @boundaries.push(Boundary { at: run.end, fingerprint: run.fingerprint })
-    run = run.longer(@text, 1) else break
+// Decodes as far as `count` characters past the cursor, or to the text's end.
+inline fn Reader.decode_ahead(edit self, count: Size) {
+  proved require not @boundaries.is_empty()
+  claim @text == old @text and @cursor == old @cursor and @position() == (old self).position()
+  claim @cursor + count < @boundaries.size or @boundaries.last()?.at == @text.size
+
+  while @boundaries.size <= @cursor + count {
+    last = @boundaries[@boundaries.size - 1]
+    if last.at == @text.size { return }
+
+    proof one_more_char(@text, @boundaries[0].at, last.at)
+    (code, at) = utf8.code_at(@text, last.at)
+    @boundaries.push(Boundary { at, fingerprint: with_digit(last.fingerprint, code) })
   }
 }
 

@@ -70,22 +70,22 @@ proof fn one_more_char(text: Str, start: Int, at: Int) {
   unfold fingerprint_of(text, start, end) 5
 }
 
-// A run's fingerprint follows from those of the text before each of its ends.
-proof fn fingerprints_join(text: [u8], start: Int, end: Int) {
-  require 0 <= start <= end <= text.size
+// A run's fingerprint follows from those of the text from `origin` to each of its ends.
+proof fn fingerprints_join(text: [u8], origin: Int, start: Int, end: Int) {
+  require 0 <= origin <= start <= end <= text.size
   decreases end
 
   spec length = utf8.rank(text, end) - utf8.rank(text, start)
   claim fingerprint_of(text, start, end)
-    == fingerprint_of(text, 0, end) -% fingerprint_of(text, 0, start) *% weight_of(length)
+    == fingerprint_of(text, origin, end) -% fingerprint_of(text, origin, start) *% weight_of(length)
 
   if start < end {
-    fingerprints_join(text, start, end - 1)
+    fingerprints_join(text, origin, start, end - 1)
     utf8.rank_grows(text, start, end - 1)
     if text.is_boundary(end - 1) {
       digit_distributes(
-        fingerprint_of(text, 0, end - 1),
-        fingerprint_of(text, 0, start),
+        fingerprint_of(text, origin, end - 1),
+        fingerprint_of(text, origin, start),
         weight_of(length - 1),
         utf8.code(text, end - 1),
       )
