@@ -255,7 +255,7 @@ pub fn Table.shape<Kind, E>(
   claim terminates
 
   // Every character is in exactly one piece.
-  claim if succeeds { divides(result, text, text.size) }
+  claim if succeeds { divides(result, text, 0, text.size) }
 
   // A piece is the rule that wins where it starts. If none applies, it's one character.
   claim if succeeds {
@@ -268,7 +268,7 @@ pub fn Table.shape<Kind, E>(
       }
     }
   } by {
-    shaping.uncovered_are_chars(result, @book.in_force(), text, direction)
+    shaping.uncovered_are_chars(result, @book.in_force(), text, direction, 0)
   }
 
   // A piece that has no rule has the font's glyph for its character.
@@ -286,10 +286,10 @@ pub fn Table.shape<Kind, E>(
       }
     }
   } by {
-    shaping.rules_are_in_force(result, @book.in_force(), text, direction)
+    shaping.rules_are_in_force(result, @book.in_force(), text, direction, 0)
   }
 
-  shaping.shape(@book, text, direction, font)
+  shaping.shape(@book, text, 0, text.size, direction, font)
 }
 
 // Returns the rule that wins at the start of `text`, or none if no rule applies there.

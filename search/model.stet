@@ -207,11 +207,16 @@ pub spec fn InForce.barred_count(
     + @barred_count(text, at, size - 1, direction)
 }
 
-// Whether the pieces cover `text[..end]` in order, with no gap or overlap, and each has at least
-// one whole character.
-pub spec fn divides(pieces: [Piece], text: Str, end: Int) -> Bool {
-  (pieces.last()?.end else 0) == end and every i, piece in pieces {
-    piece.start == (if i == 0 { 0 } else { pieces[i - 1].end })
+// Where the last piece ends, or `start` if there are none.
+pub spec fn end_of(pieces: [Piece], start: Int) -> Int {
+  if pieces.last() is some(last) { last.end } else { start }
+}
+
+// Whether the pieces cover `text[start..end]` in order, with no gap or overlap, and each has at
+// least one whole character.
+pub spec fn divides(pieces: [Piece], text: Str, start: Int, end: Int) -> Bool {
+  end_of(pieces, start) == end and every i, piece in pieces {
+    piece.start == (if i == 0 { start } else { pieces[i - 1].end })
       and piece.start < piece.end
       and text.is_boundary(piece.end)
   }

@@ -5,7 +5,7 @@ part proofs/shaping
 
 import masks
 import ./markers { is_screened }
-import ./model { InForce, divides, follows_font, is_right }
+import ./model { InForce, divides, end_of, follows_font, is_right }
 import ./pairs { first_two }
 import ./reader { Reader }
 import ./rulebook { Rulebook, is_watching }
@@ -14,32 +14,39 @@ import ./screen { Class, Lookup, Screen, Unit, settled_is_known, unknown }
 import ./utf8
 import ./window { Window, decoded_window_shows, look_size, prefetch }
 
-// A text of up to this many bytes is searched in less time than a window takes to set up.
+// Up to this many bytes are searched in less time than a window takes to set up.
 const max_tiny_size = 6
 
+// Returns the pieces from byte `start` on that start before byte `stop`. Rules and their conditions
+// see the whole text, so the last piece may end after `stop`.
 pub inline fn shape<E>(
   book: Rulebook,
   text: Str,
+  start: Size,
+  stop: Size,
   direction: Direction,
   font: fn(Char) -> Glyph fails E,
 ) -> List<Piece> fails E {
-  proved require book.is_valid()
+  proved require book.is_valid(), text.is_boundary(start), text.is_boundary(stop), start <= stop
   claim if succeeds {
-    are_pieces(result, book.in_force(), text, direction, text.size)
+    are_pieces(result, book.in_force(), text, direction, start, end_of(result, start))
+      and just_reach(result, start, stop)
   }
 
   claim if succeeds {
     every piece in result { follows_font(piece, text, font) }
   }
 
-  if text.size > max_tiny_size { return shape_by_windows(book, text, direction, font) }
+  if stop - start > max_tiny_size {
+    return shape_by_windows(book, text, start, stop, direction, font)
+  }
 
-  var reader = Reader.new(text), pieces = List<Piece>(), at: Size = 0
-  while at < text.size {
-    // The text before `at` has the right pieces.
-    invariant are_pieces(pieces, book.in_force(), text, direction, at)
+  var reader = Reader.for_part(text, stop - start), pieces = List<Piece>(), at = start
+  while at < stop {
+    // The text from `start` to `at` has the right pieces.
+    invariant are_pieces(pieces, book.in_force(), text, direction, start, at)
 
-    at = add_searched(book, edit reader, at, direction, edit pieces, font)
+    at = add_searched(book, edit reader, at, direction, edit pieces, font, proof_only(start))
   }
 
   pieces
@@ -48,38 +55,43 @@ pub inline fn shape<E>(
 simd fn shape_by_windows<E>(
   book: Rulebook,
   text: Str,
+  start: Size,
+  stop: Size,
   direction: Direction,
   font: fn(Char) -> Glyph fails E,
 ) -> List<Piece> fails E {
-  proved require book.is_valid()
+  proved require book.is_valid(), text.is_boundary(start), text.is_boundary(stop), start <= stop
   claim if succeeds {
-    are_pieces(result, book.in_force(), text, direction, text.size)
+    are_pieces(result, book.in_force(), text, direction, start, end_of(result, start))
+      and just_reach(result, start, stop)
   }
 
   claim if succeeds {
     every piece in result { follows_font(piece, text, font) }
   }
 
-  prefetch(text)
-  var reader = Reader.new(text), window = Window.new(), pieces = List<Piece>(), at: Size = 0
-  while at < text.size {
-    invariant are_pieces(pieces, book.in_force(), text, direction, at)
+  prefetch(text[start..stop])
+  var reader = Reader.for_part(text, stop - start), window = Window.new()
+  var pieces = List<Piece>(), at = start
+  while at < stop {
+    invariant are_pieces(pieces, book.in_force(), text, direction, start, at)
 
     // Any piece so far that has no rule has the font's glyph.
     invariant every piece in pieces { follows_font(piece, text, font) }
 
     origin = at
-    limit = origin + window.fill(text.bytes[origin..])
-    if origin == 0 {
-      pieces.reserve(window.char_count + count_starts(text.bytes[limit..]))
+    limit = origin + window.fill(text.bytes[origin..stop])
+    if origin == start {
+      pieces.reserve(window.char_count + count_starts(text.bytes[limit..stop]))
     }
 
-    proof decoded_window_shows(window, text, origin, limit)
+    proof decoded_window_shows(window, text, origin, limit, stop)
     spec scene = Scene {
       in_force: book.in_force(),
       screen: book.index.screen,
       direction,
       text,
+      start,
       window,
       origin,
       limit,
@@ -87,7 +99,7 @@ simd fn shape_by_windows<E>(
 
     while at < limit {
       invariant reader.text == text and reader.position() <= at and text.is_boundary(at)
-      invariant are_pieces(pieces, book.in_force(), text, direction, at)
+      invariant are_pieces(pieces, book.in_force(), text, direction, start, at)
 
       at = settle(
         book.index.screen,
@@ -99,7 +111,7 @@ simd fn shape_by_windows<E>(
         font,
         proof_only(scene),
       )
-      at = add_searched(book, edit reader, at, direction, edit pieces, font)
+      at = add_searched(book, edit reader, at, direction, edit pieces, font, proof_only(start))
     }
   }
 
@@ -116,15 +128,16 @@ inline fn add_searched<E>(
   direction: Direction,
   edit pieces: List<Piece>,
   font: fn(Char) -> Glyph fails E,
+  start: ProofOnly<Size>,
 ) -> Size fails E {
   spec text = (old reader).text
   proved require book.is_valid(), text.is_boundary(at), reader.position() <= at < text.size
-  proved require are_pieces(pieces, book.in_force(), text, direction, at)
+  proved require are_pieces(pieces, book.in_force(), text, direction, start, at)
   claim reader.text == text and reader.position() <= at
   claim if succeeds {
     at < result
       and text.is_boundary(result)
-      and are_pieces(pieces, book.in_force(), text, direction, result)
+      and are_pieces(pieces, book.in_force(), text, direction, start, result)
   }
 
   claim if succeeds {

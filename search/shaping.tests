@@ -25,6 +25,7 @@ test "ordinary characters and rules for one character are settled without a sear
       in_force: book.in_force(),
       window,
       text,
+      start: 0,
       direction,
       origin: 0,
       limit: window_size,
@@ -33,4 +34,16 @@ test "ordinary characters and rules for one character are settled without a sear
 
   end = settle(book.index.screen, direction, window, 0, 0, edit pieces, _ => 0, scene)
   expect end == ordinary.size and pieces.size == ordinary.char_count()
+}
+
+test "a part of a text has the pieces that start in it, and the last may end after it" {
+  var book = Rulebook.new()
+  _ = book.add("株式", :general, 2)
+
+  // The part is tiny, fits in one window, or takes several.
+  length = each(0, 1, 20, 255, 256, 600)
+  text = "その" + "あ".repeat(length) + "株式だ。"
+  whole = shape(book, text, 0, text.size, :vertical, char => u32(char))
+  pieces = shape(book, text, 6, 9 + 3 * length, :vertical, char => u32(char))
+  expect pieces == whole[2..3 + length] and pieces.last()?.glyph == 2
 }

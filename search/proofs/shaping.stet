@@ -2,16 +2,22 @@
 
 part of shaping
 
-// Whether these are the right pieces for `text[..end]`.
+// Whether these are the right pieces for `text[start..end]`.
 pub spec fn are_pieces(
   pieces: [Piece],
   in_force: InForce,
   text: Str,
   direction: Direction,
+  start: Int,
   end: Int,
 ) -> Bool {
-  divides(pieces, text, end)
+  divides(pieces, text, start, end)
     and every piece in pieces { is_right(piece, in_force, text, direction) }
+}
+
+// Whether pieces that begin at byte `start` reach byte `stop`, and wouldn't without the last one.
+pub spec fn just_reach(pieces: [Piece], start: Int, stop: Int) -> Bool {
+  stop <= end_of(pieces, start) and if pieces.last() is some(last) { last.start < stop }
 }
 
 spec fn has_one_more(pieces: [Piece], before: [Piece]) -> Bool {
@@ -24,6 +30,8 @@ spec data Scene {
   screen: Screen,
   direction: Direction,
   text: Text,
+  // Where the first piece starts.
+  start: Int,
   window: Window,
   origin: Int,
   limit: Int,
@@ -37,7 +45,7 @@ spec fn Scene.is_valid(self) -> Bool {
 }
 
 spec fn Scene.has_pieces(self, pieces: [Piece], end: Int) -> Bool {
-  are_pieces(pieces, @in_force, @text, @direction, end)
+  are_pieces(pieces, @in_force, @text, @direction, @start, end)
 }
 
 // Whether the cursor is at a character in the window, and has its unit and class.
@@ -66,8 +74,9 @@ pub proof fn uncovered_are_chars(
   in_force: InForce,
   text: Str,
   direction: Direction,
+  start: Int,
 ) {
-  require are_pieces(pieces, in_force, text, direction, text.size)
+  require are_pieces(pieces, in_force, text, direction, start, end_of(pieces, start))
   claim every piece in pieces {
     text.is_boundary(piece.start)
       and text.is_boundary(piece.end)
@@ -83,8 +92,9 @@ pub proof fn rules_are_in_force(
   in_force: InForce,
   text: Str,
   direction: Direction,
+  start: Int,
 ) {
-  require are_pieces(pieces, in_force, text, direction, text.size)
+  require are_pieces(pieces, in_force, text, direction, start, end_of(pieces, start))
   claim every piece in pieces {
     text.is_boundary(piece.start)
       and text.is_boundary(piece.end)
@@ -108,8 +118,8 @@ pub proof fn pieces_are_unique(
   text: Str,
   direction: Direction,
 ) {
-  require are_pieces(a, a_rules, text, direction, text.size),
-    are_pieces(b, b_rules, text, direction, text.size)
+  require are_pieces(a, a_rules, text, direction, 0, text.size),
+    are_pieces(b, b_rules, text, direction, 0, text.size)
   require a_rules.is_same_as(b_rules)
 
   claim a.size == b.size

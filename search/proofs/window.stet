@@ -29,8 +29,9 @@ pub spec fn Window.has_decoded(self, bytes: [u8], size: Int) -> Bool {
     }
 }
 
-pub proof fn decoded_window_shows(window: Window, text: Str, origin: Int, limit: Int) {
-  require 0 <= origin < limit <= text.size, window.has_decoded(text.bytes[origin..], limit - origin)
+pub proof fn decoded_window_shows(window: Window, text: Str, origin: Int, limit: Int, stop: Int) {
+  require 0 <= origin < limit <= stop, text.is_boundary(stop)
+  require window.has_decoded(text.bytes[origin..stop], limit - origin)
   claim window.shows(text, origin, limit)
 
   prove every at in origin..limit {
