@@ -23,6 +23,9 @@ pub type Match = rules.Match
 // none if it's the font's own glyph for one character.
 pub type Piece = rules.Piece
 
+// The pieces of one page of a text, and the byte of that text where the next page starts.
+pub data Page { pieces: List<Piece>, next: Size }
+
 // The characters from `first` to `last`, including both, as in `CharRange('0', '9')`.
 pub type CharRange = conditions.CharRange
 
@@ -56,6 +59,18 @@ ConditionalRefusal is Shown {
       :backwards_range => "a range's first character can't come after its last"
       :empty_only => "an `only` condition needs at least one character"
       :conflict(glyph) => "{Refusal.conflict(glyph)}"
+    }
+  }
+}
+
+// Why a page wasn't set. If both of these hold, it's the first.
+pub type PageRefusal = bad_start | bad_count
+
+PageRefusal is Shown {
+  fn text(self) -> Text {
+    match self {
+      :bad_start => "a page has to start where a character does, or at the text's end"
+      :bad_count => "a page can't have a negative number of characters"
     }
   }
 }
@@ -290,6 +305,29 @@ pub fn Table.shape<Kind, E>(
   }
 
   shaping.shape(@book, text, 0, text.size, direction, font)
+}
+
+// Sets `count` characters of `text` from byte `start`, or those that are left, as `shape` would.
+// Rules and their conditions see the whole text. So if the count runs out inside a rule's sequence,
+// the page runs on to the end of that piece. Start the next page at the result's `next`.
+pub fn Table.shape_page<Kind, E>(
+  self,
+  text: Str,
+  start: Int,
+  count: Int,
+  direction: Direction,
+  font: fn(Char) -> Glyph fails E,
+) -> Page fails PageRefusal | E {
+  claim never panics
+  claim terminates
+
+  if not text.is_boundary(start) { fail PageRefusal.bad_start }
+  if count < 0 { fail PageRefusal.bad_count }
+
+  stop = start + text[start..].first_chars(count).size
+  pieces = shaping.shape(@book, text, start, stop, direction, font)
+  next = pieces.last()?.end else start
+  Page { pieces, next }
 }
 
 // Returns the rule that wins at the start of `text`, or none if no rule applies there.
