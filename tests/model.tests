@@ -1,7 +1,7 @@
 // Compares the package with the plain version, as rules come and go.
 
 import random
-import tategaki { Direction, GlyphTable, Scope }
+import tategaki { Direction, GlyphTable, Piece, Scope }
 import ./plain { PlainTable, Rule }
 
 // Every sequence is a beginning of this text, with at most one character changed, so rules nest and
@@ -64,6 +64,21 @@ fn Pair.expect_same_page(self, page: Str) {
   }
 }
 
+// However a chapter is divided into pages, it has the same pieces.
+fn Pair.expect_same_chapter(self, chapter: Str, count: Size) {
+  for direction in Direction.all {
+    var pieces = List<Piece>(), start = 0
+    while start < chapter.size {
+      page = @fast.shape_page(chapter, start, count, direction, char => u32(char))
+      expect 1 <= page.pieces.size <= count
+      pieces.extend(page.pieces)
+      start = page.next
+    }
+
+    expect pieces == @plain.shape(chapter, direction)
+  }
+}
+
 test "it agrees with a plain list of rules" (steps: List<Step>, page: List<Spelling>) {
   var pair = Pair {}
   for turn, step in steps {
@@ -78,7 +93,9 @@ test "it agrees with a plain list of rules" (steps: List<Step>, page: List<Spell
   }
 
   for rule in pair.plain.rules { pair.expect_same_matches(rule.sequence + "あ") }
-  pair.expect_same_page(page.map(spelling => spelling.sequence()).join(""))
+  text = page.map(spelling => spelling.sequence()).join("")
+  pair.expect_same_page(text)
+  for count in [1, 7, 40] { pair.expect_same_chapter(text, count) }
 }
 
 // Generated lists of steps are short, so this one fills the tables up and then drains them.

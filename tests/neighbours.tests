@@ -79,6 +79,15 @@ fn History.expect_same_answers(self, text: Str) {
   }
 }
 
+fn History.expect_same_page(edit self, text: Str) {
+  start = text.first_chars(@rng.below(text.char_count() + 1)).size
+  count = @rng.below(8)
+  for direction in Direction.all {
+    expect @fast.shape_page(text, start, count, direction, char => u32(char))
+      == @plain.shape_page(text, start, count, direction)
+  }
+}
+
 test "it agrees with a plain list of rules that have conditions" (seed: u32) {
   var rng = random.new(seed)
   chars = rng.sample(alphabet.char_list(), 3)
@@ -94,6 +103,7 @@ test "it agrees with a plain list of rules that have conditions" (seed: u32) {
       + (history.rng.choice(history.plain.rules)?.sequence else "")
       + history.any_text(history.rng.below(3))
     history.expect_same_answers(text)
+    history.expect_same_page(text)
   }
 
   // Each rule that's left can be added again, as it was written or as it reads back.

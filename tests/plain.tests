@@ -1,7 +1,7 @@
 // The plain version of the table: a list of rules, which is read in full for every match. It's
 // written from SPEC.md and NOTES.md, and calls none of the package's code.
 
-import tategaki { Condition, Conditions, Direction, Glyph, Match, Piece, Scope }
+import tategaki { Condition, Conditions, Direction, Glyph, Match, Page, Piece, Scope }
 
 // Its conditions are kept as they were written.
 pub data Rule { sequence: Text, scope: Scope, glyph: Glyph, conditions: Conditions = Conditions {} }
@@ -49,10 +49,20 @@ pub fn PlainTable.longest_match(self, text: Str, direction: Direction) -> Match?
   @match_at(text, 0, direction)
 }
 
-// A character that no rule covers gets its code point as its glyph.
 pub fn PlainTable.shape(self, text: Str, direction: Direction) -> List<Piece> {
-  var pieces = List<Piece>(), position = 0
-  for char in text.chars {
+  @shape_page(text, 0, text.char_count(), direction).pieces
+}
+
+// A character that no rule covers gets its code point as its glyph.
+pub fn PlainTable.shape_page(
+  self,
+  text: Str,
+  from: Size,
+  count: Size,
+  direction: Direction,
+) -> Page {
+  var pieces = List<Piece>(), position = from
+  for char in text[from..].char_list().first_items(count) {
     start = position
     position += char.utf8_size()
     if start < (pieces.last()?.end else 0) { continue }
@@ -66,5 +76,5 @@ pub fn PlainTable.shape(self, text: Str, direction: Direction) -> List<Piece> {
     )
   }
 
-  pieces
+  Page { pieces, next: max(position, pieces.last()?.end else 0) }
 }

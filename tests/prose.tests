@@ -20,6 +20,18 @@ fn expect_same_pieces(fast: GlyphTable, plain: PlainTable, text: Str) {
   }
 }
 
+fn expect_same_page(fast: GlyphTable, plain: PlainTable, text: Str, start: Size, count: Size) {
+  var asked = ""
+  page = fast.shape_page(text, start, count, :vertical, char => {
+    asked.push_char(char)
+    u32(char)
+  })
+
+  expect page == plain.shape_page(text, start, count, :vertical)
+  uncovered = page.pieces.filter(piece => piece.rule is none)
+  expect asked == uncovered.map(piece => text[piece.start..piece.end]).join("")
+}
+
 // These have every size in UTF-8, and include the codes that the fast version treats specially.
 const alphabet = "あ。ー株\u{0}aé\u{7ff}\u{800}\u{d7ff}\u{e000}\u{ffff}𠮷\u{e0100}"
 
@@ -56,6 +68,8 @@ test "it agrees on long runs of ordinary characters between the rules" (seed: u3
   }
 
   expect_same_pieces(fast, plain, text)
+  start = text.first_chars(rng.below(100)).size
+  expect_same_page(fast, plain, text, start, rng.below(text.char_count() + 1))
 }
 
 test "a rule is found however far it is from the text's start and end" {
