@@ -26,6 +26,49 @@ fn long_text() {
   check(pieces.sum(piece => Int(piece.glyph)) == 1_500_000, "the long text's glyphs")
 }
 
+// This would take hours if a page's time grew with the chapter's length or with its place in it.
+fn long_chapter() {
+  var house = GlyphTable.new()
+  house.add("。", :vertical, 101)
+  house.add("株式", :general, 202)
+  house.add("株式会社", :vertical, 103)
+  chapter = "あの株式会社だ。".repeat(500_000)
+  deadline = Clock.monotonic() + 5s
+  var start = 0, page_count = 0
+  while start < chapter.size {
+    page = house.shape_page(chapter, start, 8, :vertical, _ => 0)
+    company = Piece {
+      start: 24 * page_count + 6,
+      end: 24 * page_count + 18,
+      glyph: 103,
+      rule: :vertical,
+    }
+
+    check(page.pieces.size == 5 and page.pieces[2] == company, "a page of the long chapter")
+    check(Clock.monotonic() < deadline, "the long chapter's time")
+    start = page.next
+    page_count += 1
+  }
+
+  check(page_count == 500_000, "the long chapter's number of pages")
+  whole = house.shape_page(chapter, 0, Int.max_value(), :vertical, _ => 0)
+  check(whole.pieces.size == 2_500_000 and whole.next == chapter.size, "the chapter as one page")
+}
+
+// The search at each character reads far past its page, so each page has some text decoded.
+fn long_chapter_with_long_rule() {
+  var house = ConditionalTable.new()
+  house.add("あ".repeat(200) + "い", :vertical, 1)
+  house.add_when("あ", :vertical, 2, Conditions { before: :only([CharRange('あ', 'あ')]) })
+  chapter = "あ".repeat(4_000_000)
+  deadline = Clock.monotonic() + 20s
+  for start in 3..chapter.size - 24 by 600 {
+    page = house.shape_page(chapter, start, 8, :vertical, _ => 0)
+    check(page.pieces.map(piece => piece.glyph) == List.filled(8, u32(2)), "a page of near misses")
+    check(Clock.monotonic() < deadline, "the time for pages of near misses")
+  }
+}
+
 // A long rule mustn't slow down text that shares only its first few characters.
 fn long_rule() {
   sequence = "の" + "あ".repeat(100_000)
@@ -112,6 +155,7 @@ fn whole_book(has_conditions: Bool) {
     for direction in Direction.all {
       pieces = house.shape(text, direction, char => u32(char))
       check(pieces == match_by_match(house, text, direction), "the pieces of {text}")
+      check(pieces == page_by_page(house, text, direction), "the pages of {text}")
     }
   }
 }
@@ -132,10 +176,23 @@ fn match_by_match(house: ConditionalTable, text: Str, direction: Direction) -> L
   pieces
 }
 
+fn page_by_page(house: ConditionalTable, text: Str, direction: Direction) -> List<Piece> {
+  var pieces = List<Piece>(), start = 0
+  while start < text.size {
+    page = house.shape_page(text, start, 37, direction, char => u32(char))
+    pieces.extend(page.pieces)
+    start = page.next
+  }
+
+  pieces
+}
+
 fn main() {
   whole_book(has_conditions: false)
   whole_book(has_conditions: true)
   long_text()
+  long_chapter()
+  long_chapter_with_long_rule()
   long_rule()
   nested_rules()
   rules_with_one_beginning()
