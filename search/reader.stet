@@ -19,6 +19,9 @@ pub const max_exact_length = 3
 // Decoding a text takes about as long as reading it and this many more characters.
 const decoding_overhead = 64
 
+// Decoding is faster in batches, so it goes this many bytes further than it has to.
+const spare_size = 128
+
 // The `length` characters in `text[start..end]`.
 pub data Run { start: Size, end: Size, length: Size, fingerprint: u64 }
 
@@ -102,6 +105,8 @@ data Boundary { at: Size, fingerprint: u64 }
 
 pub type Reader {
   pub readonly text: Str,
+  // The end of the part that's being searched.
+  stop: Size,
   // How many more characters may be read before the text is decoded.
   allowance: Int,
   // This is empty until then.
@@ -123,13 +128,13 @@ spec fn are_boundaries(boundaries: [Boundary], text: [u8]) -> Bool {
 // A run may start at this byte or after it.
 pub spec fn Reader.position(self) -> Int { @boundaries.get(@cursor)?.at else 0 }
 
-pub inline fn Reader.new(text: Str) -> Reader { Reader.for_part(text, text.size) }
+pub inline fn Reader.new(text: Str) -> Reader { Reader.for_part(text, 0, text.size) }
 
-// Returns a reader for runs that start in one part of the text, which has `size` bytes.
-pub inline fn Reader.for_part(text: Str, size: Size) -> Reader {
+// Returns a reader for runs that start in `text[start..stop]`, and may end after it.
+pub inline fn Reader.for_part(text: Str, start: Size, stop: Size) -> Reader {
   claim result.text == text and result.position() == 0
 
-  Reader { text, allowance: size + decoding_overhead }
+  Reader { text, stop, allowance: stop - start + decoding_overhead }
 }
 
 // Returns the run made longer to fit `span`, or none if the text ends first. No run may start
@@ -147,9 +152,10 @@ pub inline fn Reader.extend(edit self, run: Run, span: Span) -> Run? {
     return run.longer(@text, count)
   }
 
-  if @boundaries.is_empty() { @start_decoding(run.start) }
+  // A character has at most four bytes.
+  reach = min(run.start + 4 * span.length, @text.size)
+  if (@boundaries.last()?.at else -1) < reach { @decode(run.start, reach) }
   while @boundaries[@cursor].at < run.start {
-    @decode_ahead(1)
     proof {
       utf8.ranks_are_ordered(@text, @position(), run.start)
       utf8.ranks_are_ordered(@text, run.start, @boundaries[@cursor + 1].at)
@@ -158,7 +164,6 @@ pub inline fn Reader.extend(edit self, run: Run, span: Span) -> Run? {
     @cursor += 1
   }
 
-  @decode_ahead(span.length)
   last = try @boundaries.get(@cursor + span.length)
   proof {
     utf8.ranks_are_ordered(@text, last.at, run.start)
@@ -169,27 +174,26 @@ pub inline fn Reader.extend(edit self, run: Run, span: Span) -> Run? {
   Run { start: run.start, end: last.at, length: span.length, fingerprint }
 }
 
-fn Reader.start_decoding(edit self, at: Size) {
-  proved require @boundaries.is_empty(), @text.is_boundary(at)
-  claim @text == old @text and @position() == at and not @boundaries.is_empty()
+// Decodes at least as far as byte `reach`. The first call starts at byte `from`, and any other goes
+// on from where the last one stopped.
+fn Reader.decode(edit self, from: Size, reach: Size) {
+  proved require @text.is_boundary(from), @position() <= from, reach <= @text.size
+  claim @text == old @text and @position() <= from
+  claim @boundaries.last() is some(end) and end.at >= reach
 
   @allowance = 0
-  @boundaries.push(Boundary { at, fingerprint: 0 })
-}
+  if @boundaries.is_empty() {
+    if @text.slice(from, @stop) is some(left) { @boundaries.reserve_exact(left.char_count() + 1) }
+    @boundaries.push(Boundary { at: from, fingerprint: 0 })
+  }
 
-// Decodes as far as `count` characters past the cursor, or to the text's end.
-inline fn Reader.decode_ahead(edit self, count: Size) {
-  proved require not @boundaries.is_empty()
-  claim @text == old @text and @cursor == old @cursor and @position() == (old self).position()
-  claim @cursor + count < @boundaries.size or @boundaries.last()?.at == @text.size
-
-  while @boundaries.size <= @cursor + count {
-    last = @boundaries[@boundaries.size - 1]
-    if last.at == @text.size { return }
-
+  var last = @boundaries[@boundaries.size - 1]
+  limit = min(reach + spare_size, @text.size)
+  while last.at < limit {
     proof one_more_char(@text, @boundaries[0].at, last.at)
     (code, at) = utf8.code_at(@text, last.at)
-    @boundaries.push(Boundary { at, fingerprint: with_digit(last.fingerprint, code) })
+    last = Boundary { at, fingerprint: with_digit(last.fingerprint, code) }
+    @boundaries.push(last)
   }
 }
 

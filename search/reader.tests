@@ -12,7 +12,7 @@ test "a run has the same tag wherever it is, and whether or not the text is deco
 ) {
   text = before + sequence + after
   var reader = Reader.new(text)
-  if is_decoded { reader.start_decoding(each(0, before.size)) }
+  if is_decoded { reader.decode(each(0, before.size), text.size) }
 
   alone = Run.of(sequence)
   start = Run.empty(before.size)
@@ -30,12 +30,13 @@ test "a text is decoded once it's been read many times over" {
   }
 }
 
-test "no more of a long text is decoded than the runs in one part reach" {
+test "a long text is decoded only about as far as the runs in one part reach" {
   text = "あ".repeat(1000)
-  var reader = Reader.for_part(text, 3 * 10)
+  var reader = Reader.for_part(text, 3 * 500, 3 * 510)
   for n in 500..510 {
     expect reader.extend(Run.empty(3 * n), span_of(50))?.tag() == Run.of(text[..150]).tag()
   }
 
-  expect reader.boundaries.first()?.at == 3 * 501 and reader.boundaries.last()?.at == 3 * 559
+  expect reader.boundaries.first()?.at == 3 * 501
+  expect reader.boundaries.all(boundary => boundary.at <= 3 * 510 + 4 * 50 + spare_size)
 }

@@ -41,7 +41,7 @@ pub inline fn shape<E>(
     return shape_by_windows(book, text, start, stop, direction, font)
   }
 
-  var reader = Reader.for_part(text, stop - start), pieces = List<Piece>(), at = start
+  var reader = Reader.for_part(text, start, stop), pieces = List<Piece>(), at = start
   while at < stop {
     // The text from `start` to `at` has the right pieces.
     invariant are_pieces(pieces, book.in_force(), text, direction, start, at)
@@ -70,8 +70,8 @@ simd fn shape_by_windows<E>(
     every piece in result { follows_font(piece, text, font) }
   }
 
-  prefetch(text[start..stop])
-  var reader = Reader.for_part(text, stop - start), window = Window.new()
+  prefetch(text.bytes[start..stop])
+  var reader = Reader.for_part(text, start, stop), window = Window.new()
   var pieces = List<Piece>(), at = start
   while at < stop {
     invariant are_pieces(pieces, book.in_force(), text, direction, start, at)

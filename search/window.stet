@@ -53,8 +53,8 @@ pub inline fn Window.new() -> Window {
 }
 
 // Asks for a window's bytes early, so that they arrive while it's being set up.
-pub inline fn prefetch(text: Str) {
-  for line in 0..max_size / block { text.bytes.prefetch(line * block) }
+pub inline fn prefetch(text: [u8]) {
+  for line in 0..max_size / block { text.prefetch(line * block) }
 }
 
 // Decodes the first bytes of `text`, which isn't empty, and returns how many the window covers.
