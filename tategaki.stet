@@ -13,6 +13,7 @@ import ./search/model { are_met, are_same, divides, follows_font }
 import ./search/rulebook { Rulebook }
 import ./search/rules
 import ./search/shaping
+import ./search/utf8
 
 pub type Glyph = rules.Glyph
 pub type Scope = rules.Scope
@@ -320,12 +321,74 @@ pub fn Table.shape_page<Kind, E>(
 ) -> Page fails PageRefusal | E {
   claim never panics
   claim terminates
+  claim if not text.is_boundary(start) {
+    fails PageRefusal.bad_start
+  } else if count < 0 {
+    fails PageRefusal.bad_count
+  } else {
+    never fails PageRefusal(_)
+  }
+
+  // The first piece starts where the caller asked, and the next page starts where the last one
+  // ends. Every character between is in exactly one piece.
+  claim if succeeds {
+    divides(result.pieces, text, start, result.next) and text.is_boundary(result.next)
+  }
+
+  // A loop over the pages always finishes.
+  claim if succeeds {
+    if count > 0 and start < text.size {
+      not result.pieces.is_empty() and start < result.next
+    } else {
+      result.pieces.is_empty() and result.next == start
+    }
+  }
+
+  // The page has all the characters that were asked for, and no piece that starts after them.
+  claim if succeeds and result.pieces.last() is some(last) {
+    text[start..last.start].char_count() < count
+      and (count <= text[start..result.next].char_count() or result.next == text.size)
+  }
+
+  // It never needs room for more glyphs than that.
+  claim if succeeds { result.pieces.size <= count }
+
+  // A piece is the rule that wins where it starts in the whole text, or else one character.
+  claim if succeeds {
+    every piece in result.pieces {
+      match @winner_at(text, piece.start, direction) {
+        some(found) => piece.end - piece.start == found.size
+          and piece.glyph == found.glyph
+          and piece.rule == found.scope
+        none => text[piece.start..piece.end].char_count() == 1 and piece.rule is none
+      }
+    }
+  } by {
+    shaping.uncovered_are_chars(result.pieces, @book.in_force(), text, direction, start)
+  }
+
+  claim if succeeds {
+    every piece in result.pieces { follows_font(piece, text, font) }
+  }
+
+  // No piece uses a rule that isn't in force, or that a neighbour bars, even from another page.
+  claim if succeeds {
+    every piece in result.pieces {
+      if piece.rule is some(scope) {
+        @rule(text[piece.start..piece.end], scope) == piece.glyph
+          and @applies(text, piece.start, piece.end, scope, direction)
+      }
+    }
+  } by {
+    shaping.rules_are_in_force(result.pieces, @book.in_force(), text, direction, start)
+  }
 
   if not text.is_boundary(start) { fail PageRefusal.bad_start }
   if count < 0 { fail PageRefusal.bad_count }
 
   stop = start + text[start..].first_chars(count).size
   pieces = shaping.shape(@book, text, start, stop, direction, font)
+  proof page_has_its_count(pieces, text, start, stop, count)
   next = pieces.last()?.end else start
   Page { pieces, next }
 }

@@ -164,6 +164,7 @@ pub inline fn Reader.extend(edit self, run: Run, span: Span) -> Run? {
     @cursor += 1
   }
 
+  proof utf8.ranks_count_part(@text, run.start, @boundaries[@boundaries.size - 1].at)
   last = try @boundaries.get(@cursor + span.length)
   proof {
     utf8.ranks_are_ordered(@text, last.at, run.start)
@@ -190,6 +191,9 @@ fn Reader.decode(edit self, from: Size, reach: Size) {
   var last = @boundaries[@boundaries.size - 1]
   limit = min(reach + spare_size, @text.size)
   while last.at < limit {
+    invariant are_boundaries(@boundaries, @text) and @boundaries.last() == last
+    invariant @cursor < @boundaries.size and @boundaries[@cursor].at <= from
+
     proof one_more_char(@text, @boundaries[0].at, last.at)
     (code, at) = utf8.code_at(@text, last.at)
     last = Boundary { at, fingerprint: with_digit(last.fingerprint, code) }

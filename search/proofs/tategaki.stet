@@ -49,3 +49,39 @@ proof fn few_probes_were_made(
     }
   }
 }
+
+// If `stop` is `count` characters after `start`, pieces that just reach it have those characters.
+proof fn page_has_its_count(pieces: [Piece], text: Str, start: Int, stop: Int, count: Int) {
+  spec next = model.end_of(pieces, start)
+
+  require text.size <= 1 << 48, text.is_boundary(start), text.is_boundary(stop), start <= stop
+  require text[start..stop].char_count() == min(count, text[start..].char_count())
+  require divides(pieces, text, start, next), shaping.just_reach(pieces, start, stop)
+
+  claim pieces.size <= count and pieces.is_empty() == (count == 0 or start == text.size)
+  claim if pieces.last() is some(last) {
+    start <= last.start
+      and text.is_boundary(last.start)
+      and text[start..last.start].char_count() < count
+      and (count <= text[start..next].char_count() or next == text.size)
+  }
+
+  prove every n in 0..pieces.size {
+    start <= pieces[n].start and utf8.rank(text, start) + n <= utf8.rank(text, pieces[n].start)
+  } by {
+    if n > 0 {
+      utf8.ranks_are_ordered(text, pieces[n - 1].start, pieces[n].start)
+    }
+  }
+
+  utf8.ranks_count_part(text, start, stop)
+  utf8.ranks_count_part(text, start, text.size)
+  utf8.ranks_are_ordered(text, start, stop)
+  utf8.ranks_are_ordered(text, stop, text.size)
+  if pieces.last() is some(last) {
+    utf8.ranks_count_part(text, start, last.start)
+    utf8.ranks_count_part(text, start, next)
+    utf8.ranks_are_ordered(text, last.start, stop)
+    utf8.ranks_are_ordered(text, next, stop)
+  }
+}

@@ -67,6 +67,17 @@ pub proof fn length_counts_chars(text: Str) {
   rank_counts_chars(text, text.size)
 }
 
+// Two boundaries' ranks tell how many characters are between them.
+pub proof fn ranks_count_part(text: Str, start: Int, end: Int) {
+  require text.size <= 1 << 48, text.is_boundary(start), text.is_boundary(end), start <= end
+
+  spec count = rank(text, end) - rank(text, start)
+  claim text[start..end].char_count() == count and end - start <= 4 * count
+
+  part_agrees(text, start, text[start..end])
+  length_counts_chars(text[start..end])
+}
+
 // A text has the same characters as any part of it.
 pub proof fn part_agrees(text: Str, start: Int, part: Str) {
   require text.is_boundary(start), start + part.size <= text.size
