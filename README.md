@@ -37,6 +37,7 @@ fn main() {
 | `add_when(sequence, scope, glyph, conditions)` | Adds a rule that depends on its neighbours, to a `ConditionalTable`. It fails with the first of `:empty_sequence`, `:backwards_range`, `:empty_only` and `:conflict(glyph)` that holds. |
 | `withdraw(sequence, scope)` | Removes a rule with its conditions and returns its glyph, or returns none if there was no such rule. |
 | `shape(text, direction, font)` | Returns the pieces of `:vertical` or `:horizontal` text. Each has its `start` and `end`, its `glyph`, and the scope of the `rule` that chose it, if any. If `font` fails, so does this. |
+| `shape_page(text, start, count, direction, font)` | Sets `count` characters from byte `start`, and returns a `Page` with their `pieces` and the `next` page's start. |
 | `match_at(text, at, direction)` | Returns the rule that wins at a byte position, with both neighbours counted. |
 | `longest_match(text, direction)` | Does the same at position 0. |
 | `probe_count_at(text, at, direction)` | Returns how many lengths `match_at` probes. `probe_count(text)` is that at position 0 of vertical text. |
@@ -44,7 +45,8 @@ fn main() {
 
 Glyphs are u32s, and positions count bytes of UTF-8. Text is read from its start, so of two rules that
 overlap, the one that starts first wins. A rule never matches across two calls of `shape`, or sees a
-neighbour in another, so pass a whole run of text. NOTES.md has the other choices that SPEC.md left open.
+neighbour in another, so pass a whole run of text, or use `shape_page`. NOTES.md has the other choices
+that SPEC.md left open.
 
 demo/main.stet sets two pages and a running head. Build it with `stet build demo/main.stet -o tmp/demo`,
 and run `tmp/demo`.
@@ -97,6 +99,43 @@ A rule whose conditions aren't met is *barred* there, as if it weren't in force.
 the same sequence gets its turn, then shorter rules, and then the font. Ranges include both of their
 ends, and may overlap, touch or come in any order. `conditions` gives them back sorted and joined.
 
+## Setting a chapter one page at a time
+`shape_page` works on either kind of table. Give it the whole chapter each time, and start each page at
+the last one's `next`. Every position counts from the chapter's start. It remembers nothing, so rules
+can change between pages.
+
+```stet
+import house/tategaki { GlyphTable }
+
+fn main() {
+  var rules = GlyphTable.new()
+  rules.add("。", :vertical, 101)
+  rules.add("株式会社", :vertical, 103)
+
+  chapter = "あの株式会社だ。はい。"
+  var start = 0
+  while start < chapter.size {
+    page = rules.shape_page(chapter, start, 4, :vertical, char => u32(char))
+    sources = page.pieces.map(piece => chapter[piece.start..piece.end])
+    Console.print("{start} to {page.next}: {sources.join(" ")}")
+    start = page.next
+  }
+}
+```
+```text
+0 to 18: あ の 株式会社
+18 to 30: だ 。 は い
+30 to 33: 。
+```
+
+- Rules and their conditions see the whole chapter. So if the count runs out inside a rule's sequence,
+  as on the first page here, the page runs on to the end of that piece. It then has more characters
+  than `count`, but never more pieces.
+- If fewer characters are left, the page has those. A count of zero, or a start at the text's end, gives
+  no pieces, and `next` is `start`.
+- It fails with `PageRefusal.bad_start` if `start` is negative, past the end or inside a character, and
+  otherwise with `PageRefusal.bad_count` if `count` is negative. If `font` fails, you get its own failure.
+
 ## How it works
 There's one flat hash table for each length in characters. A search probes length 1, and then does a
 binary search of the longer lengths. Each rule leaves markers at the lengths on the way to it, and
@@ -121,6 +160,9 @@ bench/books/main.stet sets 500 books, or 180 million characters, each from a new
 It takes 1.4 s: 6 ns to shape and read a character, and 40 ns to add a rule. The process peaks at
 4.3 MB, of which the table adds about 0.6 MB. With the arguments `500 conditions`, its digit and unit
 rules have the conditions above. Shaping then takes 10 to 20% longer, or under 1 ns more a character.
+
+`shape_page` takes about 100 ns for a page of 8 characters, whether the chapter has 50,000 such pages or
+five million. A search may read past the page's end, by an amount that grows with the longest rule.
 
 bench/main.stet shapes two million characters by random rules, and compares the table with trying each
 length in a Map:
@@ -167,10 +209,16 @@ package.counts tells the compiler which branches are common. After a large chang
 - No rule in a `GlyphTable` has conditions.
 - `shape`'s pieces cover the text from start to end, in order, with no gap or overlap, and none is
   empty or splits a character.
-- Each piece is the rule that `match_at` gives where it starts, or else one character with the
-  font's glyph. That includes the characters that the screen settles, and the vector code.
-- Two tables with the same rules and conditions in force give the same pieces, in whatever order the
-  rules came and went.
+- `shape_page`'s pieces do the same from `start` to `next`. A page is empty just when the count is zero
+  or no characters are left, so a loop over pages finishes.
+- A page has all the characters that were asked for, or all that are left, and no piece that starts
+  after them. It has at most `count` pieces.
+- `shape_page` refuses just a bad start or a negative count, and reports a bad start first.
+- Each piece from either call is the rule that `match_at` gives where it starts in the whole text, or
+  else one character with the font's glyph. That includes the characters that the screen settles, and
+  the vector code.
+- Two tables with the same rules and conditions in force give the same pieces from `shape`, in whatever
+  order the rules came and went.
 - If no rule in force has more than n characters, `probe_count` and `probe_count_at` are at most
   1 + ⌈log₂ n⌉, and as much again for each rule that's barred at that place.
 - Every call ends, and none but `add` and `add_when` can panic, as long as memory lasts and the same is
@@ -184,9 +232,10 @@ invariants, of which the main ones are in search/proofs/invariants.stet and rule
 - What's proved of `add` and `add_when` is for calls that return. They may panic, as described below.
 - What's proved of the font's glyphs, and of two tables' pieces, is for a font that only works out a
   glyph, and has no effects.
-- The claims on `shape` are proved for the fonts in this repository, of which one can fail and one has
-  an effect. To rely on a claim for your own font, put one on your function that calls `shape`, as
-  slow/caller.stet does. In a claim, write `rule` for `get`, `rule_conditions` for `conditions`,
+- The claims on `shape` and `shape_page` are proved for the fonts in this repository, of which one can
+  fail and one has an effect. None fails with a `PageRefusal` of its own. To rely on a claim for your own
+  font, put one on your function that makes the call, as slow/caller.stet and slow/paging_caller.stet
+  do. In a claim, write `rule` for `get`, `rule_conditions` for `conditions`,
   `winner_at` for `match_at`, and `winner` for `longest_match`. `is_unconditional()` says that no rule
   in a `ConditionalTable` has conditions, as in slow/conditional_caller.stet.
 - They assume std's claims, and that the comparison in `Index.probe` returns for any entry that the
@@ -200,7 +249,9 @@ indexes keep their checks too, which only a bug in `add` could fail.
 - `add` and `add_when` don't panic short of those limits. The tests go up to 100,000 rules, and a
   range for every character.
 - The font is asked once about each character that no rule covers, in their order, and about no other.
-  If it fails, `shape` fails with the same failure.
+  `shape_page` asks only about its own page. If the font fails, the call fails with the same failure.
+- While the rules stay the same, a chapter's pages together have the pieces that `shape` gives it.
+- A page's time doesn't grow with the chapter, and only text near the page is decoded.
 - `probe_count` and `probe_count_at` count every probe that the searches make. Looking up a rule's
   conditions isn't a probe.
 - The screen spares ordinary characters a search. One that spared none would meet every claim.
@@ -209,8 +260,9 @@ indexes keep their checks too, which only a bug in `add` could fail.
 The tests also compare the package with a plain list of rules (tests/plain.tests), which calls neither
 the code nor the claims. test/large.stet runs the built package, with its real vector instructions, on
 the benchmark's book and 2,000 rules that each begin the next, both with and without conditions, a text
-of four million characters, a rule of 100,000 characters, and 100,000 rules with the same beginning.
+of four million characters, both whole and as 500,000 pages, a rule of 100,000 characters, and 100,000
+rules with the same beginning.
 
-slow/importer.sh adds the package to a new project, and releases the examples above and the two callers
+slow/importer.sh adds the package to a new project, and releases the examples above and the three callers
 in slow/ there. Run it after any change to a claim or a proof, since one can pass here and fail for an
 importer. slow/caller.stet was written before rules had conditions, so leave it as it is.

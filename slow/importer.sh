@@ -1,6 +1,6 @@
 #!/bin/sh
-# Adds the package to a new project, as README.md says to, and releases four programs there:
-# README.md's two examples, and the two callers here, which rely on the claims of every call.
+# Adds the package to a new project, as README.md says to, and releases six programs there:
+# README.md's three examples, and the three callers here, which rely on the claims of every call.
 # caller.stet was written before rules had conditions, and has to be released unchanged.
 # A release proves the package's claims again, which takes minutes, so the gate doesn't run this.
 set -eu
@@ -21,7 +21,7 @@ stet new "$scratch/press" tool empty >/dev/null
 cd "$scratch/press"
 stet add "$package" house/tategaki
 
-for example in 1 2; do
+for example in 1 2 3; do
   readme_block stet $example >src/main.stet
   stet release
   out/main >"$scratch/printed"
@@ -39,5 +39,8 @@ test "$(out/main)" = "[1, 0, 102] 102 1"
 release_caller conditional_caller.stet
 test "$(out/main)" = "[1, 201, 2, 3, 4] 201 0
 withdraw the other rule"
+
+release_caller paging_caller.stet
+test "$(out/main)" = "12, 3 pages, no あ"
 
 echo "importer: passed."
