@@ -145,7 +145,6 @@ pub inline fn Reader.extend(edit self, run: Run, span: Span) -> Run? {
   claim run.grows_to(result, @text, span.length)
 
   count = span.length - run.length
-  proof utf8.rank_grows(@text, run.end, @text.size)
   if count > @text.size - run.end { return none }
   if count <= @allowance {
     @allowance -= count
@@ -192,7 +191,6 @@ fn Reader.decode(edit self, from: Size, reach: Size) {
   limit = min(reach + spare_size, @text.size)
   while last.at < limit {
     invariant are_boundaries(@boundaries, @text) and @boundaries.last() == last
-    invariant @cursor < @boundaries.size and @boundaries[@cursor].at <= from
 
     proof one_more_char(@text, @boundaries[0].at, last.at)
     (code, at) = utf8.code_at(@text, last.at)

@@ -76,12 +76,9 @@ proof fn page_has_its_count(pieces: [Piece], text: Str, start: Int, stop: Int, c
 
   utf8.ranks_count_part(text, start, stop)
   utf8.ranks_count_part(text, start, text.size)
-  utf8.ranks_are_ordered(text, start, stop)
   utf8.ranks_are_ordered(text, stop, text.size)
   if pieces.last() is some(last) {
-    utf8.ranks_count_part(text, start, last.start)
     utf8.ranks_count_part(text, start, next)
     utf8.ranks_are_ordered(text, last.start, stop)
-    utf8.ranks_are_ordered(text, next, stop)
   }
 }

@@ -74,7 +74,6 @@ pub proof fn ranks_count_part(text: Str, start: Int, end: Int) {
   spec count = rank(text, end) - rank(text, start)
   claim text[start..end].char_count() == count and end - start <= 4 * count
 
-  part_agrees(text, start, text[start..end])
   length_counts_chars(text[start..end])
 }
 
