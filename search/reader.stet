@@ -128,7 +128,11 @@ spec fn are_boundaries(boundaries: [Boundary], text: [u8]) -> Bool {
 // A run may start at this byte or after it.
 pub spec fn Reader.position(self) -> Int { @boundaries.get(@cursor)?.at else 0 }
 
-pub inline fn Reader.new(text: Str) -> Reader { Reader.for_part(text, 0, text.size) }
+pub inline fn Reader.new(text: Str) -> Reader {
+  claim result.text == text and result.position() == 0
+
+  Reader.for_part(text, 0, text.size)
+}
 
 // Returns a reader for runs that start in `text[start..stop]`, and may end after it.
 pub inline fn Reader.for_part(text: Str, start: Size, stop: Size) -> Reader {
