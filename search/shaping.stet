@@ -27,6 +27,7 @@ pub inline fn shape<E>(
   direction: Direction,
   font: fn(Char) -> Glyph fails E,
 ) -> List<Piece> fails E {
+  require text.is_boundary(start), text.is_boundary(stop), start <= stop
   proved require book.is_valid(), text.is_boundary(start), text.is_boundary(stop), start <= stop
   claim if succeeds {
     are_pieces(result, book.in_force(), text, direction, start, end_of(result, start))
