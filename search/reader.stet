@@ -1,8 +1,8 @@
 // Works out the hash table keys for runs of a text's characters.
 //
 // Most texts need few keys, so a run's characters are read when it's asked for. If that adds up to
-// more than the part that's being searched, as it can with long rules, the text is decoded from
-// there on, as far as the runs reach. Then each character is read once, and any run takes one
+// more than the part that's being searched, as it can with long rules, the rest of that part is
+// decoded once, and so is any text after it that the runs reach. From then on, any run takes one
 // multiplication, however long it is.
 
 part proofs/reader
@@ -178,8 +178,8 @@ pub inline fn Reader.extend(edit self, run: Run, span: Span) -> Run? {
   Run { start: run.start, end: last.at, length: span.length, fingerprint }
 }
 
-// Decodes at least as far as byte `reach`. The first call starts at byte `from`, and any other goes
-// on from where the last one stopped.
+// Decodes the rest of the part, and at least as far as byte `reach`. The first call starts at byte
+// `from`, and any other goes on from where the last one stopped.
 fn Reader.decode(edit self, from: Size, reach: Size) {
   proved require @text.is_boundary(from), @position() <= from, reach <= @text.size
   claim @text == old @text and @position() <= from
@@ -192,7 +192,7 @@ fn Reader.decode(edit self, from: Size, reach: Size) {
   }
 
   var last = @boundaries[@boundaries.size - 1]
-  limit = min(reach + spare_size, @text.size)
+  limit = min(max(reach + spare_size, @stop), @text.size)
   while last.at < limit {
     invariant are_boundaries(@boundaries, @text) and @boundaries.last() == last
 
