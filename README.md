@@ -192,14 +192,15 @@ package.counts tells the compiler which branches are common. After a large chang
 
 ## How sure it is
 **Proved,** for every table that calls can build, and every text:
-- `add` and `add_when` fail just when the sequence is empty, a range runs backwards, an `:only` is
-  empty, or that scope has a rule with another glyph or other conditions, and say which came first.
-  Conditions are the same if they're of the same kind and hold the same characters. A refused or
-  repeated rule changes nothing. Otherwise the rule is then in force, with those conditions.
+- `add` and `add_when` refuse a rule just when its sequence is empty, a range runs backwards, an `:only`
+  is empty, or the sequence already has another glyph or other conditions in that scope. They report the
+  first of those that holds. Conditions are the same if they're of the same kind and hold the same characters.
+- A refused or repeated rule changes nothing. Any other comes into force, with its conditions.
 - `withdraw` returns the rule's glyph and takes it out of force with its conditions, or changes nothing
   if there's none.
-- None of them changes any other rule. `get` and `rule_count` say just which rules are in force, and
-  `conditions` gives each one's, as sorted ranges that don't overlap or touch.
+- Adding or withdrawing a rule changes no other rule.
+- `get` and `rule_count` say just which rules are in force. `conditions` gives a rule's conditions, as
+  sorted ranges that don't overlap or touch.
 - `match_at` and `longest_match` return the longest rule that applies, so a barred rule hides no other.
   In vertical text, a vertical rule that applies beats a general one of that length, and horizontal
   text never gets a vertical rule. Where no character starts, the answer is none.
@@ -212,11 +213,10 @@ package.counts tells the compiler which branches are common. After a large chang
 - `shape_page`'s pieces do the same from `start` to `next`. A page is empty just when the count is zero
   or no characters are left, so a loop over pages finishes.
 - A page has all the characters that were asked for, or all that are left, and no piece that starts
-  after them. It has at most `count` pieces.
+  after them, though its last piece may run past them. It has at most `count` pieces.
 - `shape_page` refuses just a bad start or a negative count, and reports a bad start first.
-- Each piece from either call is the rule that `match_at` gives where it starts in the whole text, or
-  else one character with the font's glyph. That includes the characters that the screen settles, and
-  the vector code.
+- Each piece from `shape` or `shape_page` has the rule that `match_at` finds at that place in the whole
+  text. If there's none, it's one character with the font's glyph.
 - Two tables with the same rules and conditions in force give the same pieces from `shape`, in whatever
   order the rules came and went.
 - If no rule in force has more than n characters, `probe_count` and `probe_count_at` are at most
@@ -230,16 +230,19 @@ invariants, of which the main ones are in search/proofs/invariants.stet and rule
 
 **Where the proofs stop:**
 - What's proved of `add` and `add_when` is for calls that return. They may panic, as described below.
-- What's proved of the font's glyphs, and of two tables' pieces, is for a font that only works out a
-  glyph, and has no effects.
+- That a piece has the font's glyph, and that two tables give the same pieces, are proved only for a font
+  that works out a glyph and does nothing else.
 - The claims on `shape` and `shape_page` are proved for the fonts in this repository, of which one can
-  fail and one has an effect. None fails with a `PageRefusal` of its own. To rely on a claim for your own
-  font, put one on your function that makes the call, as slow/caller.stet and slow/paging_caller.stet
-  do. In a claim, write `rule` for `get`, `rule_conditions` for `conditions`,
-  `winner_at` for `match_at`, and `winner` for `longest_match`. `is_unconditional()` says that no rule
-  in a `ConditionalTable` has conditions, as in slow/conditional_caller.stet.
-- They assume std's claims, and that the comparison in `Index.probe` returns for any entry that the
+  fail and one has an effect. Your release proves the package again with your font, and that can fail.
+  A font that calls `get`, `longest_match` or `shape` on another table may stop your release (REVIEWS.md).
+- If your font itself fails with a `PageRefusal`, you can't tell that from `shape_page`'s own refusal.
+- The proofs assume std's claims, and that the comparison in `Index.probe` returns for any entry that the
   hash table offers it. They say nothing of the machine code, time or memory.
+
+To rely on a claim for your own font, put one on your function that makes the call, as slow/caller.stet
+and slow/paging_caller.stet do. In a claim, write `rule` for `get`, `rule_conditions` for `conditions`,
+`winner_at` for `match_at`, and `winner` for `longest_match`. `is_unconditional()` says that no rule in a
+`ConditionalTable` has conditions, as in slow/conditional_caller.stet.
 
 **Checked at run time:** that the counts and ids which adding a rule makes fit their types. It panics if one
 doesn't, as when a table would pass about four billion pairs, or as many other rules and markers. Some
