@@ -71,3 +71,101 @@ All of it was from other projects that import the package.
   panic if it were asked about a character that a rule covers.
 - Case 8 with 50,000 to 5 million pages, which took about 150 ns a page throughout. A million rules,
   or 200,000 that differ in one character, were added, matched and withdrawn in under a second.
+
+## 2027-01-08, a second review, at ce51a15
+Two more bugs, of which one stops a build and one a release. I found no wrong piece, panic or leak.
+The code hasn't changed since the review above, so its bug stands too. Each program here goes in a new
+project's src/main.stet, after `stet add PATH house/tategaki`.
+
+### Bug 1: a program from before conditions no longer builds, if it gives GlyphTable a trait
+```stet
+import house/tategaki { GlyphTable }
+
+trait Setter { glyphs(self, text: Str) -> List<u32> }
+
+GlyphTable is Setter {
+  fn glyphs(self, text: Str) -> List<u32> {
+    @shape(text, :vertical, char => u32(char)).map(piece => piece.glyph)
+  }
+}
+
+fn show(setter: any Setter) { Console.print("{setter.glyphs("あ。")}") }
+
+fn main() {
+  var rules = GlyphTable.new()
+  rules.add("。", :vertical, 101)
+  show(rules)
+}
+```
+
+**The right answer:** it's released, and prints `[12354, 101]`, as it does with the package at f1aed06.
+NOTES.md's rule 8 says that such a program "still builds, gives the same answers and can be released,
+unchanged", and the ticket for conditions asked for that.
+
+**What it did:** `stet build` fails, as it has since before pages were added.
+
+```text
+src/main.stet:5:1: error: type-shape: A line names a declared type as its declaration does, and not by an alias.
+src/main.stet:16:3: error: unmet-trait: `tategaki.Table<house/tategaki.…>` doesn't meet the trait `Setter`. …
+```
+
+### Bug 2: a program that keeps its house rules in a constant can't be released
+```stet
+import house/tategaki { GlyphTable }
+
+const house: GlyphTable = house_rules()
+
+fn house_rules() -> GlyphTable {
+  var rules = GlyphTable.new()
+  rules.add("。", :vertical, 101) catch _ { panic("the table was empty") }
+  rules
+}
+
+fn main() {
+  pieces = house.shape("あ。", :vertical, char => u32(char))
+  Console.print("{pieces.map(piece => piece.glyph)}")
+}
+```
+
+**The right answer:** `stet release` passes. SPEC.md asks for a package that other programs import. This
+one makes no claim, and has README.md's own font. README.md only warns that a font may stop a release.
+
+**What it did:** `stet build` gives a program that rightly prints `[12354, 101]`. But `stet prove` and
+`stet release` both fail inside the package, and Stet says that the fault may be its own:
+
+```text
+deps/house.tategaki/search/markers.stet:182: not proved: the prover wasn't run on it, because it leads to code that isn't covered. …
+release: FAILED: the claim at deps/house.tategaki/search/markers.stet:182 isn't proved.
+```
+
+With `house.get` in place of `shape`, it fails at tategaki.stet:102. It's released if `house = house_rules()`
+is a line of `main`, or if the constant is an empty table. It isn't new: it also fails at f1aed06.
+
+### For the owner to decide
+1. **Barred rules that begin one another can take over a minute,** as README.md warns. With barred
+   rules for runs of 1 to n ―, ten thousand ― take 16 ms if n is 16, 1 s if it's 200, and 79 s if it's
+   2,000 (on a busy machine). That's only a risk if the rules come from someone you don't trust.
+2. **README.md's loops don't pass under `must only panic explicitly`.** Stet can't prove that
+   `text[piece.start..piece.end]` is in range, for `shape` or `shape_page`, from the claims as they
+   stand. I added no proof steps. It was the same for `shape` at f1aed06.
+3. **A wrapper for Python can't take a `Scope` or a `Direction`.** `stet build --lib python` refuses an
+   importer's `export fn` that does, though the same file builds for C and JavaScript. Nothing promises this.
+
+### What else I tried
+- Memory, which the first review didn't measure. Pages of 700 added under 0.2 MB to a chapter of 1.2 MB
+  or of 240 MB, even where a rule of 301 characters nearly matches everywhere. Five million pages whose
+  font fails leaked nothing. With 1,000 conditional rules in force at a time, the process peaked at
+  2.5 MB, whether 2 or 10 million came and went. A rule of a million characters took 140 MB to add and match.
+- Speed against the package from before conditions, and from before pages. bench/books gave the same
+  checksum, and neither it nor bench/unusual.stet was slower by more than this machine's noise.
+- Rules that might crowd a hash table: 20,992 kanji with each of 240 selectors, and rules that differ
+  only in one kanji, at each of 64 distances from their end. None was slow. `match_at` took as long in a
+  text of 120 MB as in one of 1.2 MB. Withdrawing and adding a pair that begins 100,000 rules takes 3 ms.
+- A JavaScript build of a GlyphTable, which agreed with a plain model on 60,000 texts as rules came and
+  went. They had NUL, U+FEFF, U+FFFF and U+10FFFF, and the smallest and largest glyphs.
+- These were all released, and gave the right answers: both kinds of table through `Table<any TableKind>`;
+  a caller's own `TableKind`; glyphs shaped at build time; 2,000 tasks that change and use one shared
+  table; and fonts that sleep, recurse, call a port or call a stored function.
+- Other uses from before conditions still build: `GlyphTable()`, `GlyphTable.new` as a function value,
+  `shape<E>`, a `where` on a table, and a port that returns one.
+- The package's own `stet release`, and an importer's `stet prove deps`, both pass.
