@@ -1,15 +1,7 @@
 # Notes
 
 ## Open questions
-- **What should a page do if its count runs out inside a rule's sequence?** Today the rule still wins,
-  and the page runs on to the end of that piece. In `あの株式会社だ。`, 4 characters from byte 0 give あ, の,
-  株式会社, and the next page starts at だ. So a page may have more characters than were asked for, but
-  never more pieces. The alternative is to cut at the count, as programs that cut out their own pages do.
-  That gives あ, の, 株式 and then 会, 社, which breaks rule 2. Or the page could end before that piece,
-  unless it's the first.
-- **Should a condition see a neighbour on another page?** Today it does, so 2027 split over two pages
-  doesn't become the pairs 20 and 27. The alternative is to treat a page's edges as the text's, as
-  programs that cut out their own pages do, which breaks rule 1.
+None.
 
 ## Rules that must always hold
 1. No piece ever uses a rule whose conditions its neighbours don't meet.
@@ -28,6 +20,8 @@
 10. If I ask for at least one character and any are left, a page that succeeds isn't empty, so my loop
     always finishes.
 11. A page's time and memory don't grow with the chapter's length, or with how far into it the page starts.
+12. While the rules stay the same, a chapter's pages together have the pieces of the whole. So a page runs
+    on to the end of a piece that its count ends inside, and a condition sees a neighbour on another page.
 
 ## Other rules
 - There are two kinds of table, and only a ConditionalTable takes conditions.

@@ -131,6 +131,8 @@ fn main() {
 - Rules and their conditions see the whole chapter. So if the count runs out inside a rule's sequence,
   as on the first page here, the page runs on to the end of that piece. It then has more characters
   than `count`, but never more pieces.
+- A page may end before a variation selector or a combining mark, which then begins the next page. To
+  keep one with its character, add a rule that joins them.
 - If fewer characters are left, the page has those. A count of zero, or a start at the text's end, gives
   no pieces, and `next` is `start`.
 - It fails with `PageRefusal.bad_start` if `start` is negative, past the end or inside a character, and

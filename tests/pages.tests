@@ -150,6 +150,16 @@ test "if the count runs out inside the longest rule, the page runs on to its end
   expect page(plain_house(), chapter, 6, 1) == ("株式会社=103", 18)
 }
 
+test "a page may end before a variation selector, unless a rule joins that to its character" {
+  var house = GlyphTable.new()
+  text = "あ葛\u{e0100}い"
+  expect page(house, text, 0, 2) == ("あ 葛", 6)
+
+  house.add("葛\u{e0100}", :general, 777)
+  expect page(house, text, 0, 2) == ("あ 葛\u{e0100}=777", 10)
+  expect positions(house, text, 0, 2) == "0-3 3-10"
+}
+
 test "a page may start inside a rule's sequence" {
   expect page(plain_house(), chapter, 9, 4) == ("式 会 社 だ", 21)
 }
