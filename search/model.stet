@@ -238,8 +238,14 @@ pub spec fn is_right(piece: Piece, in_force: InForce, text: Str, direction: Dire
 // Whether a piece has a rule, or else has the glyph that the font gives its character.
 pub spec fn follows_font<E>(piece: Piece, text: Str, font: fn(Char) -> Glyph fails E) -> Bool {
   piece.rule is not none
-    or (Char.of(utf8.code(text, piece.start)) is some(char)
-      and (font(char) catch _ { return false }) == piece.glyph)
+    or (Char.of(utf8.code(text, piece.start)) is some(char) and ask(font, char) == piece.glyph)
+}
+
+// The font's glyph for a character, or none if it fails. To a proof it's also none if the font
+// doesn't return, which is only so of an ordinary function. If a spec function called the font
+// itself, an importer's release would fail for a font that uses a table.
+fn ask<E>(font: fn(Char) -> Glyph fails E, char: Char) -> Glyph? {
+  font(char) catch _ { return none }
 }
 
 // Whether no rule has more than `length` characters.
