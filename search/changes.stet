@@ -1,11 +1,14 @@
 // Adds and removes rules, and keeps the markers and the screen up to date.
+//
+// Write `proved require` in this file and in rulebook.stet. With a plain `require` on the way to a
+// change, Stet can't release a program that has a table in a constant (slow/constants.sh).
 
 part of markers
 
 // Stores a rule and returns none, unless the sequence has one in that scope. Then it returns that
 // glyph, and changes nothing.
 pub inline fn Index.add(edit self, sequence: Str, scope: Scope, glyph: Glyph) -> Glyph? {
-  require not sequence.is_empty()
+  proved require not sequence.is_empty()
   proved require @is_valid()
   claim @is_valid() and result == (old @rules).get((sequence, scope))
   claim @screen.keeps_watching(old @screen, none)
@@ -28,7 +31,7 @@ pub inline fn Index.add(edit self, sequence: Str, scope: Scope, glyph: Glyph) ->
 
 // Does the same for a sequence that isn't a pair.
 fn Index.add_to_entry(edit self, sequence: Str, scope: Scope, glyph: Glyph) -> Glyph? {
-  require not sequence.is_empty()
+  proved require not sequence.is_empty()
   proved require @is_valid(), utf8.length(sequence) != 2
   claim @is_valid() and result == (old @rules).get((sequence, scope))
   claim @screen.keeps_watching(old @screen, none)
@@ -63,7 +66,7 @@ fn Index.add_to_entry(edit self, sequence: Str, scope: Scope, glyph: Glyph) -> G
 
 // Removes a rule that's stored, along with the markers that only it needed.
 pub fn Index.remove(edit self, sequence: Str, scope: Scope) {
-  require not sequence.is_empty()
+  proved require not sequence.is_empty()
   proved require @is_valid(), @rules.has((sequence, scope))
   claim @is_valid() and identical(@rules, changed(old @rules, sequence, scope, none))
   claim @screen.keeps_watching(old @screen, none)

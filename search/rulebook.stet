@@ -46,7 +46,7 @@ pub fn Rulebook.new() -> Rulebook {
 // Stores a rule with no conditions and returns none, unless the sequence has one in that scope.
 // Then it returns that glyph, and changes nothing.
 pub inline fn Rulebook.add(edit self, sequence: Str, scope: Scope, glyph: Glyph) -> Glyph? {
-  require not sequence.is_empty()
+  proved require not sequence.is_empty()
   proved require @is_valid()
   claim @is_valid() and result == (old @index.rules).get((sequence, scope))
   claim if result is none {
@@ -64,7 +64,7 @@ pub inline fn Rulebook.add(edit self, sequence: Str, scope: Scope, glyph: Glyph)
 
 // Removes a rule that's stored, along with its conditions.
 pub fn Rulebook.remove(edit self, sequence: Str, scope: Scope) {
-  require not sequence.is_empty()
+  proved require not sequence.is_empty()
   proved require @is_valid(), @index.rules.has((sequence, scope))
   claim @is_valid() and identical(@index.rules, changed(old @index.rules, sequence, scope, none))
   claim @follows(old self, sequence, scope, Conditions {})
@@ -76,7 +76,7 @@ pub fn Rulebook.remove(edit self, sequence: Str, scope: Scope) {
 
 // Gives tidy conditions to a rule that's stored.
 pub fn Rulebook.restrict(edit self, sequence: Str, scope: Scope, take conditions: Conditions) {
-  require not sequence.is_empty()
+  proved require not sequence.is_empty()
   proved require @is_valid(), @index.rules.has((sequence, scope)), are_tidy(conditions)
   claim @is_valid() and identical(@index.rules, old @index.rules)
   claim @follows(old self, sequence, scope, old conditions)
@@ -87,7 +87,7 @@ pub fn Rulebook.restrict(edit self, sequence: Str, scope: Scope, take conditions
 
 // Changes one rule's conditions, and brings the copy of the sequence's glyphs up to date.
 fn Rulebook.set_conditions(edit self, sequence: Str, scope: Scope, take conditions: Conditions) {
-  require not sequence.is_empty()
+  proved require not sequence.is_empty()
   proved require @is_current(sequence), @conditional.has(sequence), are_tidy(conditions)
   claim @is_current(none) and identical(@index.rules, old @index.rules)
   claim @follows(old self, sequence, scope, old conditions)
