@@ -272,6 +272,7 @@ pub fn Table.shape<Kind, E>(
 
   // Every character is in exactly one piece.
   claim if succeeds { divides(result, text, 0, text.size) }
+  claim if succeeds { can_be_cut(result, text) }
 
   // A piece is the rule that wins where it starts. If none applies, it's one character.
   claim if succeeds {
@@ -334,6 +335,8 @@ pub fn Table.shape_page<Kind, E>(
   claim if succeeds {
     divides(result.pieces, text, start, result.next) and text.is_boundary(result.next)
   }
+
+  claim if succeeds { can_be_cut(result.pieces, text) }
 
   // A loop over the pages always finishes.
   claim if succeeds {
@@ -528,6 +531,15 @@ pub spec fn Table.applies(
     and @rule(text[start..end], scope) is not none
     and (scope is :general or direction is :vertical)
     and are_met(@rule_conditions(text[start..end], scope), text, start, end)
+}
+
+// Whether `text[piece.start..piece.end]` is in range and splits no character, for each piece.
+spec fn can_be_cut(pieces: [Piece], text: Str) -> Bool {
+  every piece in pieces {
+    piece.start < piece.end <= text.size
+      and text.is_boundary(piece.start)
+      and text.is_boundary(piece.end)
+  }
 }
 
 // Whether `best` applies at byte `at` and no longer rule does, and it's the vertical rule of its

@@ -223,7 +223,7 @@ fn Index.add_marker(edit self, sequence: Str, run: Run, parent: Id?) -> Id {
   proved require @is_searchable(), are_needed(@entries, parent), not @ids.has(sequence)
   proved require run.length == utf8.length(sequence),
     run.length is not 0 | 2,
-    run.tag() == tag_of_sequence(sequence)
+    tag_of_fingerprint(run.fingerprint) == tag_of_sequence(sequence)
   proved require is_parent(@entries, parent, sequence)
   claim @levels.size == old @levels.size
   claim @is_searchable() and @has_same_rules(old self) and are_needed(@entries, result)
@@ -283,7 +283,7 @@ fn Index.steps_from(self, id: Id) -> Size {
 fn Index.remove_marker(edit self, id: Id, parent: Id?) {
   proved require @is_searchable(), are_needed(@entries, id), id < @entries.size
   proved require @entries[id].length > 0,
-    not @entries[id].is_needed(),
+    not @entries[id].has_use(),
     is_parent(@entries, parent, @entries[id].sequence)
   claim @is_searchable() and @has_same_rules(old self) and are_needed(@entries, parent)
   claim every other, entry in old @entries {

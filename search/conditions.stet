@@ -35,7 +35,8 @@ pub fn Conditions.has_empty_only(self) -> Bool {
 
 // Returns the one way of writing these conditions that's stored, so that `==` can compare them.
 pub fn Conditions.tidied(self) -> Conditions {
-  proved require not @has_backwards_range(), not @has_empty_only()
+  proved require not model.runs_backwards(@before), not model.runs_backwards(@after)
+  proved require @before is not some(:only([])), @after is not some(:only([]))
   claim are_tidy(result) and are_same(result, self)
 
   Conditions { before: tidy(@before), after: tidy(@after) }

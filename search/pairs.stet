@@ -114,7 +114,7 @@ pub type Pairs {
 // The rules that are stored for a pair.
 pub spec fn Pairs.stored(self, pair: Pair) -> Glyphs {
   opaque
-  glyphs_in(@rows, pair.key())
+  glyphs_in(@rows, key_of(pair))
 }
 
 // Whether any pair that's stored begins with this character.
@@ -184,7 +184,7 @@ pub inline fn Pairs.add(edit self, pair: Pair, scope: Scope, glyph: Glyph) -> Gl
 
 // Removes a rule that's stored.
 pub fn Pairs.remove(edit self, pair: Pair, scope: Scope) {
-  proved require pair.is_valid(), @stored(pair).get(scope) is not none
+  proved require pair.is_valid(), @stored(pair).has_rule(scope)
   claim @follows(old self, pair, scope, none)
 
   proof keys_are_exact(pair)

@@ -40,7 +40,7 @@ pub spec fn home_of(key: u64, capacity: Size) -> Size {
 
   claim result < max(capacity, 1)
 
-  Size((key *% spread).mul_high(u64(capacity)))
+  Size(Int(key *% spread) * capacity / (1 << 64))
 }
 
 // Whether `slot` is one of those from `from` up to `to`, going around the table's end if need be.

@@ -47,8 +47,10 @@ spec fn fingerprint_of(text: [u8], start: Int, end: Int) -> u64 {
 
   if end <= start { return 0 }
   before = fingerprint_of(text, start, end - 1)
-  if text.is_boundary(end - 1) { with_digit(before, utf8.code(text, end - 1)) } else { before }
+  if text.is_boundary(end - 1) { before *% base +% u64(utf8.code(text, end - 1)) } else { before }
 }
+
+pub spec fn tag_of_fingerprint(fingerprint: u64) -> u64 { fingerprint *% 2 +% 1 }
 
 // The tag that a sequence is stored under.
 pub spec fn tag_of_sequence(sequence: [u8]) -> u64 {
@@ -56,7 +58,7 @@ pub spec fn tag_of_sequence(sequence: [u8]) -> u64 {
 
   claim result != 0
 
-  tag_of(fingerprint_of(sequence, 0, sequence.size))
+  tag_of_fingerprint(fingerprint_of(sequence, 0, sequence.size))
 }
 
 pub inline fn Run.empty(at: Size) -> Run { Run { start: at, end: at, length: 0, fingerprint: 0 } }

@@ -32,6 +32,13 @@ pub fn Glyphs.set(edit self, scope: Scope, glyph: Glyph?) {
   }
 }
 
+pub spec fn Glyphs.has_rule(self, scope: Scope) -> Bool {
+  match scope {
+    :general => @general is not none
+    :vertical => @vertical is not none
+  }
+}
+
 // These rules, after `set`.
 pub spec fn Glyphs.with_glyph(self, scope: Scope, glyph: Glyph?) -> Glyphs {
   match scope {

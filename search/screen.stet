@@ -81,8 +81,22 @@ pub spec fn Screen.knows(self, code: u32, own: Glyphs) -> Bool {
   opaque
   class = @class_of(code)
   class == searched or every direction: Direction {
-    @lookups.value[Int(direction)].has_winner(class, own.winner(1, direction))
+    @lookup_for(direction).has_winner(class, single_winner(own, direction))
   }
+}
+
+// What `lookup` returns.
+pub spec fn Screen.lookup_for(self, direction: Direction) -> Lookup {
+  @lookups.value[Int(direction)]
+}
+
+// The rule that wins among one character's `own`. The screen makes no use of its size.
+spec fn single_winner(own: Glyphs, direction: Direction) -> Match? {
+  if direction is :vertical and own.vertical is some(glyph) {
+    return Match { size: 1, glyph, scope: :vertical }
+  }
+
+  Match { size: 1, glyph: try own.general, scope: :general }
 }
 
 pub spec fn Lookup.has_winner(self, class: Class, winner: Match?) -> Bool {

@@ -2,15 +2,28 @@
 
 part of pairs
 
-spec fn Row.first(self) -> Int { @key() % (1 << code_bits) }
+// What `Pair.key`, `Row.key` and `Row.glyphs` return.
+spec fn key_of(pair: Pair) -> u64 { u64(pair.second) * (1 << code_bits) + u64(pair.first) }
+
+spec fn Row.stored_key(self) -> u64 { @bits >> 2 }
+
+spec fn Row.stored_glyphs(self) -> Glyphs {
+  Glyphs {
+    general: if (@bits & has_general) != 0 { @general } else { none },
+    vertical: if (@bits & has_vertical) != 0 { @vertical } else { none },
+  }
+}
+
+spec fn Row.first(self) -> Int { @stored_key() % (1 << code_bits) }
 
 spec fn glyphs_in(rows: [Row], key: u64) -> Glyphs {
-  if rows.find_where(row => row.key() == key) is some(n) { rows[n].glyphs() } else { Glyphs {} }
+  n = rows.find_where(row => row.stored_key() == key) else return Glyphs {}
+  rows[n].stored_glyphs()
 }
 
 spec fn have_own_keys(rows: [Row]) -> Bool {
   every n, row in rows {
-    every other in 0..n { rows[other].key() != row.key() }
+    every other in 0..n { rows[other].stored_key() != row.stored_key() }
   }
 }
 
@@ -41,7 +54,7 @@ spec fn is_index(slots: [u32], rows: [Row], gap: Size?) -> Bool {
     and (every slot, place in slots {
       if place != vacant and slot != gap {
         place <= rows.size
-          and is_full(slots, home_of(rows[place - 1].key(), slots.size), slot)
+          and is_full(slots, home_of(rows[place - 1].stored_key(), slots.size), slot)
           and every other in 0..slot { other == gap or slots[other] != place }
       }
     })

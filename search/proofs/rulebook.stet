@@ -19,7 +19,9 @@ spec fn Rulebook.is_current(self, stale: Str?) -> Bool {
 spec fn has_conditions(conditional: Map<Text, Conditional>, conditions: RuleConditions) -> Bool {
   opaque
   every sequence: Text {
-    own = conditional.get(sequence) else Conditional {}
+    // The fields are written out, since their defaults are ordinary code.
+    own = conditional.get(sequence)
+      else Conditional { glyphs: Glyphs {}, general: Conditions {}, vertical: Conditions {} }
     own.general == conditions_of(conditions, sequence, :general)
       and own.vertical == conditions_of(conditions, sequence, :vertical)
       and are_tidy(own.general)
