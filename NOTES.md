@@ -22,6 +22,8 @@ None.
 11. A page's time and memory don't grow with the chapter's length, or with how far into it the page starts.
 12. While the rules stay the same, a chapter's pages together have the pieces of the whole. So a page runs
     on to the end of a piece that its count ends inside, and a condition sees a neighbour on another page.
+13. A `PageRefusal` from `shape_page` is always about that call's own start or count. A program whose
+    font could fail with one there doesn't build.
 
 ## Other rules
 - There are two kinds of table, and only a ConditionalTable takes conditions.

@@ -137,6 +137,9 @@ fn main() {
   no pieces, and `next` is `start`.
 - It fails with `PageRefusal.bad_start` if `start` is negative, past the end or inside a character, and
   otherwise with `PageRefusal.bad_count` if `count` is negative. If `font` fails, you get its own failure.
+- A program doesn't build if the `font` that it gives `shape_page` can fail with a `PageRefusal`, which
+  would look like the page's own. If your font sets a page from another table, catch that call's refusal
+  in the font, and fail with a type of your own. That type may hold the refusal.
 
 ## How it works
 There's one flat hash table for each length in characters. A search probes length 1, and then does a
@@ -237,7 +240,6 @@ invariants, of which the main ones are in search/proofs/invariants.stet and rule
 - The claims on `shape` and `shape_page` are proved for the fonts in this repository, of which one can
   fail and one has an effect. Your release proves the package again with your font, and that can fail.
   A font that calls `get`, `longest_match` or `shape` on another table may stop your release (REVIEWS.md).
-- If your font itself fails with a `PageRefusal`, you can't tell that from `shape_page`'s own refusal.
 - The proofs assume std's claims, and that the comparison in `Index.probe` returns for any entry that the
   hash table offers it. They say nothing of the machine code, time or memory.
 

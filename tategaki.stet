@@ -8,6 +8,7 @@ pub module
 part search/proofs/tategaki
 
 import ./search/conditions { tidy_form_is_unique }
+import ./search/failures
 import ./search/markers { Search }
 import ./search/model { are_met, are_same, divides, follows_font }
 import ./search/rulebook { Rulebook }
@@ -74,6 +75,21 @@ PageRefusal is Shown {
       :bad_count => "a page can't have a negative number of characters"
     }
   }
+}
+
+// Naming this stops the build if a font whose failures are E can fail with a PageRefusal, which a
+// caller would take for the page's own.
+const is_page_font<E>: Bool = check_page_font<E>()
+
+fn check_page_font<E>() -> Bool fails Refused {
+  if failures.includes<E, PageRefusal>() {
+    fail Refused {
+      message: "The font for `shape_page` can't fail with a `PageRefusal`, since that would look "
+        + "like the page's own. Catch it in the font, and fail with a type of your own.",
+    }
+  }
+
+  true
 }
 
 // A table whose rules apply wherever their characters appear. Callers' claims rely on that of any
@@ -312,6 +328,7 @@ pub fn Table.shape<Kind, E>(
 // Sets `count` characters of `text` from byte `start`, or those that are left, as `shape` would.
 // Rules and their conditions see the whole text. So if the count runs out inside a rule's sequence,
 // the page runs on to the end of that piece. Start the next page at the result's `next`.
+// A program doesn't build if its `font` can fail with a PageRefusal.
 pub fn Table.shape_page<Kind, E>(
   self,
   text: Str,
@@ -386,6 +403,7 @@ pub fn Table.shape_page<Kind, E>(
     shaping.rules_are_in_force(result.pieces, @book.in_force(), text, direction, start)
   }
 
+  _ = is_page_font<E>
   if not text.is_boundary(start) { fail PageRefusal.bad_start }
   if count < 0 { fail PageRefusal.bad_count }
 
