@@ -1,7 +1,10 @@
 # Notes
 
 ## Open questions
-None.
+- **Which should a program be able to write, `GlyphTable is Setter` or `Table<any TableKind>`?** Stet
+  allows only one (README.md). Today it's the second, so a program from before conditions that gives
+  GlyphTable a trait has to be changed. Making GlyphTable a type of its own again would mend that
+  program, and break each one that passes a GlyphTable as a `Table`.
 
 ## Rules that must always hold
 1. No piece ever uses a rule whose conditions its neighbours don't meet.
@@ -15,7 +18,8 @@ None.
    which they came and went.
 7. A piece takes few probes: at most one for its first character, and then a binary search of the
    lengths. Each rule that's barred there may cost one more such search.
-8. A program from before conditions still builds, gives the same answers and can be released, unchanged.
+8. A program from before conditions still builds, gives the same answers and can be released, unchanged,
+   unless it gives GlyphTable a trait of its own.
 9. A page's first piece starts where I asked, and the next page starts where its last piece ends.
 10. If I ask for at least one character and any are left, a page that succeeds isn't empty, so my loop
     always finishes.
@@ -24,6 +28,9 @@ None.
     on to the end of a piece that its count ends inside, and a condition sees a neighbour on another page.
 13. A `PageRefusal` from `shape_page` is always about that call's own start or count. A program whose
     font could fail with one there doesn't build.
+14. A program can be released if its font uses a table, or if it keeps a table in a constant.
+15. Under `must only panic explicitly`, a caller can cut out any piece of a text or a page, with no proof
+    steps, checks or panics of its own.
 
 ## Other rules
 - There are two kinds of table, and only a ConditionalTable takes conditions.

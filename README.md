@@ -48,6 +48,10 @@ overlap, the one that starts first wins. A rule never matches across two calls o
 neighbour in another, so pass a whole run of text, or use `shape_page`. NOTES.md has the other choices
 that SPEC.md left open.
 
+A font may look a character up in another table, and a table may be kept in a `const`. Under
+`must only panic explicitly`, you can cut a piece out of the text that you shaped, as this example does,
+with no check or proof of your own.
+
 demo/main.stet sets two pages and a running head. Build it with `stet build demo/main.stet -o tmp/demo`,
 and run `tmp/demo`.
 
@@ -98,6 +102,11 @@ fn main() {
 A rule whose conditions aren't met is *barred* there, as if it weren't in force. The general rule for
 the same sequence gets its turn, then shorter rules, and then the font. Ranges include both of their
 ends, and may overlap, touch or come in any order. `conditions` gives them back sorted and joined.
+
+**A limit:** `GlyphTable is Setter { … }` doesn't build, though it did before rules had conditions.
+`GlyphTable` is now a second name for one kind of `Table`, and Stet only gives a trait to a type by its
+declared name. Import `Table` too, and write `Table<Kind> is Setter { … }`, as slow/traits.sh does. That
+gives both kinds the trait, so a function that it passes `self` to has to take a `Table<any TableKind>`.
 
 ## Setting a chapter one page at a time
 `shape_page` works on either kind of table. Give it the whole chapter each time, and start each page at
@@ -217,6 +226,7 @@ package.counts tells the compiler which branches are common. After a large chang
   empty or splits a character.
 - `shape_page`'s pieces do the same from `start` to `next`. A page is empty just when the count is zero
   or no characters are left, so a loop over pages finishes.
+- For each piece of a text or a page, `text[piece.start..piece.end]` is in range and splits no character.
 - A page has all the characters that were asked for, or all that are left, and no piece that starts
   after them, though its last piece may run past them. It has at most `count` pieces.
 - `shape_page` refuses just a bad start or a negative count, and reports a bad start first.
@@ -231,15 +241,15 @@ package.counts tells the compiler which branches are common. After a large chang
 
 The claims are in tategaki.stet, and search/model.stet defines their terms. They rest on the types'
 invariants, of which the main ones are in search/proofs/invariants.stet and rulebook.stet beside it.
-`stet doc FILE --code` prints a file without its proofs. From a clean checkout, `stet prove` takes about six minutes on four cores.
+`stet doc FILE --code` prints a file without its proofs. From a clean checkout, `stet prove` takes about nine minutes on four cores.
 
 **Where the proofs stop:**
 - What's proved of `add` and `add_when` is for calls that return. They may panic, as described below.
 - That a piece has the font's glyph, and that two tables give the same pieces, are proved only for a font
   that works out a glyph and does nothing else.
 - The claims on `shape` and `shape_page` are proved for the fonts in this repository, of which one can
-  fail and one has an effect. Your release proves the package again with your font, and that can fail.
-  A font that calls `get`, `longest_match` or `shape` on another table may stop your release (REVIEWS.md).
+  fail and one has an effect. Your release proves the package again with your font, as far as your
+  program depends on it. That it passes is only tested, for the programs in slow/.
 - The proofs assume std's claims, and that the comparison in `Index.probe` returns for any entry that the
   hash table offers it. They say nothing of the machine code, time or memory.
 
@@ -257,6 +267,8 @@ indexes keep their checks too, which only a bug in `add` could fail.
   range for every character.
 - The font is asked once about each character that no rule covers, in their order, and about no other.
   `shape_page` asks only about its own page. If the font fails, the call fails with the same failure.
+- A program doesn't build if its page's font can fail with a `PageRefusal` (test/refusals.sh). That uses
+  an experimental part of Stet.
 - While the rules stay the same, a chapter's pages together have the pieces that `shape` gives it.
 - A page's time doesn't grow with the chapter, and only text near the page is decoded.
 - `probe_count` and `probe_count_at` count every probe that the searches make. Looking up a rule's
@@ -270,6 +282,14 @@ the benchmark's book and 2,000 rules that each begin the next, both with and wit
 of four million characters, both whole and as 500,000 pages, a rule of 100,000 characters, and 100,000
 rules with the same beginning.
 
-slow/importer.sh adds the package to a new project, and releases the examples above and the three callers
-in slow/ there. Run it after any change to a claim or a proof, since one can pass here and fail for an
-importer. slow/caller.stet was written before rules had conditions, so leave it as it is.
+Each of these scripts in slow/ adds the package to a new project, and releases programs there. They take
+minutes, so the gate doesn't run them. Run them after any change to a claim, a `require` or a proof, since
+one can pass here and fail for an importer.
+
+| Script | What it releases |
+|-|-|
+| importer.sh | The examples above, and the three callers beside it. caller.stet was written before rules had conditions, so leave it as it is. |
+| fonts.sh | Programs whose font uses a table. |
+| constants.sh | Programs that keep a table in a constant. |
+| careful.sh | The examples above and other programs that cut out pieces, under `must only panic explicitly`. |
+| traits.sh | Programs that take either kind of table, by a trait of their own or as a `Table`. |
