@@ -167,6 +167,8 @@ fn Index.make_path(edit self, sequence: Str) -> List<Id> {
     and @entries.get(id)?.sequence == sequence
   claim if (old @ids).has(sequence) { identical(self, old self) }
 
+  if sequence.is_empty() { panic("a rule's sequence isn't empty") }
+
   length = sequence.char_count()
   proof {
     utf8.length_counts_chars(sequence)

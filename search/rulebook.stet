@@ -81,6 +81,7 @@ pub fn Rulebook.restrict(edit self, sequence: Str, scope: Scope, take conditions
   claim @is_valid() and identical(@index.rules, old @index.rules)
   claim @follows(old self, sequence, scope, old conditions)
 
+  if sequence.is_empty() { panic("a rule's sequence isn't empty") }
   if not @conditional.has(sequence) { @conditional[sequence] = Conditional {} }
   @set_conditions(sequence, scope, conditions)
 }
