@@ -118,6 +118,28 @@ test "a combining mark is a piece of its own, unless a rule includes it" {
   expect pieces.map(piece => piece.glyph) == [1, 0x3055, 0x309a]
 }
 
+test "nothing is normalized" {
+  var house = GlyphTable.new()
+  house.add("\u{304c}", :vertical, 601)
+  house.add("\u{ff01}", :vertical, 602)
+  pieces = house.shape("\u{304c}か\u{3099}!\u{ff01}", :vertical, code_point)
+  expect pieces.map(piece => piece.glyph) == [601, 12363, 12441, 33, 602]
+}
+
+test "the smallest and largest glyphs are like any others" {
+  var house = GlyphTable.new()
+  house.add("。", :vertical, 0)
+  house.add("！？", :vertical, 0)
+  house.add("株式会社", :vertical, 4294967295)
+  pieces = house.shape("。！？株式会社だ", :vertical, code_point)
+  expect pieces.map(piece => piece.glyph) == [0, 0, 4294967295, 12384]
+  expect pieces.map(piece => piece.rule is none) == [false, false, false, true]
+
+  expect house.add("。", :vertical, 1) fails :conflict(0)
+  expect house.withdraw("。", :vertical) == 0
+  expect house.withdraw("。", :vertical) is none
+}
+
 test "every rule applies in a house that mentions thousands of characters" {
   kanji = List.filled_by(3000, n => Char(u32(0x4e00 + n)))
   var house = GlyphTable.new(), text = "", expected = List<Glyph>()

@@ -17,6 +17,10 @@ fn page(house: ConditionalTable, text: Str, direction: Direction = :vertical) ->
     .join(" ")
 }
 
+fn glyphs(house: ConditionalTable, text: Str) -> List<u32> {
+  house.shape(text, :vertical, char => u32(char)).map(piece => piece.glyph)
+}
+
 test "only a number of exactly two digits is joined" {
   var house = ConditionalTable.new()
   alone = Conditions { before: :except(digits), after: :except(digits) }
@@ -92,6 +96,28 @@ test "a rule for one character may have conditions" {
   expect house.match_at(text, 0, :vertical) == Match { size: 3, glyph: 501, scope: :general }
   expect house.longest_match(text, :vertical) == house.match_at(text, 0, :vertical)
   expect house.match_at(text, each(3, 7, 25, 26), :vertical) is none
+}
+
+test "a line break is made of ordinary characters" {
+  var house = ConditionalTable.new()
+  house.add("株式", :general, 202)
+  house.add_when("「", :vertical, 701, Conditions { before: :only([CharRange('\n', '\n')]) })
+  pieces = house.shape("「株\r\n式\n「", :vertical, char => u32(char))
+  expect pieces.map(piece => piece.glyph) == [12300, 26666, 13, 10, 24335, 10, 701]
+  expect pieces[6].start == 12 and pieces[6].end == 15
+}
+
+test "a copy of a table keeps its rules and conditions when the original changes" {
+  var house = ConditionalTable.new()
+  house.add("。", :vertical, 101)
+  house.add_when("トン", :vertical, 201, Conditions { before: :only(digits) })
+  earlier = copy house
+
+  _ = house.withdraw("。", :vertical)
+  _ = house.withdraw("トン", :vertical)
+  house.add("トン", :vertical, 211)
+  expect glyphs(house, "トン3トン。") == [211, 51, 211, 12290]
+  expect glyphs(earlier, "トン3トン。") == [12488, 12531, 51, 201, 101]
 }
 
 test "conditions are the same however their ranges were written, and go with their rule" {

@@ -132,6 +132,37 @@ test "the font is asked only about the page's uncovered characters, and its fail
   ) fails NotInFont { char: 'x' }
 }
 
+test "a font that has failed is asked nothing more" {
+  house = plain_house()
+  text = "あ。xいx"
+  var asked = ""
+  expect house.shape(text, :vertical, char => font_without_x(edit asked, char)) fails NotInFont(_)
+  expect asked == "あx"
+
+  asked.clear()
+  expect house.shape_page(
+    text,
+    3,
+    4,
+    :vertical,
+    char => font_without_x(edit asked, char),
+  ) fails NotInFont { char: 'x' }
+  expect asked == "x"
+}
+
+fn font_that_refuses_x(char: Char) -> Glyph {
+  if char == 'x' { fail PageRefusal.bad_count }
+  u32(char)
+}
+
+// test/refusals.sh checks that `shape_page` can't be given such a font.
+test "a font for a whole text may fail with a page's refusal" {
+  house = plain_house()
+  pieces = house.shape("あ。", :vertical, font_that_refuses_x)
+  expect pieces.map(piece => piece.glyph) == [12354, 101]
+  expect house.shape("あx。", :vertical, font_that_refuses_x) fails PageRefusal.bad_count
+}
+
 test "a page that's refused asks the font nothing" {
   var asked = ""
   (start, count) = each((2, 3), (0, -1))
@@ -162,6 +193,19 @@ test "a page may end before a variation selector, unless a rule joins that to it
 
 test "a page may start inside a rule's sequence" {
   expect page(plain_house(), chapter, 9, 4) == ("式 会 社 だ", 21)
+}
+
+test "a rule that's added between pages doesn't reach back into the last one" {
+  var house = GlyphTable.new()
+  text = "あ株式会社だ"
+  first = house.shape_page(text, 0, 2, :vertical, char => u32(char))
+  expect first.pieces.map(piece => piece.glyph) == [12354, 26666] and first.next == 6
+
+  house.add("株式会社", :vertical, 103)
+  house.add("会社", :vertical, 104)
+  second = house.shape_page(text, 6, 2, :vertical, char => u32(char))
+  expect second.pieces.map(piece => piece.glyph) == [24335, 104] and second.next == 15
+  expect positions(house, text, 6, 2) == "6-9 9-15"
 }
 
 test "a condition sees a neighbour on another page" {
