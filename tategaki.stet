@@ -9,6 +9,7 @@ part search/proofs/tategaki
 
 import ./search/conditions { tidy_form_is_unique }
 import ./search/failures
+import ./search/limits { max_real_size }
 import ./search/markers { Search }
 import ./search/model { are_met, are_same, divides, follows_font }
 import ./search/rulebook { Rulebook }
@@ -525,7 +526,7 @@ pub spec fn Table.winner(self, text: Str, direction: Direction) -> Match? {
 // The rule that wins at a byte of a text, as `match_at` returns it.
 pub spec fn Table.winner_at(self, text: Str, at: Int, direction: Direction) -> Match? {
   // Without conditions, the text before that byte doesn't matter.
-  claim if @is_unconditional() and text.size <= 1 << 48 and text.is_boundary(at) {
+  claim if @is_unconditional() and text.size <= max_real_size and text.is_boundary(at) {
     result == @winner(text[at..], direction)
   } by {
     model.start_is_ignored(@book.in_force(), text, Size(at), direction)

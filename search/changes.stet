@@ -274,7 +274,7 @@ fn Index.add_marker(edit self, sequence: Str, run: Run, parent: Id?) -> Id {
 
 // Returns an entry's steps, including any from a single character to a pair.
 fn Index.steps_from(self, id: Id) -> Size {
-  proved require have_ids(@entries, @ids), id < @entries.size, @entries[id].steps < 1 << 56
+  proved require have_ids(@entries, @ids), id < @entries.size, @entries[id].steps < largest_size
   claim result == @steps_at(id)
 
   entry = @entries[id]

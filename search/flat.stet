@@ -4,6 +4,7 @@
 
 part proofs/flat
 
+import ./limits { max_real_size }
 import ./probing { home, home_of, is_between, is_capacity, next, passes, spread, way_to }
 
 pub type Id = u32

@@ -12,6 +12,8 @@
 
 part proofs/lengths
 
+import ./limits { largest_size }
+
 // A sequence's length in characters.
 pub type Length = Size where it >= 1
 

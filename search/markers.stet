@@ -12,6 +12,7 @@ import ./flat { FlatTable, Id }
 import ./lengths {
   Length, has_step, is_on_way, is_power_of_two, last_step, parent_length, top_step, width,
 }
+import ./limits { largest_size, max_real_size }
 import ./model { Rules, beyond, changed, glyphs_of, longest, rule_at, size_of }
 import ./pairs { Pair, Pairs, first_two }
 import ./reader {

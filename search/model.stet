@@ -8,6 +8,7 @@
 part proofs/model
 
 import ./conditions { CharRange, Condition, Conditions }
+import ./limits { max_real_size }
 import ./rules { Direction, Glyph, Glyphs, Match, Piece, Scope }
 import ./utf8
 
@@ -186,7 +187,7 @@ pub spec fn InForce.winner_within(
 
 // The rule that wins at byte `at`.
 pub spec fn InForce.winner(self, text: Str, at: Int, direction: Direction) -> Match? {
-  if text.size > 1 << 48 or not text.is_boundary(at) { return none }
+  if text.size > max_real_size or not text.is_boundary(at) { return none }
   @winner_within(text, Size(at), Size(text.size - at), direction)
 }
 
@@ -203,7 +204,7 @@ pub spec fn InForce.barred_count(
   decreases size
   claim result >= 0
 
-  if size <= 0 or at < 0 or at + size > text.size or text.size > 1 << 48 { return 0 }
+  if size <= 0 or at < 0 or at + size > text.size or text.size > max_real_size { return 0 }
   own = glyphs_of(@rules, text[at..at + size])
   left = @unbarred(text, Size(at), Size(size))
   Int(left.general != own.general)
@@ -229,7 +230,7 @@ pub spec fn divides(pieces: [Piece], text: Str, start: Int, end: Int) -> Bool {
 // Whether a piece is the longest rule that applies where it starts, or one character if none does.
 pub spec fn is_right(piece: Piece, in_force: InForce, text: Str, direction: Direction) -> Bool {
   opaque
-  piece.start < text.size <= 1 << 48
+  piece.start < text.size <= max_real_size
     and text.is_boundary(piece.start)
     and match in_force.winner(text, piece.start, direction) {
       some(found) => piece.end == piece.start + found.size

@@ -6,6 +6,7 @@
 
 part proofs/pairs
 
+import ./limits { max_real_size }
 import ./rules { Glyph, Glyphs, Scope }
 import ./probing {
   home, home_of, is_between, is_capacity, next, passes, scaling_keeps_capacity, way_to,

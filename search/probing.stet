@@ -1,6 +1,7 @@
 // Linear probing, for the two kinds of hash table. A table's capacity is its number of slots.
 
 import ./lengths { is_power_of_two }
+import ./limits { max_real_size }
 
 // 2^64 divided by the golden ratio. Multiplying by it spreads neighboring code points apart.
 pub const spread: u64 = 0x9e37_79b9_7f4a_7c15
@@ -56,7 +57,7 @@ pub spec fn way_to(from: Int, to: Int, capacity: Int) -> Int {
 pub spec fn is_capacity(capacity: Size) -> Bool { capacity == 0 or is_power_of_two(capacity) }
 
 pub proof fn scaling_keeps_capacity(capacity: Size) {
-  require is_capacity(capacity), capacity <= 1 << 48
+  require is_capacity(capacity), capacity <= max_real_size
   claim is_capacity(Size(capacity * 2)) and is_capacity(Size(capacity * 4)) by bits
   claim is_capacity(capacity / 2) and is_capacity(capacity / 4) by bits
   claim capacity <= 2 or capacity % 4 == 0 by bits

@@ -7,6 +7,7 @@
 
 part proofs/reader
 
+import ./limits { max_real_size }
 import ./utf8
 
 // A fingerprint is the characters, read as the digits of a number in this base. The base is above

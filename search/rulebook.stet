@@ -7,6 +7,7 @@
 part proofs/rulebook
 
 import ./conditions { Conditions }
+import ./limits { max_real_size }
 import ./markers { Index, Search }
 import ./model {
   InForce, RuleConditions, Rules, are_tidy, changed, conditions_of, glyphs_of, longest, rule_at,

@@ -4,6 +4,7 @@
 part proofs/shaping
 
 import masks
+import ./limits { max_real_size }
 import ./markers { is_screened }
 import ./model { InForce, divides, end_of, follows_font, is_right }
 import ./pairs { first_two }

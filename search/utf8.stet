@@ -2,6 +2,8 @@
 
 part proofs/utf8
 
+import ./limits { max_real_size }
+
 // Returns the code point that starts at byte `at`, and where it ends.
 pub inline fn code_at(text: Str, at: Size) -> (u32, Size) {
   proved require at < text.size, text.is_boundary(at)

@@ -6,6 +6,7 @@
 part proofs/window
 
 import masks
+import ./limits { max_real_size }
 import ./screen { Unit, unknown }
 import ./utf8
 

@@ -16,7 +16,7 @@ spec fn is_path(entries: [Entry], path: [Id]) -> Bool {
 
 // Whether `parent` is the entry from which a search steps to `sequence`, or none for one character.
 spec fn is_parent(entries: [Entry], parent: Id?, sequence: Str) -> Bool {
-  sequence.size <= 1 << 48 and match parent {
+  sequence.size <= max_real_size and match parent {
     some(id) =>
       id < entries.size and entries[id].length > 0 and entries[id].sequence == parent_of(sequence)
     none => utf8.length(sequence) == 1
@@ -85,7 +85,7 @@ proof fn leaf_keeps_tree(
     leaf.length is not 0 | 2,
     not ids.has(leaf.sequence)
   require is_parent(before, parent, leaf.sequence)
-  require if parent is some(above) { before[above].steps < 1 << 56 }
+  require if parent is some(above) { before[above].steps < largest_size }
   require if parent is some(above) {
     sorts_to(before, before[above].children.ids(), leaf.length, leaf.sequence, index)
   }
@@ -112,7 +112,7 @@ proof fn skips_no_rule(index: Index, sequence: Str, parent: Id?, direction: Dire
   spec step = last_step(Size(utf8.length(sequence)))
 
   require if parent is some(above) {
-    index.entries[above].steps < 1 << 56 and index.steps_at(above) & (step - 1) == 0
+    index.entries[above].steps < largest_size and index.steps_at(above) & (step - 1) == 0
   }
 
   claim best_for(index.rules, sequence, direction) is none
@@ -148,7 +148,7 @@ proof fn skips_no_rule(index: Index, sequence: Str, parent: Id?, direction: Dire
 
 // An entry's steps, including any from a single character to a pair.
 spec fn Index.steps_at(self, id: Id) -> Size {
-  require id < @entries.size, @entries[id].steps < 1 << 56
+  require id < @entries.size, @entries[id].steps < largest_size
 
   entry = @entries[id]
   if entry.length == 1 and @pairs.has_first(utf8.code(entry.sequence, 0)) {

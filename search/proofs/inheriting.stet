@@ -13,7 +13,7 @@ spec fn updated(held: Match?, best: Match?, changed_size: Int, parent_size: Int)
 
 // Whether this entry is `before`, once it has followed a change to the rules for `sequence`.
 spec fn Entry.has_followed(self, before: Entry, sequence: Str, bests: Bests) -> Bool {
-  before.sequence.size <= 1 << 48
+  before.sequence.size <= max_real_size
     and @has_same_place(before)
     and @glyphs == before.glyphs
     and @horizontal == updated(
@@ -72,7 +72,7 @@ spec fn stands_for(
   sequence: Str,
   direction: Direction,
 ) -> Bool {
-  sequence.size <= 1 << 48
+  sequence.size <= max_real_size
     and (best == longest(now, sequence, sequence.size, direction)
       or (best is none
         and rule_at(now, sequence, sequence.size, direction) is none
@@ -103,7 +103,7 @@ proof fn update_is_right(
   best: Match?,
   direction: Direction,
 ) {
-  require sequence.size <= 1 << 48, text.size <= 1 << 48
+  require sequence.size <= max_real_size, text.size <= max_real_size
   require sequence.size > 0, text.size > 0
 
   spec now = changed(rules, sequence, scope, glyph)
@@ -195,7 +195,7 @@ proof fn own_or_shorter(
   shorter: Str,
   direction: Direction,
 ) {
-  require sequence.size <= 1 << 48
+  require sequence.size <= max_real_size
   require sequence.size > 0,
     sequence.starts_with(shorter),
     shorter.char_count() == utf8.length(sequence) - 1
@@ -224,7 +224,7 @@ proof fn own_rules_stand(
   glyph: Glyph?,
   direction: Direction,
 ) {
-  require sequence.size <= 1 << 48
+  require sequence.size <= max_real_size
   require sequence.size > 0
 
   spec now = changed(rules, sequence, scope, glyph)
@@ -313,7 +313,7 @@ proof fn heirs_sort_together(sequence: Str, earlier: Str, heir: Str) {
 }
 
 proof fn pair_keeps_rules(index: Index, before: Index, sequence: Str, scope: Scope, glyph: Glyph?) {
-  require sequence.size <= 1 << 48
+  require sequence.size <= max_real_size
   require before.is_searchable(), utf8.length(sequence) == 2
   require index.pairs.follows(before.pairs, first_two(sequence), scope, glyph)
 
@@ -357,7 +357,7 @@ proof fn single_is_screened(
 
 // An entry with no steps is the only one that begins with its character.
 proof fn longer_rule_shows(index: Index, sequence: Str) {
-  require sequence.size <= 1 << 48
+  require sequence.size <= max_real_size
   require index.is_searchable(),
     utf8.length(sequence) > 1,
     glyphs_of(index.rules, sequence) != Glyphs {}

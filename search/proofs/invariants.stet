@@ -67,7 +67,7 @@ spec fn are_in_levels(entries: [Entry], levels: [Level]) -> Bool {
 spec fn parent_of(sequence: Str) -> Str {
   opaque
 
-  require sequence.size <= 1 << 48
+  require sequence.size <= max_real_size
 
   spec length = utf8.length(sequence)
   claim sequence.starts_with(result)

@@ -40,7 +40,7 @@ pub proof fn pair_is_on_no_way(length: Size) { claim is_on_way(2, length) == (le
 pub proof fn step_is_last(reached: Size, step: Size) {
   require is_power_of_two(step),
     reached == 1 or (reached > 1 and step < last_step(reached)),
-    reached + step <= 1 << 56
+    reached + step <= largest_size
   claim last_step(Size(reached + step)) == step by bits
 }
 
@@ -64,8 +64,8 @@ pub proof fn trying_narrows(steps: Size, left: Size) {
 }
 
 pub proof fn adding_leaves_others(steps: Size, added: Size) {
-  require is_power_of_two(added), steps < 1 << 56, added < 1 << 56
-  claim added <= steps | added < 1 << 56 by bits
+  require is_power_of_two(added), steps < largest_size, added < largest_size
+  claim added <= steps | added < largest_size by bits
   claim every step: Size {
     if is_power_of_two(step) {
       has_step(Size(steps | added), step) == (has_step(steps, step) or step == added)

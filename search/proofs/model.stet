@@ -39,7 +39,7 @@ pub proof fn rule_is_winner(rules: Rules, text: [u8], size: Size, direction: Dir
 }
 
 pub proof fn change_leaves_others(rules: Rules, sequence: Str, scope: Scope, glyph: Glyph?) {
-  require sequence.size <= 1 << 48
+  require sequence.size <= max_real_size
 
   spec now = changed(rules, sequence, scope, glyph)
   claim glyphs_of(now, sequence) == glyphs_of(rules, sequence).with_glyph(scope, glyph)
@@ -57,7 +57,7 @@ pub proof fn change_is_local(
   text: Str,
   direction: Direction,
 ) {
-  require sequence.size <= 1 << 48
+  require sequence.size <= max_real_size
 
   spec now = changed(rules, sequence, scope, glyph)
   claim every size: Size {
@@ -94,7 +94,7 @@ pub proof fn withdrawal_hides_none(
   at: Int,
   direction: Direction,
 ) {
-  require sequence.size <= 1 << 48, text.size <= 1 << 48
+  require sequence.size <= max_real_size, text.size <= max_real_size
   require identical(now.rules, changed(before.rules, sequence, scope, none))
   require keeps_other_conditions(now.conditions, before.conditions, sequence, scope)
 
@@ -134,7 +134,7 @@ pub proof fn longest_bounds_winner(
   size: Size,
   direction: Direction,
 ) {
-  require text.size <= 1 << 48, at + size <= text.size
+  require text.size <= max_real_size, at + size <= text.size
   decreases size
 
   spec most = size_of(longest(in_force.rules, text.bytes[at..], size, direction))
@@ -157,7 +157,7 @@ pub proof fn rule_applies_unless_barred(
   size: Size,
   direction: Direction,
 ) {
-  require text.size <= 1 << 48, text.is_boundary(at)
+  require text.size <= max_real_size, text.is_boundary(at)
 
   spec found = rule_at(in_force.rules, text[at..], size, direction)
 
@@ -184,7 +184,9 @@ pub proof fn beginning_has_shorter_rules(
   beginning: Str,
   direction: Direction,
 ) {
-  require text.size <= 1 << 48, text.starts_with(beginning), beginning.size < size <= text.size
+  require text.size <= max_real_size,
+    text.starts_with(beginning),
+    beginning.size < size <= text.size
   require every inside in beginning.size + 1..size { not text.is_boundary(inside) }
   claim longest(rules, beginning, beginning.size, direction)
     == longest(rules, text, Size(size - 1), direction)
@@ -203,7 +205,7 @@ pub proof fn longest_wins(
   size: Size,
   direction: Direction,
 ) {
-  require text.size <= 1 << 48, at + size <= text.size, in_force.is_unconditional()
+  require text.size <= max_real_size, at + size <= text.size, in_force.is_unconditional()
   decreases size
   claim in_force.winner_within(text, at, size, direction)
     == longest(in_force.rules, text.bytes[at..], size, direction)
@@ -213,7 +215,7 @@ pub proof fn longest_wins(
 }
 
 pub proof fn start_is_ignored(in_force: InForce, text: Str, at: Size, direction: Direction) {
-  require text.size <= 1 << 48, text.is_boundary(at), in_force.is_unconditional()
+  require text.size <= max_real_size, text.is_boundary(at), in_force.is_unconditional()
 
   spec rest = text[at..]
   claim in_force.winner(text, at, direction) == in_force.winner(rest, 0, direction)

@@ -47,7 +47,7 @@ spec fn is_full(slots: [u32], from: Int, to: Int) -> Bool {
 
 // Whether each row has one slot, which its probe reaches. A `gap` isn't vacant, but has no row.
 spec fn is_index(slots: [u32], rows: [Row], gap: Size?) -> Bool {
-  slots.size <= 1 << 48
+  slots.size <= max_real_size
     and is_capacity(slots.size)
     and slots.count(place => place != vacant) == rows.size + Int(gap is not none)
     and (if gap is some(slot) { slot < slots.size and slots[slot] != vacant })

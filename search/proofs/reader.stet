@@ -13,7 +13,7 @@ pub proof fn run_is_sequence(run: Run, text: Str, sequence: Str) {
 }
 
 pub proof fn char_is_run(text: Str, at: Size) {
-  require text.size <= 1 << 48
+  require text.size <= max_real_size
   require at < text.size, text.is_boundary(at)
   claim Run.of_char(utf8.code(text, at), at, Size(utf8.after(text, at))).is_in(text)
 

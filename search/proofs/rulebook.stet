@@ -94,7 +94,10 @@ pub proof fn conditions_need_rules(book: Rulebook) {
 }
 
 proof fn none_is_barred(book: Rulebook, text: Str, at: Size, direction: Direction) {
-  require text.size <= 1 << 48, text.is_boundary(at), book.is_valid(), book.conditional.is_empty()
+  require text.size <= max_real_size,
+    text.is_boundary(at),
+    book.is_valid(),
+    book.conditional.is_empty()
 
   spec rest = text[at..]
   claim book.in_force().winner(text, at, direction)
@@ -112,7 +115,7 @@ pub proof fn probes_are_few(
   direction: Direction,
   most: Size,
 ) {
-  require text.size <= 1 << 48, book.is_valid(), book.is_answer(search, text, at, direction)
+  require text.size <= max_real_size, book.is_valid(), book.is_answer(search, text, at, direction)
   require model.are_within(book.index.rules, most), most >= 1
 
   spec barred = book.in_force().barred_count(text, at, text.size - at, direction)

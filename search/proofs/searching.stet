@@ -39,7 +39,7 @@ pub spec fn Index.probe_limit(self, text: Str) -> Int {
 
 // The limit depends only on a text's first character.
 pub proof fn beginning_takes_no_more(index: Index, text: Str, beginning: Str) {
-  require text.size <= 1 << 48, text.starts_with(beginning)
+  require text.size <= max_real_size, text.starts_with(beginning)
   claim index.probe_limit(beginning) <= index.probe_limit(text)
 
   if beginning.size > 0 { utf8.beginning_is_unique(text, utf8.beginning(beginning, 1)) }
@@ -47,7 +47,7 @@ pub proof fn beginning_takes_no_more(index: Index, text: Str, beginning: Str) {
 
 // Each length on the way to an entry has one too, which has the next step.
 proof fn way_is_marked(index: Index, text: Str, reached: Size, length: Size) {
-  require text.size <= 1 << 48
+  require text.size <= max_real_size
   require index.is_linked(), entry_for(index.ids, text, length) is not none
   require 1 <= reached < length, is_on_way(reached, length)
   decreases length
@@ -63,7 +63,7 @@ proof fn way_is_marked(index: Index, text: Str, reached: Size, length: Size) {
 }
 
 proof fn parent_is_beginning(text: Str, length: Size) {
-  require text.size <= 1 << 48
+  require text.size <= max_real_size
   require 1 <= length <= utf8.length(text)
   claim parent_of(utf8.beginning(text, length)) == utf8.beginning(text, parent_length(length))
 
@@ -71,7 +71,7 @@ proof fn parent_is_beginning(text: Str, length: Size) {
 }
 
 proof fn parent_is_marked(index: Index, text: Str, length: Size) {
-  require text.size <= 1 << 48
+  require text.size <= max_real_size
   require index.is_linked(), entry_for(index.ids, text, length) is not none, length > 1
   claim entry_for(index.ids, text, parent_length(length)) is some(id)
     and id < index.entries.size
@@ -109,7 +109,7 @@ proof fn steps_are_short(index: Index, id: Id) {
   spec entry = index.entries[id]
   claim if entry.length > 1 { entry.steps < last_step(entry.length) }
   claim if entry.length == 1 { not has_step(entry.steps, 1) }
-  claim entry.steps < 1 << 56
+  claim entry.steps < largest_size
   claim entry.steps == 0 or entry.length + top_step(entry.steps) <= index.levels.size
 
   if has_step(entry.steps, 1) { step_has_child(index, id, 1) }
@@ -120,7 +120,7 @@ proof fn steps_are_short(index: Index, id: Id) {
 }
 
 proof fn search_starts(index: Index, text: Str, direction: Direction) {
-  require text.size <= 1 << 48
+  require text.size <= max_real_size
   require index.is_searchable(), text.size > 0
 
   spec best = longest_in(index.rules, text, 1, direction)
@@ -152,7 +152,7 @@ proof fn search_starts(index: Index, text: Str, direction: Direction) {
 }
 
 proof fn search_misses(index: Index, text: Str, reached: Size, steps: Size) {
-  require text.size <= 1 << 48
+  require text.size <= max_real_size
   require index.is_linked(), can_reach(index.ids, text, reached, steps), steps > 0
 
   spec step = top_step(steps)
@@ -180,7 +180,7 @@ proof fn search_hits(
   id: Id,
   direction: Direction,
 ) {
-  require text.size <= 1 << 48
+  require text.size <= max_real_size
   require index.is_searchable(), can_reach(index.ids, text, reached, steps), steps > 0
 
   spec step = top_step(steps)
@@ -208,7 +208,7 @@ proof fn search_hits(
 
 // Once there are no steps left, the only longer rule that could match is a pair's.
 proof fn search_ends(index: Index, text: Str, reached: Size, direction: Direction) {
-  require text.size <= 1 << 48
+  require text.size <= max_real_size
   require index.is_searchable(),
     can_reach(index.ids, text, reached, 0),
     reached <= utf8.length(text)

@@ -38,7 +38,7 @@ spec data Scene {
 }
 
 spec fn Scene.is_valid(self) -> Bool {
-  @text.size <= 1 << 48
+  @text.size <= max_real_size
     and is_screened(@screen, @in_force.rules)
     and is_watching(@screen, @in_force.conditions)
     and @window.shows(@text, @origin, @limit)
@@ -148,7 +148,7 @@ pub spec fn are_alike(a: Piece, b: Piece) -> Bool {
 }
 
 proof fn piece_ends_whole(in_force: InForce, text: Str, at: Size, direction: Direction) {
-  require text.size <= 1 << 48
+  require text.size <= max_real_size
   require at < text.size, text.is_boundary(at)
 
   claim text.is_boundary(utf8.after(text, at))

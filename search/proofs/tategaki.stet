@@ -3,7 +3,7 @@
 part of tategaki
 
 proof fn winner_is_best(house: Table<any TableKind>, text: Str, at: Int, direction: Direction) {
-  require text.size <= 1 << 48, text.is_boundary(at)
+  require text.size <= max_real_size, text.is_boundary(at)
   claim house.is_best(house.winner_at(text, at, direction), text, at, direction)
 
   prove every end in at..=text.size {
@@ -25,7 +25,7 @@ proof fn few_probes_were_made(
   at: Int,
   direction: Direction,
 ) {
-  require text.size <= 1 << 48
+  require text.size <= max_real_size
   require if text.is_boundary(at) {
     house.book.is_answer(search, text, at, direction)
   } else {
@@ -54,7 +54,7 @@ proof fn few_probes_were_made(
 proof fn page_has_its_count(pieces: [Piece], text: Str, start: Int, stop: Int, count: Int) {
   spec next = model.end_of(pieces, start)
 
-  require text.size <= 1 << 48, text.is_boundary(start), text.is_boundary(stop), start <= stop
+  require text.size <= max_real_size, text.is_boundary(start), text.is_boundary(stop), start <= stop
   require text[start..stop].char_count() == min(count, text[start..].char_count())
   require divides(pieces, text, start, next), shaping.just_reach(pieces, start, stop)
 

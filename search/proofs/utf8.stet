@@ -69,7 +69,7 @@ pub proof fn length_counts_chars(text: Str) {
 
 // Two boundaries' ranks tell how many characters are between them.
 pub proof fn ranks_count_part(text: Str, start: Int, end: Int) {
-  require text.size <= 1 << 48, text.is_boundary(start), text.is_boundary(end), start <= end
+  require text.size <= max_real_size, text.is_boundary(start), text.is_boundary(end), start <= end
 
   spec count = rank(text, end) - rank(text, start)
   claim text[start..end].char_count() == count and end - start <= 4 * count

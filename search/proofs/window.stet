@@ -58,14 +58,14 @@ proof fn decoding_is_right(a: u8, b: u8, c: u8) {
 }
 
 proof fn word_has_bits(bitmap: [u8], at: Int) {
-  require 0 <= at, at + 8 <= bitmap.size <= 1 << 48
+  require 0 <= at, at + 8 <= bitmap.size <= max_real_size
 
   spec word = bitmap.load_le64(at)
   claim every k in 0..64 { has_bit(word, k) == is_set(bitmap, 8 * at + k) }
 }
 
 proof fn word_is_stored(before: [u8], bitmap: [u8], at: Int, word: u64) {
-  require 0 <= at, at + 8 <= bitmap.size <= 1 << 48, before.size == bitmap.size
+  require 0 <= at, at + 8 <= bitmap.size <= max_real_size, before.size == bitmap.size
   require bitmap.load_le64(at) == word, bitmap[..at] == before[..at]
   claim every n in 0..8 * at { is_set(bitmap, n) == is_set(before, n) }
   claim every n in 8 * at..8 * at + 64 { is_set(bitmap, n) == has_bit(word, n - 8 * at) }
@@ -74,7 +74,7 @@ proof fn word_is_stored(before: [u8], bitmap: [u8], at: Int, word: u64) {
 }
 
 proof fn word_is_loaded(bitmap: [u8], offset: Int) {
-  require 0 <= offset, offset / 8 + 8 <= bitmap.size <= 1 << 48
+  require 0 <= offset, offset / 8 + 8 <= bitmap.size <= max_real_size
 
   spec word = bitmap.load_le64(offset / 8)
   spec starts = (word >> (offset % 8)) & ~u64(1)
