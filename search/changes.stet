@@ -1,7 +1,6 @@
 // Adds and removes rules, and keeps the markers and the screen up to date.
 //
-// Write `proved require` in this file and in rulebook.stet. With a plain `require` on the way to a
-// change, Stet can't release a program that has a table in a constant (slow/constants.sh).
+// Don't write a plain `require` in this file (PROOFS.md).
 
 part of markers
 
@@ -167,6 +166,7 @@ fn Index.make_path(edit self, sequence: Str) -> List<Id> {
     and @entries.get(id)?.sequence == sequence
   claim if (old @ids).has(sequence) { identical(self, old self) }
 
+  // Only a text that a thorough test makes up can cause this panic (PROOFS.md).
   if sequence.is_empty() { panic("a rule's sequence isn't empty") }
 
   length = sequence.char_count()

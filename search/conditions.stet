@@ -87,6 +87,7 @@ fn code_after(char: Char) -> Int {
 
 // Returns whether the neighbours of `text[start..end]` meet these conditions, which are tidy.
 internal fn Conditions.are_met(self, text: Str, start: Size, end: Size) -> Bool {
+  // The plain `require` keeps out the texts that thorough tests make up (PROOFS.md).
   require text.is_boundary(start), text.is_boundary(end)
   proved require are_tidy(self), text.is_boundary(start), text.is_boundary(end)
   claim result == model.are_met(self, text, start, end)

@@ -1,9 +1,5 @@
 // What the package's answers should be, given the rules in force. This is only for claims, and
 // calls none of the package's code.
-//
-// Here and in the other files, a `proved require` may only lead to spec functions. An importer
-// can't take even a tiny ordinary one to return, and its `must only panic explicitly` could then
-// use no claim in a function that calls the package. slow/careful.sh checks that.
 
 part proofs/model
 

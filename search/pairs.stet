@@ -189,7 +189,10 @@ pub fn Pairs.remove(edit self, pair: Pair, scope: Scope) {
   claim @follows(old self, pair, scope, none)
 
   proof keys_are_exact(pair)
+
+  // Only a text that a thorough test makes up can cause this panic (PROOFS.md).
   if @glyphs(pair).get(scope) is none { panic("only a stored rule is removed") }
+
   slot = slot_for(@slots, @rows, pair.key())
   place = @slots[slot]
   @rows[place - 1].clear(scope)

@@ -3,6 +3,8 @@
 // The index has every rule, and knows nothing of conditions. The rule that it finds is then tested
 // against its neighbours. If every rule for that sequence is barred, the index is asked again,
 // about the sequence without its last character.
+//
+// Don't write a plain `require` in this file (PROOFS.md).
 
 part proofs/rulebook
 
@@ -82,7 +84,9 @@ pub fn Rulebook.restrict(edit self, sequence: Str, scope: Scope, take conditions
   claim @is_valid() and identical(@index.rules, old @index.rules)
   claim @follows(old self, sequence, scope, old conditions)
 
+  // Only a text that a thorough test makes up can cause this panic (PROOFS.md).
   if sequence.is_empty() { panic("a rule's sequence isn't empty") }
+
   if not @conditional.has(sequence) { @conditional[sequence] = Conditional {} }
   @set_conditions(sequence, scope, conditions)
 }

@@ -28,6 +28,7 @@ pub inline fn shape<E>(
   direction: Direction,
   font: fn(Char) -> Glyph fails E,
 ) -> List<Piece> fails E {
+  // The plain `require` keeps out the texts that thorough tests make up (PROOFS.md).
   require text.is_boundary(start), text.is_boundary(stop), start <= stop
   proved require book.is_valid(), text.is_boundary(start), text.is_boundary(stop), start <= stop
   claim if succeeds {

@@ -1,8 +1,4 @@
 // Lemmas about which rule is the longest.
-//
-// A proof's text may be of any size, and a program's has at most 1 << 48 bytes. A lemma that needs
-// that limit has to require it, here and in the other files. Stet infers it inside the package, but
-// not in a program that imports it, which then can't be released. slow/importer.sh checks that.
 
 part of model
 
