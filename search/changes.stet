@@ -225,7 +225,7 @@ fn Index.add_marker(edit self, sequence: Str, run: Run, parent: Id?) -> Id {
   proved require @is_searchable(), are_needed(@entries, parent), not @ids.has(sequence)
   proved require run.length == utf8.length(sequence),
     run.length is not 0 | 2,
-    tag_of_fingerprint(run.fingerprint) == tag_of_sequence(sequence)
+    spec_tag_of(run.fingerprint) == tag_of_sequence(sequence)
   proved require is_parent(@entries, parent, sequence)
   claim @levels.size == old @levels.size
   claim @is_searchable() and @has_same_rules(old self) and are_needed(@entries, result)
@@ -275,7 +275,7 @@ fn Index.add_marker(edit self, sequence: Str, run: Run, parent: Id?) -> Id {
 // Returns an entry's steps, including any from a single character to a pair.
 fn Index.steps_from(self, id: Id) -> Size {
   proved require have_ids(@entries, @ids), id < @entries.size, @entries[id].steps < largest_size
-  claim result == @steps_at(id)
+  claim result == @spec_steps_from(id)
 
   entry = @entries[id]
   entry.steps | Int(entry.length == 1 and @pairs.any_begin_with(utf8.code_at(entry.sequence, 0).0))
@@ -285,7 +285,7 @@ fn Index.steps_from(self, id: Id) -> Size {
 fn Index.remove_marker(edit self, id: Id, parent: Id?) {
   proved require @is_searchable(), are_needed(@entries, id), id < @entries.size
   proved require @entries[id].length > 0,
-    not @entries[id].has_use(),
+    not @entries[id].spec_is_needed(),
     is_parent(@entries, parent, @entries[id].sequence)
   claim @is_searchable() and @has_same_rules(old self) and are_needed(@entries, parent)
   claim every other, entry in old @entries {

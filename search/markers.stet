@@ -17,7 +17,7 @@ import ./model { Rules, beyond, changed, glyphs_of, longest, rule_at, size_of }
 import ./pairs { Pair, Pairs, first_two }
 import ./reader {
   Reader, Run, Span, char_is_run, max_exact_length, run_is_sequence, short_tags_are_exact,
-  tag_of_char, tag_of_fingerprint, tag_of_sequence,
+  spec_tag_of, tag_of_char, tag_of_sequence,
 }
 import ./rules { Direction, Glyph, Glyphs, Match, Scope }
 import ./screen { Screen }

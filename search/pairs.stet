@@ -55,8 +55,8 @@ const has_vertical: u64 = 2
 
 inline fn Row.new(pair: Pair, scope: Scope, glyph: Glyph) -> Row {
   proved require pair.is_valid()
-  claim result.key() == pair.key() and result.first() == pair.first
-  claim result.glyphs() == Glyphs {}.with_glyph(scope, glyph)
+  claim result.spec_key() == pair.spec_key() and result.first() == pair.first
+  claim result.spec_glyphs() == Glyphs {}.with_glyph(scope, glyph)
 
   Row { bits: (pair.key() << 2) | scope_bit(scope), general: glyph, vertical: glyph }
 }
@@ -71,7 +71,8 @@ inline fn Row.glyphs(self) -> Glyphs {
 }
 
 inline fn Row.set(edit self, scope: Scope, glyph: Glyph) {
-  claim @key() == (old self).key() and @glyphs() == (old self).glyphs().with_glyph(scope, glyph)
+  claim @spec_key() == (old self).spec_key()
+    and @spec_glyphs() == (old self).spec_glyphs().with_glyph(scope, glyph)
 
   @bits |= scope_bit(scope)
   match scope {
@@ -81,7 +82,8 @@ inline fn Row.set(edit self, scope: Scope, glyph: Glyph) {
 }
 
 inline fn Row.clear(edit self, scope: Scope) {
-  claim @key() == (old self).key() and @glyphs() == (old self).glyphs().with_glyph(scope, none)
+  claim @spec_key() == (old self).spec_key()
+    and @spec_glyphs() == (old self).spec_glyphs().with_glyph(scope, none)
 
   @bits &= ~scope_bit(scope)
 }
@@ -106,7 +108,7 @@ pub type Pairs {
   claim is_index(@slots, @rows, none)
   claim have_own_keys(@rows)
   claim every row in @rows {
-    row.glyphs() != Glyphs {} and row.key() < 1 << (2 * code_bits)
+    row.spec_glyphs() != Glyphs {} and row.spec_key() < 1 << (2 * code_bits)
   }
   claim every first: u32 {
     @firsts.count(first) == @rows.count(row => row.first() == first)
@@ -115,7 +117,7 @@ pub type Pairs {
 // The rules that are stored for a pair.
 pub spec fn Pairs.stored(self, pair: Pair) -> Glyphs {
   opaque
-  glyphs_in(@rows, key_of(pair))
+  glyphs_in(@rows, pair.spec_key())
 }
 
 // Whether any pair that's stored begins with this character.
@@ -222,13 +224,13 @@ inline fn slot_for(slots: [u32], rows: [Row], key: u64) -> Size {
   proved require rows.size < slots.size, is_index(slots, rows, none), have_own_keys(rows)
   claim result < slots.size and is_full(slots, home_of(key, slots.size), result)
   claim if slots[result] == vacant {
-    every row in rows { row.key() != key }
+    every row in rows { row.spec_key() != key }
   } else {
-    slots[result] <= rows.size and rows[slots[result] - 1].key() == key
+    slots[result] <= rows.size and rows[slots[result] - 1].spec_key() == key
   }
 
   claim glyphs_in(rows, key)
-    == if slots[result] == vacant { Glyphs {} } else { rows[slots[result] - 1].glyphs() }
+    == if slots[result] == vacant { Glyphs {} } else { rows[slots[result] - 1].spec_glyphs() }
 
   var slot = home(key, slots.size)
   while slots[slot] != vacant and rows[slots[slot] - 1].key() != key {
@@ -236,7 +238,7 @@ inline fn slot_for(slots: [u32], rows: [Row], key: u64) -> Size {
     invariant slot < slots.size
     invariant every passed, place in slots {
       if is_between(home_of(key, slots.size), passed, slot) {
-        place != vacant and rows[place - 1].key() != key
+        place != vacant and rows[place - 1].spec_key() != key
       }
     }
 
@@ -252,9 +254,10 @@ inline fn remove_row(edit slots: [u32], edit rows: List<Row>, slot: Size) {
   proved require slot < slots.size, slots[slot] != vacant
   spec removed = old rows[slots[slot] - 1]
   claim is_index(slots, rows, none) and have_own_keys(rows) and rows.size == old rows.size - 1
-  claim every row in rows { row.key() != removed.key() and (old rows).has(row) }
+  claim every row in rows { row.spec_key() != removed.spec_key() and (old rows).has(row) }
   claim every key: u64 {
-    glyphs_in(rows, key) == if key == removed.key() { Glyphs {} } else { glyphs_in(old rows, key) }
+    glyphs_in(rows, key)
+      == if key == removed.spec_key() { Glyphs {} } else { glyphs_in(old rows, key) }
   }
 
   claim every first: u32 {
@@ -282,7 +285,8 @@ fn vacate(edit slots: [u32], rows: [Row], emptied: Size) {
     invariant slots[stop] == vacant and is_index(slots, rows, gap)
     invariant every kept, place in slots {
       if kept != gap and is_between(gap, kept, slot) {
-        place != vacant and not is_between(home_of(rows[place - 1].key(), slots.size), gap, kept)
+        place != vacant
+          and not is_between(home_of(rows[place - 1].spec_key(), slots.size), gap, kept)
       }
     }
 
@@ -311,7 +315,7 @@ fn resize(edit slots: List<u32>, edit rows: List<Row>, capacity: Size) {
     var slot = home(row.key(), capacity)
     while slots[slot] != vacant {
       decreases way_to(slot, vacancy(slots), capacity)
-      invariant slot < capacity and is_full(slots, home_of(row.key(), capacity), slot)
+      invariant slot < capacity and is_full(slots, home_of(row.spec_key(), capacity), slot)
 
       slot = next(slot, capacity)
     }

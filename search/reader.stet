@@ -51,7 +51,7 @@ spec fn fingerprint_of(text: [u8], start: Int, end: Int) -> u64 {
   if text.is_boundary(end - 1) { before *% base +% u64(utf8.code(text, end - 1)) } else { before }
 }
 
-pub spec fn tag_of_fingerprint(fingerprint: u64) -> u64 { fingerprint *% 2 +% 1 }
+pub spec fn spec_tag_of(fingerprint: u64) -> u64 { fingerprint *% 2 +% 1 }
 
 // The tag that a sequence is stored under.
 pub spec fn tag_of_sequence(sequence: [u8]) -> u64 {
@@ -59,7 +59,7 @@ pub spec fn tag_of_sequence(sequence: [u8]) -> u64 {
 
   claim result != 0
 
-  tag_of_fingerprint(fingerprint_of(sequence, 0, sequence.size))
+  spec_tag_of(fingerprint_of(sequence, 0, sequence.size))
 }
 
 pub inline fn Run.empty(at: Size) -> Run { Run { start: at, end: at, length: 0, fingerprint: 0 } }

@@ -50,17 +50,18 @@ pub spec fn Glyphs.with_glyph(self, scope: Scope, glyph: Glyph?) -> Glyphs {
 // Chooses among the rules for a sequence of `size` bytes.
 pub fn Glyphs.winner(self, size: Size, direction: Direction) -> Match? {
   require size >= 1
-  claim if direction is :vertical and @vertical is some(glyph) {
-    result == Match { size, glyph, scope: :vertical }
-  } else if @general is some(glyph) {
-    result == Match { size, glyph, scope: :general }
-  } else {
-    result is none
-  }
-
-  // Horizontal text never gets a shape that's meant for vertical text.
-  claim if direction is :horizontal and result is some(found) { found.scope is :general }
+  claim result == @spec_winner(size, direction)
 
   scope: Scope = if direction is :vertical and @vertical is not none { :vertical } else { :general }
   Match { size, glyph: try @get(scope), scope }
+}
+
+pub spec fn Glyphs.spec_winner(self, size: Size, direction: Direction) -> Match? {
+  require size >= 1
+
+  if direction is :vertical and @vertical is some(glyph) {
+    return Match { size, glyph, scope: :vertical }
+  }
+
+  Match { size, glyph: try @general, scope: :general }
 }

@@ -81,22 +81,12 @@ pub spec fn Screen.knows(self, code: u32, own: Glyphs) -> Bool {
   opaque
   class = @class_of(code)
   class == searched or every direction: Direction {
-    @lookup_for(direction).has_winner(class, single_winner(own, direction))
+    @spec_lookup(direction).has_winner(class, own.spec_winner(1, direction))
   }
 }
 
-// What `lookup` returns.
-pub spec fn Screen.lookup_for(self, direction: Direction) -> Lookup {
+pub spec fn Screen.spec_lookup(self, direction: Direction) -> Lookup {
   @lookups.value[Int(direction)]
-}
-
-// The rule that wins among one character's `own`. The screen makes no use of its size.
-spec fn single_winner(own: Glyphs, direction: Direction) -> Match? {
-  if direction is :vertical and own.vertical is some(glyph) {
-    return Match { size: 1, glyph, scope: :vertical }
-  }
-
-  Match { size: 1, glyph: try own.general, scope: :general }
 }
 
 pub spec fn Lookup.has_winner(self, class: Class, winner: Match?) -> Bool {
@@ -160,14 +150,14 @@ pub proof fn settled_is_known(
   direction: Direction,
   own: Glyphs,
 ) {
-  spec lookup = screen.lookup(direction)
+  spec lookup = screen.spec_lookup(direction)
 
   require not lookup.needs_search(screen.class_of(code), screen.class_of(next))
 
   claim code < unknown and next < unknown and not screen.is_linked(code, next, direction)
   claim not screen.is_watched(code)
   claim if screen.knows(code, own) {
-    lookup.has_winner(screen.class_of(code), own.winner(1, direction))
+    lookup.has_winner(screen.class_of(code), own.spec_winner(1, direction))
   }
 }
 

@@ -249,7 +249,7 @@ inline fn Cursor.settle_one<E>(
 ) -> Bool fails E {
   proved require scene.is_valid(),
     classes == scene.screen.classes.value,
-    identical(lookup, scene.screen.lookup_for(scene.direction))
+    identical(lookup, scene.screen.spec_lookup(scene.direction))
   proved require @is_in(scene),
     @looks_at(scene, units),
     @at - @from <= look_size - 3,

@@ -112,7 +112,7 @@ proof fn skips_no_rule(index: Index, sequence: Str, parent: Id?, direction: Dire
   spec step = last_step(Size(utf8.length(sequence)))
 
   require if parent is some(above) {
-    index.entries[above].steps < largest_size and index.steps_at(above) & (step - 1) == 0
+    index.entries[above].steps < largest_size and index.spec_steps_from(above) & (step - 1) == 0
   }
 
   claim best_for(index.rules, sequence, direction) is none
@@ -136,18 +136,22 @@ proof fn skips_no_rule(index: Index, sequence: Str, parent: Id?, direction: Dire
         utf8.ranks_are_ordered(sequence, found.size, utf8.after(sequence, utf8.after(sequence, 0)))
         utf8.beginning_agrees(sequence, parent_of(sequence))
         prove reached == 1 and index.pairs.has_first(utf8.code(index.entries[above].sequence, 0))
-        lengths.shorter_step_shows(index.steps_at(above), 1, step)
+        lengths.shorter_step_shows(index.spec_steps_from(above), 1, step)
       } else {
         way_is_marked(index, sequence, reached, over)
         lengths.adding_leaves_others(own, 1)
-        lengths.shorter_step_shows(index.steps_at(above), top_step(Size(over - reached)), step)
+        lengths.shorter_step_shows(
+          index.spec_steps_from(above),
+          top_step(Size(over - reached)),
+          step,
+        )
       }
     }
   }
 }
 
 // An entry's steps, including any from a single character to a pair.
-spec fn Index.steps_at(self, id: Id) -> Size {
+spec fn Index.spec_steps_from(self, id: Id) -> Size {
   require id < @entries.size, @entries[id].steps < largest_size
 
   entry = @entries[id]

@@ -228,7 +228,8 @@ proof fn own_rules_stand(
   require sequence.size > 0
 
   spec now = changed(rules, sequence, scope, glyph)
-  spec own = glyphs_of(rules, sequence).with_glyph(scope, glyph).winner(sequence.size, direction)
+  spec own =
+    glyphs_of(rules, sequence).with_glyph(scope, glyph).spec_winner(sequence.size, direction)
   claim own == rule_at(now, sequence, sequence.size, direction)
   claim if glyph is not none or utf8.length(sequence) == 2 {
     stands_for(own, rules, now, sequence, direction)

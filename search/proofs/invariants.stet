@@ -185,14 +185,13 @@ spec fn best_for(rules: Rules, sequence: Str, direction: Direction) -> Match? {
   beyond(longest(rules, sequence, sequence.size, direction), parent_of(sequence).size)
 }
 
-// What `is_needed` returns.
-spec fn Entry.has_use(self) -> Bool { @glyphs != Glyphs {} or @steps != 0 }
+spec fn Entry.spec_is_needed(self) -> Bool { @glyphs != Glyphs {} or @steps != 0 }
 
 // No marker is left over, apart from a `spare` one that a change is working on.
 spec fn are_needed(entries: [Entry], spare: Id?) -> Bool {
   opaque
   every id, entry in entries {
-    entry.length == 0 or entry.has_use() or (spare is some(other) and other == id)
+    entry.length == 0 or entry.spec_is_needed() or (spare is some(other) and other == id)
   }
 }
 

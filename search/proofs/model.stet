@@ -31,7 +31,7 @@ pub proof fn rule_is_sequence(rules: Rules, text: Str, size: Size, direction: Di
 pub proof fn rule_is_winner(rules: Rules, text: [u8], size: Size, direction: Direction) {
   require 1 <= size <= text.size
   claim rule_at(rules, text, size, direction)
-    == glyphs_of(rules, text[..size]).winner(size, direction)
+    == glyphs_of(rules, text[..size]).spec_winner(size, direction)
 }
 
 pub proof fn change_leaves_others(rules: Rules, sequence: Str, scope: Scope, glyph: Glyph?) {
@@ -162,8 +162,8 @@ pub proof fn rule_applies_unless_barred(
   spec left = in_force.unbarred(text, at, size)
   spec winner = in_force.winner_within(text, at, size, direction)
   claim text.is_boundary(at + size)
-  claim found == glyphs_of(in_force.rules, text.bytes[at..at + size]).winner(size, direction)
-  claim if left.winner(size, direction) is some(applying) {
+  claim found == glyphs_of(in_force.rules, text.bytes[at..at + size]).spec_winner(size, direction)
+  claim if left.spec_winner(size, direction) is some(applying) {
     winner == applying
   } else {
     winner == in_force.winner_within(text, at, Size(size - 1), direction)

@@ -2,28 +2,27 @@
 
 part of pairs
 
-// What `Pair.key`, `Row.key` and `Row.glyphs` return.
-spec fn key_of(pair: Pair) -> u64 { u64(pair.second) * (1 << code_bits) + u64(pair.first) }
+spec fn Pair.spec_key(self) -> u64 { u64(@second) * (1 << code_bits) + u64(@first) }
 
-spec fn Row.stored_key(self) -> u64 { @bits >> 2 }
+spec fn Row.spec_key(self) -> u64 { @bits >> 2 }
 
-spec fn Row.stored_glyphs(self) -> Glyphs {
+spec fn Row.spec_glyphs(self) -> Glyphs {
   Glyphs {
     general: if (@bits & has_general) != 0 { @general } else { none },
     vertical: if (@bits & has_vertical) != 0 { @vertical } else { none },
   }
 }
 
-spec fn Row.first(self) -> Int { @stored_key() % (1 << code_bits) }
+spec fn Row.first(self) -> Int { @spec_key() % (1 << code_bits) }
 
 spec fn glyphs_in(rows: [Row], key: u64) -> Glyphs {
-  n = rows.find_where(row => row.stored_key() == key) else return Glyphs {}
-  rows[n].stored_glyphs()
+  n = rows.find_where(row => row.spec_key() == key) else return Glyphs {}
+  rows[n].spec_glyphs()
 }
 
 spec fn have_own_keys(rows: [Row]) -> Bool {
   every n, row in rows {
-    every other in 0..n { rows[other].stored_key() != row.stored_key() }
+    every other in 0..n { rows[other].spec_key() != row.spec_key() }
   }
 }
 
@@ -54,7 +53,7 @@ spec fn is_index(slots: [u32], rows: [Row], gap: Size?) -> Bool {
     and (every slot, place in slots {
       if place != vacant and slot != gap {
         place <= rows.size
-          and is_full(slots, home_of(rows[place - 1].stored_key(), slots.size), slot)
+          and is_full(slots, home_of(rows[place - 1].spec_key(), slots.size), slot)
           and every other in 0..slot { other == gap or slots[other] != place }
       }
     })
@@ -67,19 +66,19 @@ spec fn is_index(slots: [u32], rows: [Row], gap: Size?) -> Bool {
 proof fn keys_are_exact(pair: Pair) {
   require pair.is_valid()
   claim every other: Pair {
-    if other.is_valid() and other.key() == pair.key() { other == pair }
+    if other.is_valid() and other.spec_key() == pair.spec_key() { other == pair }
   }
 
-  claim pair.key() % (1 << code_bits) == pair.first
+  claim pair.spec_key() % (1 << code_bits) == pair.first
 }
 
 proof fn row_changed(slots: [u32], before: [Row], rows: [Row], n: Int) {
   require is_index(slots, before, none), have_own_keys(before), 0 <= n < before.size == rows.size
-  require rows == before.with_item_at(n, rows[n]), rows[n].key() == before[n].key()
+  require rows == before.with_item_at(n, rows[n]), rows[n].spec_key() == before[n].spec_key()
   claim is_index(slots, rows, none) and have_own_keys(rows)
   claim every key: u64 {
     glyphs_in(rows, key)
-      == if key == rows[n].key() { rows[n].glyphs() } else { glyphs_in(before, key) }
+      == if key == rows[n].spec_key() { rows[n].spec_glyphs() } else { glyphs_in(before, key) }
   }
 
   claim every first: u32 {
@@ -96,12 +95,13 @@ proof fn row_added(slots_before: [u32], slots: [u32], before: [Row], rows: [Row]
 
   spec added = rows[before.size]
 
-  require is_full(slots_before, home_of(added.key(), slots.size), slot)
-  require have_own_keys(before), every row in before { row.key() != added.key() }
+  require is_full(slots_before, home_of(added.spec_key(), slots.size), slot)
+  require have_own_keys(before), every row in before { row.spec_key() != added.spec_key() }
 
   claim is_index(slots, rows, none) and have_own_keys(rows)
   claim every key: u64 {
-    glyphs_in(rows, key) == if key == added.key() { added.glyphs() } else { glyphs_in(before, key) }
+    glyphs_in(rows, key)
+      == if key == added.spec_key() { added.spec_glyphs() } else { glyphs_in(before, key) }
   }
 }
 
@@ -118,5 +118,5 @@ pub spec fn Pairs.one_with_first(self, first: u32) -> Pair {
   claim if @has_first(first) { result.first == first and @stored(result) != Glyphs {} }
 
   row = @rows.first_where(row => row.first() == first) else return Pair { first: 0, second: 0 }
-  Pair { first, second: u32(row.key() / (1 << code_bits)) }
+  Pair { first, second: u32(row.spec_key() / (1 << code_bits)) }
 }

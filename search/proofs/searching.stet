@@ -218,7 +218,7 @@ proof fn search_ends(index: Index, text: Str, reached: Size, direction: Directio
   spec pair_size = Size(utf8.after(text, utf8.after(text, 0)))
   claim longest(index.rules, text, text.size, direction)
     == if reached == 1 and utf8.length(text) > 1 and index.pairs.has_first(pair.first) {
-      index.pairs.stored(pair).winner(pair_size, direction) else best
+      index.pairs.stored(pair).spec_winner(pair_size, direction) else best
     } else {
       best
     }
@@ -246,7 +246,7 @@ proof fn pair_is_stored(index: Index, text: Str, direction: Direction) {
   spec pair = first_two(text)
   spec size = Size(utf8.after(text, utf8.after(text, 0)))
   claim rule_at(index.rules, text, size, direction)
-    == index.pairs.stored(pair).winner(size, direction)
+    == index.pairs.stored(pair).spec_winner(size, direction)
   claim index.pairs.has_first(pair.first) or rule_at(index.rules, text, size, direction) is none
 
   utf8.first_chars_end(text)

@@ -164,7 +164,7 @@ proof fn next_start_is_next_char(cursor: Cursor, scene: Scene, units: [Unit], of
     cursor.looks_at(scene, units),
     cursor.at - cursor.from <= look_size - 3
   require offset == masks.first_set_bit(cursor.starts), 0 <= offset < units.size
-  require not scene.screen.lookup(scene.direction)
+  require not scene.screen.spec_lookup(scene.direction)
     .needs_search(cursor.class, scene.screen.class_of(u32(units[offset])))
 
   spec end = utf8.after(scene.text, cursor.at)
@@ -189,7 +189,7 @@ proof fn next_start_is_next_char(cursor: Cursor, scene: Scene, units: [Unit], of
 // character's own rule is current.
 proof fn settled_is_right(scene: Scene, piece: Piece) {
   spec text = scene.text
-  spec lookup = scene.screen.lookup(scene.direction)
+  spec lookup = scene.screen.spec_lookup(scene.direction)
   spec class = scene.screen.class_of(utf8.code(text, piece.start))
 
   require scene.is_valid(),
