@@ -13,9 +13,9 @@ A `proved require` may only lead to spec functions. An importer can't assume tha
 function returns. Under `must only panic explicitly`, it could then use no claim in any function that
 calls the package (slow/careful.sh).
 
-So a small function that proofs need has a twin, whose name is its own after `spec_`, as with `Row.key`
-and `Row.spec_key`. Code calls the first, and claims, invariants and lemmas use the second. Neither's
-body calls the other, so one slip can't change both. For the same reason, search/model.stet and
+So several small functions have a twin, which has the same name after `spec_`, as with `Row.key` and
+`Row.spec_key`. Code calls the first, and claims, invariants and lemmas use the second. Neither's body
+calls the other, so one slip can't change both. For the same reason, search/model.stet and
 tests/plain.tests share no logic with the code, or with each other.
 
 The font is the opposite case. If a spec function called it directly, a font that uses a table would

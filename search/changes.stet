@@ -441,7 +441,8 @@ fn Index.update_heirs(edit self, ancestor: Id, sequence: Str, length: Size, best
   var steps = @entries[ancestor].steps
   while steps > 0 {
     invariant every id, entry in old @entries {
-      if entry.is_heir(sequence, from, from + 1) and not has_step(steps, last_step(entry.length)) {
+      if entry.is_heir(sequence, from, from + 1)
+          and not has_step(steps, spec_step_to(entry.length)) {
         @entries[id].has_followed(entry, sequence, bests)
       } else {
         identical(@entries[id], entry)
@@ -454,12 +455,12 @@ fn Index.update_heirs(edit self, ancestor: Id, sequence: Str, length: Size, best
     heir_length = @entries[ancestor].length + step
     prove every entry in old @entries {
       if entry.is_heir(sequence, from, from + 1) {
-        has_step(untried, last_step(entry.length))
-            == (entry.length == heir_length or has_step(steps, last_step(entry.length)))
-          and not (entry.length >= heir_length and has_step(steps, last_step(entry.length)))
+        has_step(untried, spec_step_to(entry.length))
+            == (entry.length == heir_length or has_step(steps, spec_step_to(entry.length)))
+          and not (entry.length >= heir_length and has_step(steps, spec_step_to(entry.length)))
       }
     } by {
-      lengths.removing_leaves_others(untried, step, last_step(entry.length))
+      lengths.removing_leaves_others(untried, step, spec_step_to(entry.length))
     }
 
     if heir_length <= length { break }
@@ -481,7 +482,7 @@ fn Index.update_heirs(edit self, ancestor: Id, sequence: Str, length: Size, best
         and first <= family.index_of(place)
       invariant every other, entry in old @entries {
         if entry.is_heir(sequence, from, from + 1)
-            and (not has_step(untried, last_step(entry.length))
+            and (not has_step(untried, spec_step_to(entry.length))
               or (entry.length == heir_length
                 and any n in 0..family.index_of(place) { children[n] == other })) {
           @entries[other].has_followed(entry, sequence, bests)

@@ -5,7 +5,7 @@
 part proofs/flat
 
 import ./limits { max_real_size }
-import ./probing { home, home_of, is_between, is_capacity, next, passes, spread, way_to }
+import ./probing { home, is_between, is_capacity, next, passes, spec_distance, spec_home, spread }
 
 pub type Id = u32
 
@@ -95,10 +95,10 @@ inline fn FlatTable.find(self, tag: u64, is_wanted: fn(Id) -> Bool) -> Size? {
   if (filter & filter_bit(tag)) == 0 { return none }
 
   while @tags[slot] != vacant {
-    decreases way_to(slot, vacancy(@tags), @tags.size)
+    decreases spec_distance(slot, vacancy(@tags), @tags.size)
     invariant slot < @tags.size
     invariant every passed in 0..@tags.size {
-      if is_between(home_of(tag, @tags.size), passed, slot) and @tags[passed] == tag {
+      if is_between(spec_home(tag, @tags.size), passed, slot) and @tags[passed] == tag {
         not is_wanted(@ids[passed])
       }
     }
@@ -122,8 +122,8 @@ inline fn FlatTable.place(edit self, tag: u64, id: Id) {
   proof filter_grows(@tags, @filters, slot, tag)
   @filters[slot] |= filter_bit(tag)
   while @tags[slot] != vacant {
-    decreases way_to(slot, vacancy(@tags), @tags.size)
-    invariant slot < @tags.size and is_full(@tags, home_of(tag, @tags.size), slot)
+    decreases spec_distance(slot, vacancy(@tags), @tags.size)
+    invariant slot < @tags.size and is_full(@tags, spec_home(tag, @tags.size), slot)
 
     slot = next(slot, @tags.size)
   }
@@ -147,7 +147,7 @@ inline fn FlatTable.vacate(edit self, emptied: Size) {
   @slot_of = proof_only(@slot_of.without(@ids[emptied]))
   var gap = emptied, slot = next(gap, @tags.size)
   while @tags[slot] != vacant {
-    decreases way_to(slot, stop, @tags.size)
+    decreases spec_distance(slot, stop, @tags.size)
     invariant max(gap, slot) < @tags.size and gap != slot and not is_between(gap, stop, slot)
     invariant @tags[gap] != vacant and @tags[stop] == vacant
     invariant @size == @tags.count(tag => tag != vacant)
@@ -164,7 +164,7 @@ inline fn FlatTable.vacate(edit self, emptied: Size) {
 
     invariant every kept in 0..@tags.size {
       if kept != gap and is_between(gap, kept, slot) {
-        not is_between(home_of(@tags[kept], @tags.size), gap, kept)
+        not is_between(spec_home(@tags[kept], @tags.size), gap, kept)
       }
     }
 
@@ -190,14 +190,14 @@ inline fn FlatTable.vacate(edit self, emptied: Size) {
 fn filter_for(tags: [u64], first: Size) -> u16 {
   proved require is_capacity(tags.size), first < tags.size, are_reachable(tags), tags.has(vacant)
   claim every tag in tags {
-    if tag != vacant and home_of(tag, tags.size) == first { is_in_filter(tag, result) }
+    if tag != vacant and spec_home(tag, tags.size) == first { is_in_filter(tag, result) }
   }
 
   var filter: u16 = 0, slot = first
   while tags[slot] != vacant {
-    decreases way_to(slot, vacancy(tags), tags.size)
+    decreases spec_distance(slot, vacancy(tags), tags.size)
     invariant every passed, tag in tags {
-      if is_between(first, passed, slot) and home_of(tag, tags.size) == first {
+      if is_between(first, passed, slot) and spec_home(tag, tags.size) == first {
         is_in_filter(tag, filter)
       }
     }

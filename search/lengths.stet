@@ -19,7 +19,7 @@ pub type Length = Size where it >= 1
 
 // Returns the size of the step that reaches `length`.
 pub fn step_to(length: Length) -> Length {
-  claim result == last_step(length)
+  claim result == spec_step_to(length)
 
   if length == 1 { 1 } else { lowest_bit(length - 1) }
 }
@@ -38,7 +38,7 @@ pub inline fn step_toward(reached: Size, length: Length) -> Length {
 
 // A set of steps is kept as their sum. This returns the one to try first.
 pub inline fn longest_step(steps: Length) -> Length {
-  claim result == top_step(steps)
+  claim result == spec_longest_step(steps)
 
   1 << (steps.bit_width() - 1)
 }
@@ -50,7 +50,7 @@ pub spec fn is_power_of_two(n: Size) -> Bool { n >= 1 and (n & (n - 1)) == 0 }
 pub spec fn has_step(steps: Size, step: Size) -> Bool { (steps & step) != 0 }
 
 // The longest of some steps.
-pub spec fn top_step(steps: Size) -> Size {
+pub spec fn spec_longest_step(steps: Size) -> Size {
   opaque
 
   claim is_power_of_two(result)
@@ -69,16 +69,16 @@ pub spec fn width(steps: Size) -> Int {
 }
 
 // The size of the step that reaches `length`.
-pub spec fn last_step(length: Size) -> Size {
+pub spec fn spec_step_to(length: Size) -> Size {
   claim is_power_of_two(result) and (length <= 1 or result < length)
 
   if length <= 1 { 1 } else { (length - 1) & (1 - length) }
 }
 
 // The length from which a search steps to this one.
-pub spec fn parent_length(length: Size) -> Int { length - last_step(length) }
+pub spec fn parent_length(length: Size) -> Int { length - spec_step_to(length) }
 
 // Whether a search that's heading for `length` hits `reached`.
 pub spec fn is_on_way(reached: Size, length: Size) -> Bool {
-  reached <= length and (reached <= 1 or length < reached + last_step(reached))
+  reached <= length and (reached <= 1 or length < reached + spec_step_to(reached))
 }

@@ -10,7 +10,8 @@ part changes, proofs/invariants, proofs/searching, proofs/changing, proofs/inher
 import ./family { Family, Place }
 import ./flat { FlatTable, Id }
 import ./lengths {
-  Length, has_step, is_on_way, is_power_of_two, last_step, parent_length, top_step, width,
+  Length, has_step, is_on_way, is_power_of_two, parent_length, spec_longest_step, spec_step_to,
+  width,
 }
 import ./limits { largest_size, max_real_size }
 import ./model { Rules, beyond, changed, glyphs_of, longest, rule_at, size_of }
@@ -96,7 +97,7 @@ pub inline fn Index.search_at(self, edit reader: Reader, at: Size, direction: Di
     invariant run.is_in(text) and run.start == at and 1 <= run.length <= utf8.length(rest)
     invariant best == longest_in(@rules, rest, run.length, direction)
     invariant can_reach(@ids, rest, run.length, steps)
-    invariant steps == 0 or run.length + top_step(steps) <= @levels.size
+    invariant steps == 0 or run.length + spec_longest_step(steps) <= @levels.size
     invariant probes + width(steps) <= @probe_limit(rest)
     invariant if run.length == 1 {
       not has_step(steps, 1) and (probes < @probe_limit(rest) or not @pairs.has_first(first))

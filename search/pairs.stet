@@ -9,7 +9,7 @@ part proofs/pairs
 import ./limits { max_real_size }
 import ./rules { Glyph, Glyphs, Scope }
 import ./probing {
-  home, home_of, is_between, is_capacity, next, passes, scaling_keeps_capacity, way_to,
+  home, is_between, is_capacity, next, passes, scaling_keeps_capacity, spec_distance, spec_home,
 }
 import ./tally { Tally }
 import ./utf8
@@ -222,7 +222,7 @@ pub spec fn Pairs.follows(self, before: Pairs, pair: Pair, scope: Scope, glyph: 
 // Returns the slot that has this key, or else the vacant one where it would go.
 inline fn slot_for(slots: [u32], rows: [Row], key: u64) -> Size {
   proved require rows.size < slots.size, is_index(slots, rows, none), have_own_keys(rows)
-  claim result < slots.size and is_full(slots, home_of(key, slots.size), result)
+  claim result < slots.size and is_full(slots, spec_home(key, slots.size), result)
   claim if slots[result] == vacant {
     every row in rows { row.spec_key() != key }
   } else {
@@ -234,10 +234,10 @@ inline fn slot_for(slots: [u32], rows: [Row], key: u64) -> Size {
 
   var slot = home(key, slots.size)
   while slots[slot] != vacant and rows[slots[slot] - 1].key() != key {
-    decreases way_to(slot, vacancy(slots), slots.size)
+    decreases spec_distance(slot, vacancy(slots), slots.size)
     invariant slot < slots.size
     invariant every passed, place in slots {
-      if is_between(home_of(key, slots.size), passed, slot) {
+      if is_between(spec_home(key, slots.size), passed, slot) {
         place != vacant and rows[place - 1].spec_key() != key
       }
     }
@@ -280,13 +280,13 @@ fn vacate(edit slots: [u32], rows: [Row], emptied: Size) {
   prove slots[stop] == vacant
   var gap = emptied, slot = next(gap, slots.size)
   while slots[slot] != vacant {
-    decreases way_to(slot, stop, slots.size)
+    decreases spec_distance(slot, stop, slots.size)
     invariant max(gap, slot) < slots.size and gap != slot and not is_between(gap, stop, slot)
     invariant slots[stop] == vacant and is_index(slots, rows, gap)
     invariant every kept, place in slots {
       if kept != gap and is_between(gap, kept, slot) {
         place != vacant
-          and not is_between(home_of(rows[place - 1].spec_key(), slots.size), gap, kept)
+          and not is_between(spec_home(rows[place - 1].spec_key(), slots.size), gap, kept)
       }
     }
 
@@ -314,8 +314,8 @@ fn resize(edit slots: List<u32>, edit rows: List<Row>, capacity: Size) {
 
     var slot = home(row.key(), capacity)
     while slots[slot] != vacant {
-      decreases way_to(slot, vacancy(slots), capacity)
-      invariant slot < capacity and is_full(slots, home_of(row.spec_key(), capacity), slot)
+      decreases spec_distance(slot, vacancy(slots), capacity)
+      invariant slot < capacity and is_full(slots, spec_home(row.spec_key(), capacity), slot)
 
       slot = next(slot, capacity)
     }

@@ -8,7 +8,7 @@ pub const spread: u64 = 0x9e37_79b9_7f4a_7c15
 
 // Returns the slot where a key's probe starts.
 pub inline fn home(key: u64, capacity: Size) -> Size {
-  claim result == home_of(key, capacity)
+  claim result == spec_home(key, capacity)
 
   Int((key *% spread).mul_high(u64(capacity)))
 }
@@ -36,7 +36,7 @@ fn distance(from: Size, to: Size, capacity: Size) -> Size {
   (to - from) & (capacity - 1)
 }
 
-pub spec fn home_of(key: u64, capacity: Size) -> Size {
+pub spec fn spec_home(key: u64, capacity: Size) -> Size {
   opaque
 
   claim result < max(capacity, 1)
@@ -50,7 +50,7 @@ pub spec fn is_between(from: Int, slot: Int, to: Int) -> Bool {
 }
 
 // How far a probe has to go from one slot to another.
-pub spec fn way_to(from: Int, to: Int, capacity: Int) -> Int {
+pub spec fn spec_distance(from: Int, to: Int, capacity: Int) -> Int {
   if from <= to { to - from } else { to - from + capacity }
 }
 

@@ -54,7 +54,7 @@ spec fn has_new_leaf(entries: [Entry], before: [Entry], id: Id, parent: Id?, ind
         and above != id
         and 0 <= index <= before[above].children.ids().size
         and entries[above].has_same_rules(before[above])
-        and entries[above].steps == before[above].steps | last_step(entries[id].length)
+        and entries[above].steps == before[above].steps | spec_step_to(entries[id].length)
         and entries[above].children.ids()
           == before[above].children.ids()[..index] + [id] + before[above].children.ids()[index..]
     }
@@ -98,7 +98,7 @@ proof fn leaf_keeps_tree(
   claim have_steps(entries)
 
   if parent is some(above) {
-    lengths.adding_leaves_others(before[above].steps, last_step(leaf.length))
+    lengths.adding_leaves_others(before[above].steps, spec_step_to(leaf.length))
     prove entries[above].children.ids()[index] == id
     prove is_sorted(entries, entries[above].children.ids())
   }
@@ -109,7 +109,7 @@ proof fn skips_no_rule(index: Index, sequence: Str, parent: Id?, direction: Dire
   require index.is_searchable(), is_parent(index.entries, parent, sequence)
   require utf8.length(sequence) is not 0 | 2, not index.ids.has(sequence)
 
-  spec step = last_step(Size(utf8.length(sequence)))
+  spec step = spec_step_to(Size(utf8.length(sequence)))
 
   require if parent is some(above) {
     index.entries[above].steps < largest_size and index.spec_steps_from(above) & (step - 1) == 0
@@ -142,7 +142,7 @@ proof fn skips_no_rule(index: Index, sequence: Str, parent: Id?, direction: Dire
         lengths.adding_leaves_others(own, 1)
         lengths.shorter_step_shows(
           index.spec_steps_from(above),
-          top_step(Size(over - reached)),
+          spec_longest_step(Size(over - reached)),
           step,
         )
       }
@@ -185,7 +185,7 @@ spec fn has_lost_leaf(entries: [Entry], before: [Entry], id: Id, parent: Id?, in
           == if has_child_of_length(before, entries[above].children.ids(), before[id].length) {
             Int(before[above].steps)
           } else {
-            before[above].steps - last_step(before[id].length)
+            before[above].steps - spec_step_to(before[id].length)
           }
     }
 }
@@ -207,7 +207,7 @@ proof fn child_is_found(index: Index, id: Id, parent: Id, at: Int) {
   require sorts_to(index.entries, children, entry.length, entry.sequence, at)
 
   claim children.get(at) == id
-    and has_step(index.entries[parent].steps, last_step(entry.length))
+    and has_step(index.entries[parent].steps, spec_step_to(entry.length))
     and parent != id
 
   prove children.has(id) and is_sorted(index.entries, children)
@@ -243,12 +243,12 @@ proof fn lost_leaf_keeps_tree(
   if parent is some(above) {
     children = before[above].children.ids()
     left = entries[above].children.ids()
-    step = last_step(leaf.length)
+    step = spec_step_to(leaf.length)
     prove is_sorted(before, children)
     prove every child in left { child != id and children.has(child) }
     prove every child in children { child == id or left.has(child) }
     prove every child in children {
-      before[child].length == before[above].length + last_step(before[child].length)
+      before[child].length == before[above].length + spec_step_to(before[child].length)
     }
 
     prove has_step(before[above].steps, step)

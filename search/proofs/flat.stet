@@ -23,7 +23,7 @@ spec fn is_full(tags: [u64], from: Int, to: Int) -> Bool {
 // Whether each key's probe reaches it before it comes to a vacant slot.
 spec fn are_reachable(tags: [u64]) -> Bool {
   tags.size <= max_real_size and every slot, tag in tags {
-    tag == vacant or is_full(tags, home_of(tag, tags.size), slot)
+    tag == vacant or is_full(tags, spec_home(tag, tags.size), slot)
   }
 }
 
@@ -34,7 +34,7 @@ spec fn is_in_filter(tag: u64, filter: u16) -> Bool {
 
 spec fn are_in_filters(tags: [u64], filters: [u16]) -> Bool {
   filters.size == tags.size <= max_real_size and every tag in tags {
-    tag == vacant or is_in_filter(tag, filters[home_of(tag, tags.size)])
+    tag == vacant or is_in_filter(tag, filters[spec_home(tag, tags.size)])
   }
 }
 

@@ -272,7 +272,7 @@ proof fn heirs_are_children(index: Index, ancestor: Id, sequence: Str) {
 
   claim every id, entry in index.entries {
     if entry.is_heir(sequence, parent.length, parent.length + 1) {
-      has_step(parent.steps, last_step(entry.length))
+      has_step(parent.steps, spec_step_to(entry.length))
         and any child in parent.children.ids() { child == id }
     }
   } by {

@@ -95,7 +95,7 @@ spec fn have_parents(entries: [Entry], ids: Ids) -> Bool {
     if entry.length > 1 {
       ids.get(parent_of(entry.sequence)) is some(parent)
         and parent < entries.size
-        and has_step(entries[parent].steps, last_step(entry.length))
+        and has_step(entries[parent].steps, spec_step_to(entry.length))
         and any child in entries[parent].children.ids() { child == id }
     }
   }

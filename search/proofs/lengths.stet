@@ -7,25 +7,29 @@ pub proof fn way_leads_through_parent(reached: Size, length: Size) {
   require reached < length
   claim is_on_way(reached, length) == is_on_way(reached, Size(parent_length(length))) by bits
   claim if is_on_way(reached, length) and reached >= 1 {
-    top_step(Size(length - reached))
+    spec_longest_step(Size(length - reached))
       == if reached == parent_length(length) {
-        last_step(length)
+        spec_step_to(length)
       } else {
-        top_step(Size(parent_length(length) - reached))
+        spec_longest_step(Size(parent_length(length) - reached))
       }
   }
 
   if is_on_way(reached, length) and reached >= 1 {
     rest = Size(length - reached)
-    top_stays(rest, last_step(length))
+    top_stays(rest, spec_step_to(length))
   }
 }
 
 proof fn top_stays(steps: Size, shortest: Size) {
   require steps > 0, shortest == steps & -steps
   claim shortest <= steps
-    and top_step(steps)
-      == if shortest == steps { shortest } else { top_step(Size(steps - shortest)) } by bits
+    and spec_longest_step(steps)
+      == if shortest == steps {
+        shortest
+      } else {
+        spec_longest_step(Size(steps - shortest))
+      } by bits
 }
 
 // A search that steps over a length is at one that's on the way to it.
@@ -39,14 +43,14 @@ pub proof fn pair_is_on_no_way(length: Size) { claim is_on_way(2, length) == (le
 // A step that's shorter than the last one leads to a child.
 pub proof fn step_is_last(reached: Size, step: Size) {
   require is_power_of_two(step),
-    reached == 1 or (reached > 1 and step < last_step(reached)),
+    reached == 1 or (reached > 1 and step < spec_step_to(reached)),
     reached + step <= largest_size
-  claim last_step(Size(reached + step)) == step by bits
+  claim spec_step_to(Size(reached + step)) == step by bits
 }
 
 pub proof fn top_step_is_longest(steps: Size, step: Size) {
   require is_power_of_two(step), has_step(steps, step)
-  claim step <= top_step(steps) and steps > 0 by bits
+  claim step <= spec_longest_step(steps) and steps > 0 by bits
 }
 
 pub proof fn removing_leaves_others(steps: Size, removed: Size, step: Size) {
@@ -57,10 +61,10 @@ pub proof fn removing_leaves_others(steps: Size, removed: Size, step: Size) {
 
 // Trying the longest step leaves fewer to try, whether it hits or misses.
 pub proof fn trying_narrows(steps: Size, left: Size) {
-  require steps > 0, left < top_step(steps)
+  require steps > 0, left < spec_longest_step(steps)
   claim width(left) < width(steps) by bits
   claim has_step(steps, 1)
-    or (width(steps) >= 2 and not has_step(Size(steps - top_step(steps)), 1)) by bits
+    or (width(steps) >= 2 and not has_step(Size(steps - spec_longest_step(steps)), 1)) by bits
 }
 
 pub proof fn adding_leaves_others(steps: Size, added: Size) {

@@ -53,7 +53,7 @@ spec fn is_index(slots: [u32], rows: [Row], gap: Size?) -> Bool {
     and (every slot, place in slots {
       if place != vacant and slot != gap {
         place <= rows.size
-          and is_full(slots, home_of(rows[place - 1].spec_key(), slots.size), slot)
+          and is_full(slots, spec_home(rows[place - 1].spec_key(), slots.size), slot)
           and every other in 0..slot { other == gap or slots[other] != place }
       }
     })
@@ -95,7 +95,7 @@ proof fn row_added(slots_before: [u32], slots: [u32], before: [Row], rows: [Row]
 
   spec added = rows[before.size]
 
-  require is_full(slots_before, home_of(added.spec_key(), slots.size), slot)
+  require is_full(slots_before, spec_home(added.spec_key(), slots.size), slot)
   require have_own_keys(before), every row in before { row.spec_key() != added.spec_key() }
 
   claim is_index(slots, rows, none) and have_own_keys(rows)

@@ -16,9 +16,9 @@ spec fn longest_in(rules: Rules, text: Str, length: Int, direction: Direction) -
 // of the `steps` that it has yet to try.
 spec fn can_reach(ids: Ids, text: Str, reached: Size, steps: Size) -> Bool {
   opaque
-  reached >= 1 and (reached == 1 or steps < last_step(reached)) and every length: Size {
+  reached >= 1 and (reached == 1 or steps < spec_step_to(reached)) and every length: Size {
     if length > reached and entry_for(ids, text, length) is not none {
-      is_on_way(reached, length) and has_step(steps, top_step(Size(length - reached)))
+      is_on_way(reached, length) and has_step(steps, spec_longest_step(Size(length - reached)))
     }
   }
 }
@@ -53,8 +53,8 @@ proof fn way_is_marked(index: Index, text: Str, reached: Size, length: Size) {
   decreases length
   claim entry_for(index.ids, text, reached) is some(id)
     and id < index.entries.size
-    and has_step(index.entries[id].steps, top_step(Size(length - reached)))
-  claim entry_for(index.ids, text, reached + top_step(Size(length - reached))) is not none
+    and has_step(index.entries[id].steps, spec_longest_step(Size(length - reached)))
+  claim entry_for(index.ids, text, reached + spec_longest_step(Size(length - reached))) is not none
 
   parent = Size(parent_length(length))
   lengths.way_leads_through_parent(reached, length)
@@ -75,7 +75,7 @@ proof fn parent_is_marked(index: Index, text: Str, length: Size) {
   require index.is_linked(), entry_for(index.ids, text, length) is not none, length > 1
   claim entry_for(index.ids, text, parent_length(length)) is some(id)
     and id < index.entries.size
-    and has_step(index.entries[id].steps, last_step(length))
+    and has_step(index.entries[id].steps, spec_step_to(length))
 
   parent_is_beginning(text, length)
 }
@@ -91,7 +91,7 @@ proof fn step_has_child(index: Index, id: Size, step: Size) {
   claim any child in index.entries {
     child.length == entry.length + step
       and child.length > 2
-      and last_step(child.length) == step
+      and spec_step_to(child.length) == step
       and child.length <= index.levels.size
   }
 
@@ -107,14 +107,14 @@ proof fn steps_are_short(index: Index, id: Id) {
   require index.is_linked(), id < index.entries.size
 
   spec entry = index.entries[id]
-  claim if entry.length > 1 { entry.steps < last_step(entry.length) }
+  claim if entry.length > 1 { entry.steps < spec_step_to(entry.length) }
   claim if entry.length == 1 { not has_step(entry.steps, 1) }
   claim entry.steps < largest_size
-  claim entry.steps == 0 or entry.length + top_step(entry.steps) <= index.levels.size
+  claim entry.steps == 0 or entry.length + spec_longest_step(entry.steps) <= index.levels.size
 
   if has_step(entry.steps, 1) { step_has_child(index, id, 1) }
   if entry.steps > 0 {
-    step = top_step(entry.steps)
+    step = spec_longest_step(entry.steps)
     step_has_child(index, id, step)
   }
 }
@@ -137,7 +137,7 @@ proof fn search_starts(index: Index, text: Str, direction: Direction) {
     if length > 1 and entry_for(index.ids, text, length) is not none {
       entry_for(index.ids, text, 1) is some(id)
         and id < index.entries.size
-        and has_step(index.entries[id].steps, top_step(Size(length - 1)))
+        and has_step(index.entries[id].steps, spec_longest_step(Size(length - 1)))
     }
   } by {
     way_is_marked(index, text, 1, length)
@@ -155,7 +155,7 @@ proof fn search_misses(index: Index, text: Str, reached: Size, steps: Size) {
   require text.size <= max_real_size
   require index.is_linked(), can_reach(index.ids, text, reached, steps), steps > 0
 
-  spec step = top_step(steps)
+  spec step = spec_longest_step(steps)
   claim if entry_for(index.ids, text, reached + step) is none {
     can_reach(index.ids, text, reached, Size(steps - step))
   }
@@ -164,11 +164,11 @@ proof fn search_misses(index: Index, text: Str, reached: Size, steps: Size) {
     if length > reached
         and entry_for(index.ids, text, length) is not none
         and entry_for(index.ids, text, reached + step) is none {
-      has_step(Size(steps - step), top_step(Size(length - reached)))
+      has_step(Size(steps - step), spec_longest_step(Size(length - reached)))
     }
   } by {
     way_is_marked(index, text, reached, length)
-    lengths.removing_leaves_others(steps, step, top_step(Size(length - reached)))
+    lengths.removing_leaves_others(steps, step, spec_longest_step(Size(length - reached)))
   }
 }
 
@@ -183,7 +183,7 @@ proof fn search_hits(
   require text.size <= max_real_size
   require index.is_searchable(), can_reach(index.ids, text, reached, steps), steps > 0
 
-  spec step = top_step(steps)
+  spec step = spec_longest_step(steps)
 
   require entry_for(index.ids, text, reached + step) == id, id < index.entries.size
 
@@ -198,10 +198,10 @@ proof fn search_hits(
   steps_are_short(index, id)
   prove every length: Size {
     if length > hit and entry_for(index.ids, text, length) is not none {
-      is_on_way(hit, length) and has_step(entry.steps, top_step(Size(length - hit)))
+      is_on_way(hit, length) and has_step(entry.steps, spec_longest_step(Size(length - hit)))
     }
   } by {
-    lengths.top_step_is_longest(steps, top_step(Size(length - reached)))
+    lengths.top_step_is_longest(steps, spec_longest_step(Size(length - reached)))
     way_is_marked(index, text, hit, length)
   }
 }
@@ -337,7 +337,7 @@ proof fn entry_is_short(index: Index, id: Size, most: Size) {
 
   own = index.entries[id]
   if own.steps > 0 {
-    step_has_child(index, id, top_step(own.steps))
+    step_has_child(index, id, spec_longest_step(own.steps))
     if index.entries.find_where(child => child.length > own.length) is some(child) {
       entry_is_short(index, Size(child), most)
     }
@@ -353,7 +353,7 @@ pub proof fn probes_are_few(index: Index, text: Str, most: Size) {
   if entry_for(index.ids, text, 1) is some(id) and id < index.entries.size {
     steps = index.entries[id].steps
     if steps > 0 {
-      step_has_child(index, id, top_step(steps))
+      step_has_child(index, id, spec_longest_step(steps))
       prove every child in 0..index.entries.size { index.entries[child].length <= most } by {
         entry_is_short(index, Size(child), most)
       }
