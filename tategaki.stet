@@ -5,7 +5,7 @@
 
 pub module
 
-part search/proofs/tategaki
+part search/terms, search/proofs/tategaki
 
 import ./search/conditions { tidy_form_is_unique }
 import ./search/failures
@@ -291,39 +291,16 @@ pub fn Table.shape<Kind, E>(
   claim if succeeds { divides(result, text, 0, text.size) }
   claim if succeeds { can_be_cut(result, text) }
 
-  // A piece is the rule that wins where it starts. If none applies, it's one character.
-  claim if succeeds {
-    every piece in result {
-      match @winner_at(text, piece.start, direction) {
-        some(found) => piece.end - piece.start == found.size
-          and piece.glyph == found.glyph
-          and piece.rule == found.scope
-        none => text[piece.start..piece.end].char_count() == 1 and piece.rule is none
-      }
-    }
-  } by {
-    shaping.uncovered_are_chars(result, @book.in_force(), text, direction, 0)
-  }
+  // A piece is the rule that wins where it starts, or else one character with the font's glyph.
+  claim if succeeds { @are_winners(result, text, direction) }
+  claim if succeeds { have_font_glyphs(result, text, font) }
 
-  // A piece that has no rule has the font's glyph for its character.
-  claim if succeeds {
-    every piece in result { follows_font(piece, text, font) }
-  }
+  // No piece uses a rule that isn't in force, or that its direction or a neighbour rules out.
+  claim if succeeds { @are_allowed(result, text, direction) }
 
-  // No page uses a rule that was withdrawn or refused, or whose conditions its neighbours don't
-  // meet, or sets a vertical shape on its side.
-  claim if succeeds {
-    every piece in result {
-      if piece.rule is some(scope) {
-        @rule(text[piece.start..piece.end], scope) == piece.glyph
-          and @applies(text, piece.start, piece.end, scope, direction)
-      }
-    }
-  } by {
-    shaping.rules_are_in_force(result, @book.in_force(), text, direction, 0)
-  }
-
-  shaping.shape(@book, text, 0, text.size, direction, font)
+  pieces = shaping.shape(@book, text, 0, text.size, direction, font)
+  proof pieces_follow_rules(self, pieces, text, direction, 0)
+  pieces
 }
 
 // Sets `count` characters of `text` from byte `start`, or those that are left, as `shape` would.
@@ -354,8 +331,6 @@ pub fn Table.shape_page<Kind, E>(
     divides(result.pieces, text, start, result.next) and text.is_boundary(result.next)
   }
 
-  claim if succeeds { can_be_cut(result.pieces, text) }
-
   // A loop over the pages always finishes.
   claim if succeeds {
     if count > 0 and start < text.size {
@@ -374,35 +349,11 @@ pub fn Table.shape_page<Kind, E>(
   // It never needs room for more glyphs than that.
   claim if succeeds { result.pieces.size <= count }
 
-  // A piece is the rule that wins where it starts in the whole text, or else one character.
-  claim if succeeds {
-    every piece in result.pieces {
-      match @winner_at(text, piece.start, direction) {
-        some(found) => piece.end - piece.start == found.size
-          and piece.glyph == found.glyph
-          and piece.rule == found.scope
-        none => text[piece.start..piece.end].char_count() == 1 and piece.rule is none
-      }
-    }
-  } by {
-    shaping.uncovered_are_chars(result.pieces, @book.in_force(), text, direction, start)
-  }
-
-  claim if succeeds {
-    every piece in result.pieces { follows_font(piece, text, font) }
-  }
-
-  // No piece uses a rule that isn't in force, or that a neighbour bars, even from another page.
-  claim if succeeds {
-    every piece in result.pieces {
-      if piece.rule is some(scope) {
-        @rule(text[piece.start..piece.end], scope) == piece.glyph
-          and @applies(text, piece.start, piece.end, scope, direction)
-      }
-    }
-  } by {
-    shaping.rules_are_in_force(result.pieces, @book.in_force(), text, direction, start)
-  }
+  // These are the same as `shape`'s claims about each piece.
+  claim if succeeds { can_be_cut(result.pieces, text) }
+  claim if succeeds { @are_winners(result.pieces, text, direction) }
+  claim if succeeds { have_font_glyphs(result.pieces, text, font) }
+  claim if succeeds { @are_allowed(result.pieces, text, direction) }
 
   _ = is_page_font<E>
   if not text.is_boundary(start) { fail PageRefusal.bad_start }
@@ -410,7 +361,11 @@ pub fn Table.shape_page<Kind, E>(
 
   stop = start + text[start..].first_chars(count).size
   pieces = shaping.shape(@book, text, start, stop, direction, font)
-  proof page_has_its_count(pieces, text, start, stop, count)
+  proof {
+    pieces_follow_rules(self, pieces, text, direction, start)
+    page_has_its_count(pieces, text, start, stop, count)
+  }
+
   next = pieces.last()?.end else start
   Page { pieces, next }
 }
@@ -474,8 +429,8 @@ pub fn Table.probe_count_at(self, text: Str, at: Int, direction: Direction) -> I
   search.probes
 }
 
-// A page depends only on the rules in force, with their conditions, and not on the order in which
-// they came and went.
+// A text's pieces depend only on the rules in force, with their conditions, and not on the order in
+// which they came and went. Despite its name, this is about `shape`, and not about a Page.
 pub proof fn same_rules_give_same_page<Kind: TableKind>(
   a: Table<Kind>,
   b: Table<Kind>,
@@ -550,56 +505,4 @@ pub spec fn Table.applies(
     and @rule(text[start..end], scope) is not none
     and (scope is :general or direction is :vertical)
     and are_met(@rule_conditions(text[start..end], scope), text, start, end)
-}
-
-// Whether `text[piece.start..piece.end]` is in range and splits no character, for each piece.
-// That follows from `divides`, but only by way of each piece's neighbours in the list. It's claimed
-// outright so that a caller can cut out a piece with no proof steps (slow/careful.sh).
-spec fn can_be_cut(pieces: [Piece], text: Str) -> Bool {
-  every piece in pieces {
-    piece.start < piece.end <= text.size
-      and text.is_boundary(piece.start)
-      and text.is_boundary(piece.end)
-  }
-}
-
-// Whether `best` applies at byte `at` and no longer rule does, and it's the vertical rule of its
-// length if that applies.
-spec fn Table.is_best(self, best: Match?, text: Str, at: Int, direction: Direction) -> Bool {
-  end = at + model.size_of(best)
-  (if best is some(found) {
-    @applies(text, at, end, found.scope, direction)
-      and @rule(text[at..end], found.scope) == found.glyph
-      and (found.scope is :vertical) == @applies(text, at, end, :vertical, direction)
-  })
-    and every further in end + 1..=text.size {
-      every scope: Scope { not @applies(text, at, further, scope, direction) }
-    }
-}
-
-// If no rule has more than n characters, a search takes at most 1 + ⌈log₂ n⌉ probes. There's one
-// search at byte `at`, and at most one more for each rule that's barred there.
-spec fn Table.are_few(self, probes: Int, text: Str, at: Int, direction: Direction) -> Bool {
-  barred = @book.in_force().barred_count(text, at, text.size - at, direction)
-  (if @is_unconditional() { barred == 0 }) and every n: Size {
-    if n >= 1 and model.are_within(@book.index.rules, n) {
-      probes <= (1 + barred) * (1 + (n - 1).bit_width())
-    }
-  }
-}
-
-// Whether every rule but the one for this sequence and scope is as it was `before`.
-spec fn Table.keeps_other_rules(self, before: Table<Kind>, sequence: Str, scope: Scope) -> Bool {
-  every other: Text {
-    every other_scope: Scope {
-      (other == sequence and other_scope == scope)
-        or (@rule(other, other_scope) == before.rule(other, other_scope)
-          and @rule_conditions(other, other_scope) == before.rule_conditions(other, other_scope))
-    }
-  }
-}
-
-spec fn Table.has_rule(self, sequence: Str, direction: Direction) -> Bool {
-  @rule(sequence, :general) is not none
-    or (direction is :vertical and @rule(sequence, :vertical) is not none)
 }

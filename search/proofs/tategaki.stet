@@ -50,6 +50,25 @@ proof fn few_probes_were_made(
   }
 }
 
+proof fn pieces_follow_rules(
+  house: Table<any TableKind>,
+  pieces: [Piece],
+  text: Str,
+  direction: Direction,
+  start: Int,
+) {
+  spec in_force = house.book.in_force()
+
+  require text.size <= max_real_size
+  require shaping.are_pieces(pieces, in_force, text, direction, start, model.end_of(pieces, start))
+
+  claim house.are_winners(pieces, text, direction)
+  claim house.are_allowed(pieces, text, direction)
+
+  shaping.uncovered_are_chars(pieces, in_force, text, direction, start)
+  shaping.rules_are_in_force(pieces, in_force, text, direction, start)
+}
+
 // If `stop` is `count` characters after `start`, pieces that just reach it have those characters.
 proof fn page_has_its_count(pieces: [Piece], text: Str, start: Int, stop: Int, count: Int) {
   spec next = model.end_of(pieces, start)
