@@ -5,7 +5,7 @@
 
 pub module
 
-part search/terms, search/proofs/tategaki
+part search/page_font, search/terms, search/proofs/tategaki
 
 import ./search/conditions { tidy_form_is_unique }
 import ./search/failures
@@ -76,21 +76,6 @@ PageRefusal is Shown {
       :bad_count => "a page can't have a negative number of characters"
     }
   }
-}
-
-// Naming this stops the build if a font whose failures are E can fail with a PageRefusal, which a
-// caller would take for the page's own.
-const is_page_font<E>: Bool = check_page_font<E>()
-
-fn check_page_font<E>() -> Bool fails Refused {
-  if failures.includes<E, PageRefusal>() {
-    fail Refused {
-      message: "The font for `shape_page` can't fail with a `PageRefusal`, since that would look "
-        + "like the page's own. Catch it in the font, and fail with a type of your own.",
-    }
-  }
-
-  true
 }
 
 // A table whose rules apply wherever their characters appear. Callers' claims rely on that of any
@@ -355,7 +340,7 @@ pub fn Table.shape_page<Kind, E>(
   claim if succeeds { have_font_glyphs(result.pieces, text, font) }
   claim if succeeds { @are_allowed(result.pieces, text, direction) }
 
-  _ = is_page_font<E>
+  check_font_at_build_time<E>()
   if not text.is_boundary(start) { fail PageRefusal.bad_start }
   if count < 0 { fail PageRefusal.bad_count }
 
