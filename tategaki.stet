@@ -1,7 +1,10 @@
 // Turns text into glyph numbers by a publishing house's substitution rules, which give punctuation
 // its vertical shapes and join some sequences of characters into one glyph.
 //
-// Sizes and positions count bytes of UTF-8, so they can be used to slice the text.
+// Make a GlyphTable, `add` the rules, and call `shape` for a whole text or `shape_page` for a page
+// of it. Sizes and positions count bytes of UTF-8, so they can be used to slice the text.
+//
+// A call's claims say what's proved of it. search/terms.stet defines their private terms.
 
 pub module
 
@@ -16,6 +19,20 @@ import ./search/rulebook { Rulebook }
 import ./search/rules
 import ./search/shaping
 import ./search/utf8
+
+// A table whose rules apply wherever their characters appear. Callers' claims rely on that of any
+// GlyphTable, as when they say that a piece doesn't depend on the text before it.
+pub type GlyphTable = Table<WithoutConditions>
+
+// A table that also has `add_when`, so its rules may depend on their neighbours.
+pub type ConditionalTable = Table<WithConditions>
+
+// Either kind of table. They differ only in what's known of them, and run the same code.
+pub type Table<Kind: TableKind> { book: Rulebook, pub readonly rule_count: Size }
+  claim @book.is_valid()
+  // `rule_count` is the number of rules in force.
+  claim @rule_count == @book.index.rules.size()
+  claim if not Kind.takes_conditions or @rule_count == 0 { @book.in_force().is_unconditional() }
 
 pub type Glyph = rules.Glyph
 pub type Scope = rules.Scope
@@ -42,66 +59,12 @@ pub type Conditions = conditions.Conditions
 // Why a rule wasn't added. A conflict holds the glyph that the sequence already has in that scope.
 pub type Refusal = empty_sequence | conflict(Glyph)
 
-Refusal is Shown {
-  fn text(self) -> Text {
-    match self {
-      :empty_sequence => "a rule needs at least one character"
-      :conflict(glyph) => "that sequence already has glyph {glyph} in that scope"
-    }
-  }
-}
-
 // Why a rule with conditions wasn't added. If several of these hold, it's the first. Refusal has
 // no more cases than `add` needs, since callers match on all of them.
 pub type ConditionalRefusal = empty_sequence | backwards_range | empty_only | conflict(Glyph)
 
-ConditionalRefusal is Shown {
-  fn text(self) -> Text {
-    match self {
-      :empty_sequence => "{Refusal.empty_sequence}"
-      :backwards_range => "a range's first character can't come after its last"
-      :empty_only => "an `only` condition needs at least one character"
-      :conflict(glyph) => "{Refusal.conflict(glyph)}"
-    }
-  }
-}
-
 // Why a page wasn't set. If both of these hold, it's the first.
 pub type PageRefusal = bad_start | bad_count
-
-PageRefusal is Shown {
-  fn text(self) -> Text {
-    match self {
-      :bad_start => "a page has to start where a character does, or at the text's end"
-      :bad_count => "a page can't have a negative number of characters"
-    }
-  }
-}
-
-// A table whose rules apply wherever their characters appear. Callers' claims rely on that of any
-// GlyphTable, as when they say that a piece doesn't depend on the text before it.
-pub type GlyphTable = Table<WithoutConditions>
-
-// A table that also has `add_when`, so its rules may depend on their neighbours.
-pub type ConditionalTable = Table<WithConditions>
-
-pub trait TableKind { const takes_conditions: Bool }
-
-// This keeps `add_when` on a GlyphTable from compiling.
-trait TakesConditions: TableKind {}
-
-pub type WithoutConditions {}
-WithoutConditions is TableKind { takes_conditions = false }
-
-pub type WithConditions {}
-WithConditions is TableKind, TakesConditions { takes_conditions = true }
-
-// Either kind of table. They differ only in what's known of them, and run the same code.
-pub type Table<Kind: TableKind> { book: Rulebook, pub readonly rule_count: Size }
-  claim @book.is_valid()
-  // `rule_count` is the number of rules in force.
-  claim @rule_count == @book.index.rules.size()
-  claim if not Kind.takes_conditions or @rule_count == 0 { @book.in_force().is_unconditional() }
 
 pub fn Table.new() -> Table<Kind> {
   claim never panics
@@ -237,30 +200,6 @@ pub fn Table.withdraw(edit self, sequence: Str, scope: Scope) -> Glyph? {
   glyph
 }
 
-// Returns the glyph of the rule for exactly this sequence and scope, if one is in force.
-pub fn Table.get(self, sequence: Str, scope: Scope) -> Glyph? {
-  claim result == @rule(sequence, scope)
-  claim never panics
-  claim terminates
-
-  @book.index.glyphs(sequence).get(scope)
-}
-
-// Returns the conditions of that rule, if it's in force. Their ranges are sorted, and any that
-// overlapped or touched are joined.
-pub fn Table.conditions(self, sequence: Str, scope: Scope) -> Conditions? {
-  claim (result is none) == (@rule(sequence, scope) is none)
-  claim if result is some(found) {
-    found == @rule_conditions(sequence, scope) and model.are_tidy(found)
-  }
-
-  claim never panics
-  claim terminates
-
-  if @get(sequence, scope) is none { return none }
-  @book.conditions_for(sequence, scope)
-}
-
 // Splits `text` into pieces, by taking the rule that wins at its start and going on from the end of
 // that. `font` gives the glyph for a character that no rule covers. If it fails, so does this.
 pub fn Table.shape<Kind, E>(
@@ -353,6 +292,30 @@ pub fn Table.shape_page<Kind, E>(
 
   next = pieces.last()?.end else start
   Page { pieces, next }
+}
+
+// Returns the glyph of the rule for exactly this sequence and scope, if one is in force.
+pub fn Table.get(self, sequence: Str, scope: Scope) -> Glyph? {
+  claim result == @rule(sequence, scope)
+  claim never panics
+  claim terminates
+
+  @book.index.glyphs(sequence).get(scope)
+}
+
+// Returns the conditions of that rule, if it's in force. Their ranges are sorted, and any that
+// overlapped or touched are joined.
+pub fn Table.conditions(self, sequence: Str, scope: Scope) -> Conditions? {
+  claim (result is none) == (@rule(sequence, scope) is none)
+  claim if result is some(found) {
+    found == @rule_conditions(sequence, scope) and model.are_tidy(found)
+  }
+
+  claim never panics
+  claim terminates
+
+  if @get(sequence, scope) is none { return none }
+  @book.conditions_for(sequence, scope)
 }
 
 // Returns the rule that wins at the start of `text`, or none if no rule applies there.
@@ -490,4 +453,44 @@ pub spec fn Table.applies(
     and @rule(text[start..end], scope) is not none
     and (scope is :general or direction is :vertical)
     and are_met(@rule_conditions(text[start..end], scope), text, start, end)
+}
+
+pub trait TableKind { const takes_conditions: Bool }
+
+// This keeps `add_when` on a GlyphTable from compiling.
+trait TakesConditions: TableKind {}
+
+pub type WithoutConditions {}
+WithoutConditions is TableKind { takes_conditions = false }
+
+pub type WithConditions {}
+WithConditions is TableKind, TakesConditions { takes_conditions = true }
+
+Refusal is Shown {
+  fn text(self) -> Text {
+    match self {
+      :empty_sequence => "a rule needs at least one character"
+      :conflict(glyph) => "that sequence already has glyph {glyph} in that scope"
+    }
+  }
+}
+
+ConditionalRefusal is Shown {
+  fn text(self) -> Text {
+    match self {
+      :empty_sequence => "{Refusal.empty_sequence}"
+      :backwards_range => "a range's first character can't come after its last"
+      :empty_only => "an `only` condition needs at least one character"
+      :conflict(glyph) => "{Refusal.conflict(glyph)}"
+    }
+  }
+}
+
+PageRefusal is Shown {
+  fn text(self) -> Text {
+    match self {
+      :bad_start => "a page has to start where a character does, or at the text's end"
+      :bad_count => "a page can't have a negative number of characters"
+    }
+  }
 }
