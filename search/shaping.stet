@@ -178,23 +178,23 @@ type Cursor {
   starts: u64 = 0,
 }
 
-// Adds the pieces from byte `start` on that need no search, and returns where the next one starts.
+// Adds the pieces from byte `at` on that need no search, and returns where the next one starts.
 // The window begins at byte `origin`, and its last character always needs a search.
 inline fn settle<E>(
   screen: Screen,
   direction: Direction,
   window: Window,
   origin: Size,
-  start: Size,
+  at: Size,
   edit pieces: List<Piece>,
   font: fn(Char) -> Glyph fails E,
   scene: ProofOnly<Scene>,
 ) -> Size fails E {
   proved require scene.is_valid(), identical(scene.screen, screen), identical(scene.window, window)
-  proved require scene.direction == direction, scene.origin == origin, origin <= start < scene.limit
-  proved require scene.text.is_boundary(start), scene.has_pieces(pieces, start)
+  proved require scene.direction == direction, scene.origin == origin, origin <= at < scene.limit
+  proved require scene.text.is_boundary(at), scene.has_pieces(pieces, at)
   claim if succeeds {
-    start <= result < scene.limit
+    at <= result < scene.limit
       and scene.text.is_boundary(result)
       and scene.has_pieces(pieces, result)
   }
@@ -205,11 +205,11 @@ inline fn settle<E>(
 
   classes = screen.classes.value[..]
   lookup = screen.lookup(direction)
-  unit = window.units[start - origin]
-  var cursor = Cursor { at: start, unit, class: classes[unit] }
+  unit = window.units[at - origin]
+  var cursor = Cursor { at, unit, class: classes[unit] }
   loop {
     // The pieces so far are right, and end at the cursor.
-    invariant start <= cursor.at and cursor.is_in(scene) and scene.has_pieces(pieces, cursor.at)
+    invariant at <= cursor.at and cursor.is_in(scene) and scene.has_pieces(pieces, cursor.at)
 
     (units, starts) = window.look(cursor.at - origin)
     (cursor.from, cursor.starts) = (cursor.at, starts)
@@ -217,7 +217,7 @@ inline fn settle<E>(
     // The compiler wouldn't unroll this. Three characters take at most nine bytes.
     while cursor.at - cursor.from <= look_size - 9 {
       // The pieces so far are right, and end at the cursor.
-      invariant start <= cursor.at and cursor.is_in(scene) and scene.has_pieces(pieces, cursor.at)
+      invariant at <= cursor.at and cursor.is_in(scene) and scene.has_pieces(pieces, cursor.at)
       invariant if every piece in old pieces { follows_font(piece, scene.text, font) } {
         every piece in pieces { follows_font(piece, scene.text, font) }
       }
