@@ -92,15 +92,6 @@ pub fn Index.remove(edit self, sequence: Str, scope: Scope) {
   }
 }
 
-// Records whether the screen has to leave a character to the search, whatever comes after it.
-pub fn Index.set_watched(edit self, code: u32, is_watched: Bool) {
-  proved require @is_valid(), utf8.is_code(code)
-  claim @is_valid() and identical(@rules, old @rules)
-  claim @screen.keeps_watching(old @screen, code) and if is_watched { @screen.is_watched(code) }
-
-  @screen.set_watched(code, is_watched)
-}
-
 fn Index.remove_from_entry(edit self, sequence: Str, scope: Scope) {
   proved require @is_searchable(), are_needed(@entries, none), utf8.length(sequence) is not 0 | 2
   spec now = changed(old @rules, sequence, scope, none)
@@ -154,6 +145,15 @@ fn Index.has_longer_rules(self, first: u32) -> Bool {
   }
 
   @pairs.any_begin_with(first) or (@initial(first) is some(id) and @entries[id].steps != 0)
+}
+
+// Records whether the screen has to leave a character to the search, whatever comes after it.
+pub fn Index.set_watched(edit self, code: u32, is_watched: Bool) {
+  proved require @is_valid(), utf8.is_code(code)
+  claim @is_valid() and identical(@rules, old @rules)
+  claim @screen.keeps_watching(old @screen, code) and if is_watched { @screen.is_watched(code) }
+
+  @screen.set_watched(code, is_watched)
 }
 
 // Returns the entries that a search hits on its way to `sequence`, ending with that sequence's own.

@@ -72,7 +72,7 @@ fn Ranked.draw(self, edit rng: Rng) -> Char {
   @chars[@totals.partition_point(total => total < point)]
 }
 
-// `variants` and `words` are the sequences of rules, which the prose uses now and then.
+// `words` are the sequences of some rules, which the prose uses now and then.
 type Writer {
   rng: Rng,
   hiragana: Ranked,
@@ -83,7 +83,9 @@ type Writer {
   words: List<Text>,
 }
 
-// Adds a run of one script. The weights and lengths give the shares that TICKET.md asks for.
+// Adds a run of one script. The weights and lengths give prose that has about 55% hiragana, 27%
+// kanji, 10% punctuation, 6% katakana, and 2% digits and Latin letters. A rule of several
+// characters matches about once in 100 characters.
 fn Writer.add_run(edit self, edit text: Text) {
   (script, length) = match @rng.below(1000) {
     0..=394 => (@hiragana, @rng.between(1, 4))
