@@ -1,4 +1,4 @@
-// Compares the package with the plain version, as rules come and go.
+// Compares the package with the plain version, as rules that begin one another come and go.
 
 import random
 import tategaki { Direction, GlyphTable, Piece, Scope }

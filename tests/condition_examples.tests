@@ -1,4 +1,4 @@
-// Rules that depend on their neighbours.
+// Examples of rules that depend on their neighbours.
 
 import tategaki {
   CharRange, ConditionalRefusal, Conditions, Direction, ConditionalTable, Match, Refusal,
@@ -171,6 +171,18 @@ test "neighbours are seen however far they are from the text's start" {
     expect pieces.size == n + 9 and pieces[n].glyph == 801 and pieces[n].end == 3 * n + 6
     expect pieces.count(piece => piece.rule is not none) == 1
   }
+}
+
+test "conditions hold in a house that mentions more characters than the screen has room for" {
+  kanji = List.filled_by(3000, n => Char(u32(0x4e00 + n)))
+  var house = ConditionalTable.new(), text = "", expected = List<u32>()
+  for n, char in kanji {
+    house.add_when("{char}", :vertical, u32(n), Conditions { before: :only(digits) })
+    text.add("1{char}{char}の")
+    expected.extend(['1', u32(n), u32(char), u32('の')])
+  }
+
+  expect glyphs(house, text) == expected
 }
 
 // The claim on `probe_count_at` is only a limit, which a count that was too low would meet.

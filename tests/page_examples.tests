@@ -1,4 +1,4 @@
-// Setting a chapter one page at a time.
+// Examples of setting a chapter one page at a time.
 
 import tategaki {
   CharRange, ConditionalTable, Conditions, Direction, Glyph, GlyphTable, PageRefusal, Table,

@@ -115,15 +115,3 @@ test "it agrees with a plain list of rules that have conditions" (seed: u32) {
 
   expect history.fast.rule_count == history.plain.rules.size
 }
-
-test "conditions hold in a house that mentions more characters than the screen has room for" {
-  kanji = List.filled_by(3000, n => Char(u32(0x4e00 + n)))
-  var house = ConditionalTable.new(), text = "", expected = List<u32>()
-  for n, char in kanji {
-    house.add_when("{char}", :vertical, u32(n), Conditions { before: :only([CharRange('0', '9')]) })
-    text.add("1{char}{char}の")
-    expected.extend(['1', u32(n), u32(char), u32('の')])
-  }
-
-  expect house.shape(text, :vertical, char => u32(char)).map(piece => piece.glyph) == expected
-}
