@@ -1,10 +1,10 @@
 import random
 
-fn Family.list(self) -> List<Id> {
-  var ids = List<Id>(), place = @find(_ => false)
-  while @get(place) is some(id) {
+pub fn in_order(family: Family) -> List<Id> {
+  var ids = List<Id>(), place = family.find(_ => false)
+  while family.get(place) is some(id) {
     ids.push(id)
-    place = @next(place)
+    place = family.next(place)
   }
 
   ids
@@ -19,13 +19,13 @@ test "it keeps its order as thousands of ids come and go" {
   }
 
   for id in ids { family.insert(family.find(other => other < id), id) }
-  expect family.list() == ids.sorted() and family.chunks.size > 5
+  expect in_order(family) == ids.sorted() and family.chunks.size > 5
 
   for n, id in ids {
     place = family.find(other => other < id)
     expect family.get(place) == id
     family.remove(place)
-    if n % 500 == 0 { expect family.list() == ids[n + 1..].sorted() }
+    if n % 500 == 0 { expect in_order(family) == ids[n + 1..].sorted() }
   }
 
   expect family.chunks.is_empty()

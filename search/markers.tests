@@ -10,16 +10,6 @@ fn index_of(sequences: [Str]) -> Index {
 
 fn Index.glyph_at(self, text: Str) -> Glyph? { @search(text, :vertical).best?.glyph }
 
-fn in_order(children: Family) -> List<Id> {
-  var ids = List<Id>(), place = children.find(_ => false)
-  while children.get(place) is some(id) {
-    ids.push(id)
-    place = children.next(place)
-  }
-
-  ids
-}
-
 // Returns the entries in use, without their ids, which depend on the order of the changes.
 fn Index.contents(self) -> List<(Entry, List<Text>)> {
   used =
@@ -27,7 +17,7 @@ fn Index.contents(self) -> List<(Entry, List<Text>)> {
   used.map(
     entry => (
       Entry { ..entry, children: Family.new() },
-      in_order(entry.children).map(id => @entries[id].sequence),
+      family.in_order(entry.children).map(id => @entries[id].sequence),
     )
   )
 }

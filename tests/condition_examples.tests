@@ -1,21 +1,10 @@
 // Examples of rules that depend on their neighbours.
 
-import tategaki {
-  CharRange, ConditionalRefusal, Conditions, Direction, ConditionalTable, Match, Refusal,
-}
+import tategaki { CharRange, ConditionalRefusal, Conditions, ConditionalTable, Match, Refusal }
+import ./notation { shaped }
 
 const digits: List<CharRange> = [CharRange('0', '9')]
 const katakana: List<CharRange> = [CharRange('\u{30a1}', '\u{30fc}')]
-
-// Writes each piece as its characters, with `=glyph` if a rule chose it.
-fn page(house: ConditionalTable, text: Str, direction: Direction = :vertical) -> Text {
-  house
-    .shape(text, direction, char => u32(char))
-    .map(piece => {
-      text[piece.start..piece.end] + if piece.rule is none { "" } else { "={piece.glyph}" }
-    })
-    .join(" ")
-}
 
 fn glyphs(house: ConditionalTable, text: Str) -> List<u32> {
   house.shape(text, :vertical, char => u32(char)).map(piece => piece.glyph)
@@ -29,10 +18,10 @@ test "only a number of exactly two digits is joined" {
   }
 
   text = "2027年12月123頁"
-  expect page(house, text) == "2 0 2 7 年 12=112 月 1 2 3 頁"
+  expect shaped(house, text) == "2 0 2 7 年 12=112 月 1 2 3 頁"
   joined = house.shape(text, :vertical, _ => 0)[5]
   expect joined.start == 7 and joined.end == 9
-  expect page(house, "12") == "12=112"
+  expect shaped(house, "12") == "12=112"
 }
 
 test "a neighbour counts even if it's inside another rule's piece" {
@@ -45,11 +34,11 @@ test "a neighbour counts even if it's inside another rule's piece" {
   house.add("12", :vertical, 112)
 
   text = "ワシントンで12トン"
-  expect page(house, text) == "ワ シ ン ト ン で 12=112 トン=201"
+  expect shaped(house, text) == "ワ シ ン ト ン で 12=112 トン=201"
   unit = house.shape(text, :vertical, _ => 0)[7]
   expect unit.start == 20 and unit.end == 26
-  expect page(house, "トン") == "ト ン"
-  expect page(house, "3トンネル") == "3 ト ン ネ ル"
+  expect shaped(house, "トン") == "ト ン"
+  expect shaped(house, "3トンネル") == "3 ト ン ネ ル"
 }
 
 test "a barred rule gives way to the general one, then to shorter ones, then to the font" {
@@ -57,14 +46,14 @@ test "a barred rule gives way to the general one, then to shorter ones, then to 
   house.add_when("キロメートル", :vertical, 301, Conditions { before: :only(digits) })
   house.add_when("キロメートル", :general, 302, Conditions { after: :except(katakana) })
   house.add("キロ", :general, 303)
-  expect page(house, "5キロメートル") == "5 キロメートル=301"
-  expect page(house, "5キロメートル", :horizontal) == "5 キロメートル=302"
-  expect page(house, "数キロメートル") == "数 キロメートル=302"
-  expect page(house, "数キロメートルレース") == "数 キロ=303 メ ー ト ル レ ー ス"
+  expect shaped(house, "5キロメートル") == "5 キロメートル=301"
+  expect shaped(house, "5キロメートル", :horizontal) == "5 キロメートル=302"
+  expect shaped(house, "数キロメートル") == "数 キロメートル=302"
+  expect shaped(house, "数キロメートルレース") == "数 キロ=303 メ ー ト ル レ ー ス"
 
   expect house.withdraw("キロメートル", :general) == 302
-  expect page(house, "数キロメートル") == "数 キロ=303 メ ー ト ル"
-  expect page(house, "5キロメートル") == "5 キロメートル=301"
+  expect shaped(house, "数キロメートル") == "数 キロ=303 メ ー ト ル"
+  expect shaped(house, "5キロメートル") == "5 キロメートル=301"
 }
 
 test "a selector bars only a rule that says so" {
@@ -77,10 +66,10 @@ test "a selector bars only a rule that says so" {
   house.add("株式", :general, 402)
   house.add("社\u{fe00}", :general, 403)
   house.add("。", :vertical, 404)
-  expect page(house, "株式会社。") == "株式会社=401 。=404"
-  expect page(house, "株式会社\u{fe00}") == "株式=402 会 社\u{fe00}=403"
-  expect page(house, "株式会社\u{e0100}") == "株式=402 会 社 \u{e0100}"
-  expect page(house, "。\u{fe00}") == "。=404 \u{fe00}"
+  expect shaped(house, "株式会社。") == "株式会社=401 。=404"
+  expect shaped(house, "株式会社\u{fe00}") == "株式=402 会 社\u{fe00}=403"
+  expect shaped(house, "株式会社\u{e0100}") == "株式=402 会 社 \u{e0100}"
+  expect shaped(house, "。\u{fe00}") == "。=404 \u{fe00}"
 }
 
 test "a rule for one character may have conditions" {
@@ -91,7 +80,7 @@ test "a rule for one character may have conditions" {
   })
 
   text = "ーカーーあー𠮷ー"
-  expect page(house, text) == "ー=501 カ ー=502 ー=502 あ ー=501 𠮷 ー=502"
+  expect shaped(house, text) == "ー=501 カ ー=502 ー=502 あ ー=501 𠮷 ー=502"
   expect house.match_at(text, 6, :vertical) == Match { size: 3, glyph: 502, scope: :vertical }
   expect house.match_at(text, 0, :vertical) == Match { size: 3, glyph: 501, scope: :general }
   expect house.longest_match(text, :vertical) == house.match_at(text, 0, :vertical)
@@ -139,7 +128,7 @@ test "conditions are the same however their ranges were written, and go with the
 
   expect house.withdraw("12", :vertical) == 112 and house.conditions("12", :vertical) is none
   house.add("12", :vertical, 112)
-  expect page(house, "123") == "12=112 3" and page(house, "012") == "0 12=112"
+  expect shaped(house, "123") == "12=112 3" and shaped(house, "012") == "0 12=112"
   expect house.conditions("12", :vertical) == Conditions {}
 }
 
@@ -155,7 +144,7 @@ test "refusals come in order, and change nothing" {
     after: :except(digits),
   }) fails :conflict(112)
 
-  expect house.rule_count == 1 and page(house, "123") == "12=112 3"
+  expect house.rule_count == 1 and shaped(house, "123") == "12=112 3"
 }
 
 test "neighbours are seen however far they are from the text's start" {

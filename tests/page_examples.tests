@@ -1,9 +1,9 @@
 // Examples of setting a chapter one page at a time.
 
 import tategaki {
-  CharRange, ConditionalTable, Conditions, Direction, Glyph, GlyphTable, PageRefusal, Table,
-  TableKind,
+  CharRange, ConditionalTable, Conditions, Glyph, GlyphTable, PageRefusal, Table, TableKind,
 }
+import ./notation { page }
 
 const chapter = "あの株式会社だ。はい。"
 const digits: List<CharRange> = [CharRange('0', '9')]
@@ -29,23 +29,6 @@ fn house_with_digits() -> ConditionalTable {
   }
 
   house
-}
-
-// Writes each piece as its characters, with `=glyph` if a rule chose it. The number is where the
-// next page starts.
-fn page(
-  house: Table<any TableKind>,
-  text: Str,
-  start: Int,
-  count: Int,
-  direction: Direction = :vertical,
-) -> (Text, Int) {
-  set = house.shape_page(text, start, count, direction, char => u32(char))
-  written = set.pieces.map(piece => {
-    text[piece.start..piece.end] + if piece.rule is none { "" } else { "={piece.glyph}" }
-  })
-
-  (written.join(" "), set.next)
 }
 
 fn positions(house: Table<any TableKind>, text: Str, start: Int, count: Int) -> Text {
