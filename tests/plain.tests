@@ -1,5 +1,5 @@
 // The plain version of the table: a list of rules, which is read in full for every match. It's
-// written from SPEC.md and NOTES.md, and calls none of the package's code.
+// written from SPEC.md, README.md and NOTES.md, and calls none of the package's code.
 
 import tategaki { Condition, Conditions, Direction, Glyph, Match, Page, Piece, Scope }
 
