@@ -3,8 +3,8 @@
 part of tategaki
 
 // Whether `text[piece.start..piece.end]` is in range and splits no character, for each piece.
-// That follows from `divides`, but only by way of each piece's neighbours in the list. It's claimed
-// outright so that a caller can cut out a piece with no proof steps (slow/careful.sh).
+// That follows from `divides`, but only by way of the piece before. Claiming it outright spares a
+// caller's proof that step, and the next two terms start with it so that they can cut the pieces.
 spec fn can_be_cut(pieces: [Piece], text: Str) -> Bool {
   every piece in pieces {
     piece.start < piece.end <= text.size
