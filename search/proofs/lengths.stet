@@ -17,11 +17,11 @@ pub proof fn way_leads_through_parent(reached: Size, length: Size) {
 
   if is_on_way(reached, length) and reached >= 1 {
     rest = Size(length - reached)
-    top_stays(rest, spec_step_to(length))
+    longest_step_stays(rest, spec_step_to(length))
   }
 }
 
-proof fn top_stays(steps: Size, shortest: Size) {
+proof fn longest_step_stays(steps: Size, shortest: Size) {
   require steps > 0, shortest == steps & -steps
   claim shortest <= steps
     and spec_longest_step(steps)
@@ -48,7 +48,7 @@ pub proof fn step_is_last(reached: Size, step: Size) {
   claim spec_step_to(Size(reached + step)) == step by bits
 }
 
-pub proof fn top_step_is_longest(steps: Size, step: Size) {
+pub proof fn no_step_is_longer(steps: Size, step: Size) {
   require is_power_of_two(step), has_step(steps, step)
   claim step <= spec_longest_step(steps) and steps > 0 by bits
 }

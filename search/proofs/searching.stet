@@ -201,7 +201,7 @@ proof fn search_hits(
       is_on_way(hit, length) and has_step(entry.steps, spec_longest_step(Size(length - hit)))
     }
   } by {
-    lengths.top_step_is_longest(steps, spec_longest_step(Size(length - reached)))
+    lengths.no_step_is_longer(steps, spec_longest_step(Size(length - reached)))
     way_is_marked(index, text, hit, length)
   }
 }
