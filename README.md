@@ -208,7 +208,7 @@ and search/shaping.stet settles most characters by a screen, with no search.
 **Read PROOFS.md before you change a claim, a requirement or a proof.** search/model.stet says what the
 answers should be, and search/proofs/ has the invariants and lemmas.
 
-The gate is .ci/run, which takes about ten minutes from a clean checkout. tests/ has examples, and
+The gate is .ci/run, which takes about 20 minutes with nothing cached. tests/ has examples, and
 comparisons with a plain list of rules. test/large.stet runs the built package on very large inputs. The
 gate leaves out the five scripts in slow/ that release users' programs: importer.sh, fonts.sh,
 constants.sh, careful.sh and traits.sh. They run this page's three examples too. slow/caller.stet was
